@@ -1,0 +1,29 @@
+// Where the sheep stand. They fill a honeycomb whose rows hold 14 and 13 by turns, and are numbered
+// in reading order. No sheep ever leaves its place.
+
+pub const flock_size = 135
+pub const row_count = 10
+
+// A column is half a sheep wide, so a long row takes the even ones and a short row the odd ones.
+pub const column_count = 27
+
+pub type Sheep = Int where 0 <= it < flock_size
+
+pub const all_sheep: List<Sheep> = List.filled_by(flock_size, sheep => sheep)
+
+// Each sheep's neighbors, worked out once because the search asks for them constantly.
+pub const neighbors: List<List<Sheep>> = all_sheep.map(sheep => find_neighbors(sheep))
+
+pub fn row_of(sheep: Sheep) -> Int { sheep * 2 / column_count }
+pub fn column_of(sheep: Sheep) -> Int { sheep * 2 % column_count }
+
+// Two sheep are neighbors if their patches of grass share a side.
+pub fn are_neighbors(a: Sheep, b: Sheep) -> Bool {
+  down = (row_of(a) - row_of(b)).abs()
+  across = (column_of(a) - column_of(b)).abs()
+  (down == 0 and across == 2) or (down == 1 and across == 1)
+}
+
+fn find_neighbors(sheep: Sheep) -> List<Sheep> {
+  all_sheep.filter(other => are_neighbors(sheep, other))
+}

@@ -1,0 +1,126 @@
+// A plan shares the sheep out among fenced districts. It knows nothing of how they vote.
+import ./field { Sheep, are_neighbors, flock_size, neighbors }
+
+pub const min_districts = 3
+pub const max_districts = 11
+
+pub type DistrictCount = Int where min_districts <= it <= max_districts
+pub type District = Int where 0 <= it < max_districts
+
+// `homes` has each sheep's district. A district's bellwether is its first sheep in reading order,
+// and `steps` has how far each sheep would walk to reach its own without crossing a fence.
+pub type Plan {
+  pub readonly district_count: DistrictCount,
+  pub readonly homes: List<District>,
+  pub readonly bellwethers: List<Sheep>,
+  steps: List<Size>,
+}
+  // Every sheep belongs to exactly one district.
+  claim @homes.size == flock_size and every home in @homes { home < @district_count }
+  // No district is empty.
+  claim @bellwethers.size == @district_count
+  claim every district in 0..@district_count { @homes[@bellwethers[district]] == district }
+  // Sizes differ by at most one.
+  claim every a in 0..@district_count {
+    every b in 0..@district_count { headcount(@homes, a) <= headcount(@homes, b) + 1 }
+  }
+  // Every district is connected, as `districts_are_connected` shows from this.
+  claim @steps.size == flock_size
+  claim every sheep in 0..flock_size {
+    sheep == @bellwethers[@homes[sheep]] or can_step_closer(@homes, @steps, sheep)
+  }
+
+spec fn headcount(homes: [District], district: Int) -> Int { homes.count(home => home == district) }
+
+spec fn can_step_closer(homes: [District], steps: [Size], sheep: Sheep) -> Bool {
+  any next in 0..flock_size { is_step_closer(homes, steps, sheep, next) }
+}
+
+fn is_step_closer(homes: [District], steps: [Size], sheep: Sheep, next: Sheep) -> Bool {
+  are_neighbors(sheep, next) and homes[next] == homes[sheep] and steps[next] < steps[sheep]
+}
+
+// This is the only way to make a plan. It returns none if the districts would break a rule.
+pub fn Plan.checked(district_count: DistrictCount, take homes: List<District>) -> Plan? {
+  claim if result is some(plan) {
+    plan.homes == old homes and plan.district_count == district_count
+  }
+
+  if homes.size != flock_size or homes.any(home => home >= district_count) { return none }
+  if not is_balanced(homes, district_count) { return none }
+
+  var bellwethers = List<Sheep>()
+  for district in 0..district_count { bellwethers.push(try homes.find(district)) }
+
+  Routes { steps, next } = take find_routes(homes, bellwethers)
+  for sheep in 0..flock_size {
+    if sheep == bellwethers[homes[sheep]] { continue }
+    if not is_step_closer(homes, steps, sheep, try next[sheep]) { return none }
+  }
+
+  Plan { district_count, homes, bellwethers, steps }
+}
+
+fn is_balanced(homes: [District], district_count: DistrictCount) -> Bool {
+  var sizes = List.filled(district_count, 0)
+  for at, home in homes {
+    invariant sizes.size == district_count
+    invariant every district, size in sizes { size == headcount(homes[..at], district) }
+
+    sizes[home] += 1
+  }
+
+  smallest = flock_size / district_count
+  sizes.all(size => smallest <= size <= smallest + 1)
+}
+
+// For each sheep, the next one on its way to its bellwether, or none if it's cut off.
+type Routes { steps: List<Size>, next: List<Sheep?> }
+
+fn find_routes(homes: [District], bellwethers: [Sheep]) -> Routes {
+  var steps: List<Size> = List.filled(flock_size, 0)
+  var next: List<Sheep?> = List.filled(flock_size, none)
+  for sheep in bellwethers { next[sheep] = sheep }
+
+  var reached: List<Sheep> = copy bellwethers, done = 0
+  while done < reached.size {
+    sheep = reached[done]
+    done += 1
+    for other in neighbors[sheep] {
+      if homes[other] != homes[sheep] or next[other] is not none { continue }
+      steps[other] = steps[sheep] + 1
+      next[other] = sheep
+      reached.push(other)
+    }
+  }
+
+  Routes { steps, next }
+}
+
+// A rumor passes between any two neighbors that have no fence between them.
+spec fn has_spread(plan: Plan, has_heard: [Bool]) -> Bool {
+  has_heard.size == flock_size and every a in 0..flock_size {
+    every b in 0..flock_size {
+      if are_neighbors(a, b) and plan.homes[a] == plan.homes[b] { has_heard[a] == has_heard[b] }
+    }
+  }
+}
+
+// If one sheep has heard such a rumor, then so has its whole district.
+pub proof fn districts_are_connected(plan: Plan, has_heard: [Bool], a: Sheep, b: Sheep) {
+  require has_spread(plan, has_heard) and plan.homes[a] == plan.homes[b]
+  claim has_heard[a] == has_heard[b]
+
+  agrees_with_bellwether(plan, has_heard, a)
+  agrees_with_bellwether(plan, has_heard, b)
+}
+
+proof fn agrees_with_bellwether(plan: Plan, has_heard: [Bool], sheep: Sheep) {
+  require has_spread(plan, has_heard)
+  claim has_heard[sheep] == has_heard[plan.bellwethers[plan.homes[sheep]]]
+  decreases plan.steps[sheep]
+
+  closer = range_list(0, flock_size)
+    .first_where(next => is_step_closer(plan.homes, plan.steps, sheep, next))
+  if closer is some(next) { agrees_with_bellwether(plan, has_heard, next) }
+}
