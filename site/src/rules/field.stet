@@ -14,6 +14,10 @@ pub const all_sheep: List<Sheep> = List.filled_by(flock_size, sheep => sheep)
 // Each sheep's neighbors, worked out once because the search asks for them constantly.
 pub const neighbors: List<List<Sheep>> = all_sheep.map(sheep => find_neighbors(sheep))
 
+// Every pair of neighbors, once. These are the places where a rail can go.
+pub const borders: List<(Sheep, Sheep)> =
+  all_sheep.flat_map(a => neighbors[a].filter(b => a < b).map(b => (a, b)))
+
 pub fn row_of(sheep: Sheep) -> Int { sheep * 2 / column_count }
 pub fn column_of(sheep: Sheep) -> Int { sheep * 2 % column_count }
 

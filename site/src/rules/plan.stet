@@ -61,6 +61,9 @@ pub fn Plan.checked(district_count: DistrictCount, take homes: List<District>) -
   Plan { district_count, homes, bellwethers, steps }
 }
 
+// There's one rail between each two neighbors that are in different districts.
+pub fn Plan.rail_count(self) -> Int { field.borders.count(((a, b)) => @homes[a] != @homes[b]) }
+
 fn is_balanced(homes: [District], district_count: DistrictCount) -> Bool {
   var sizes = List.filled(district_count, 0)
   for at, home in homes {

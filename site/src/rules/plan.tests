@@ -7,6 +7,10 @@ test "three equal bands make a plan, and each one's first sheep wears its bell" 
   expect Plan.checked(3, bands())?.bellwethers == [0, 45, 90]
 }
 
+test "a fence across the field takes 26 rails, and one more where it steps down a row" {
+  expect Plan.checked(3, bands())?.rail_count() == 54
+}
+
 test "a sheep that's left out, counted twice or in no real district is refused" {
   expect Plan.checked(3, []) is none
   expect Plan.checked(3, bands()[1..]) is none

@@ -33,6 +33,20 @@ pub fn move_one_fence(plan: Plan, edit rng: Rng) -> Plan? {
   Plan.checked(plan.district_count, in_reading_order(homes)) else panic("a new fence broke a rule")
 }
 
+// Bends a fence in two places, so that the districts on either side trade a sheep. Many trades can
+// grow the long arms that a random tree seldom has. Returns none if a district would come apart.
+pub fn trade_sheep(plan: Plan, edit rng: Rng) -> Plan? {
+  (given, across) = pick_fence(plan, edit rng)
+  (giver, taker) = (plan.homes[given], plan.homes[across])
+  along_fence = all_sheep.filter(sheep => {
+    plan.homes[sheep] == taker and neighbors[sheep].any(other => plan.homes[other] == giver)
+  })
+
+  var homes = copy plan.homes
+  homes.swap(given, try rng.choice(along_fence))
+  Plan.checked(plan.district_count, in_reading_order(homes))
+}
+
 // Returns two neighbors that have a fence between them.
 fn pick_fence(plan: Plan, edit rng: Rng) -> (Sheep, Sheep) {
   loop {

@@ -1,0 +1,44 @@
+// The best plan found so far for each goal, on one flock. Every plan is judged for all the goals,
+// whichever one it was drawn for.
+import ./flock { Flock }
+import ./goal { Goal, Outcome }
+import ./plan { Plan }
+
+pub type Leaders {
+  pub readonly flock: Flock,
+  pub readonly plans_tried: Int,
+  outcomes: List<Outcome>,
+}
+  claim @outcomes.size == Goal.all.size
+  // Each leader's results are those of this flock.
+  claim every outcome in @outcomes { outcome == Outcome(@flock, outcome.plan) }
+  // No leader is beaten at its own goal by another's.
+  claim every goal: Goal {
+    every other in @outcomes { not goal.prefers(other, @outcomes[Int(goal)]) }
+  }
+
+pub fn Leaders.new(flock: Flock, first: Plan) -> Leaders {
+  Leaders { flock, plans_tried: 1, outcomes: List.filled(Goal.all.size, Outcome(flock, first)) }
+}
+
+pub fn Leaders.best(self, goal: Goal) -> read Outcome { @outcomes[Int(goal)] }
+
+pub fn Leaders.consider(edit self, plan: Plan) -> ignorable Outcome {
+  claim @flock == old @flock and result == Outcome(@flock, plan)
+  claim every goal: Goal {
+    @best(goal) == result or @best(goal) == (old self).best(goal)
+  }
+
+  // No leader is beaten by the new plan, or by the one that it replaced.
+  claim every goal: Goal {
+    not goal.prefers(result, @best(goal)) and not goal.prefers((old self).best(goal), @best(goal))
+  }
+
+  outcome = Outcome(@flock, plan)
+  for goal in Goal.all {
+    if goal.prefers(outcome, @outcomes[Int(goal)]) { @outcomes[Int(goal)] = outcome }
+  }
+
+  @plans_tried += 1
+  outcome
+}
