@@ -26,7 +26,16 @@ pub fn Search.new(leaders: Leaders) -> Search {
 pub fn Search.is_finished(self) -> Bool { @steps_taken >= steps_per_round }
 pub fn Search.progress(self) -> F64 { F64(@steps_taken) / F64(steps_per_round) }
 
-pub fn Search.step(edit self, edit leaders: Leaders) {
+pub fn Search.advance(edit self, edit leaders: Leaders, steps: Int) {
+  claim leaders.flock == old leaders.flock
+  claim every goal: Goal {
+    not goal.prefers((old leaders).best(goal), leaders.best(goal))
+  }
+
+  for _ in 0..steps { @step(edit leaders) }
+}
+
+fn Search.step(edit self, edit leaders: Leaders) {
   temperature = first_temperature * (last_temperature / first_temperature).pow(@progress())
   for goal in Goal.all {
     edit scout = @scouts[Int(goal)]

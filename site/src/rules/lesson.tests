@@ -1,0 +1,55 @@
+import ./patterns { Pattern }
+
+fn started() -> Lesson { Lesson(Pattern.two_huddles.flock(1), 5, :favor_black) }
+
+fn finish(edit lesson: Lesson) {
+  while lesson.is_searching() { lesson.work() }
+}
+
+test "the fences wait for the search, and then follow the last goal that was chosen" {
+  var lesson = started()
+  lesson.work()
+  lesson.follow(:favor_white)
+  expect lesson.reason == :awaiting(:favor_white) and lesson.plan == started().plan
+
+  finish(edit lesson)
+  expect lesson.reason == :best_found(:favor_white) and lesson.election().seats(:white) == 5
+}
+
+test "a plan stops being the best found when a vote changes, but not before" {
+  var lesson = started()
+  finish(edit lesson)
+  lesson.repaint(copy lesson.flock())
+  lesson.divide_into(5)
+  expect lesson.reason == :best_found(:favor_black)
+
+  lesson.repaint(lesson.flock().swapped())
+  expect lesson.reason == :awaiting(:favor_black)
+}
+
+test "held fences stay up through a new flock and its search" {
+  var lesson = started()
+  lesson.hold()
+  lesson.repaint(Pattern.scattered.flock(1))
+  finish(edit lesson)
+  expect lesson.reason == :held and lesson.plan == started().plan
+}
+
+test "a longer search never does worse" {
+  var lesson = started()
+  finish(edit lesson)
+  before = copy lesson.leaders
+  lesson.search_longer()
+  finish(edit lesson)
+  expect lesson.leaders.plans_tried > before.plans_tried
+  expect Goal.all.all(goal => not goal.prefers(before.best(goal), lesson.leaders.best(goal)))
+}
+
+test "a change of districts in the middle of a search leaves no plan of the old size" {
+  var lesson = started()
+  lesson.work()
+  lesson.divide_into(7)
+  expect lesson.plan.district_count == 7
+  finish(edit lesson)
+  expect Goal.all.all(goal => lesson.leaders.best(goal).plan.district_count == 7)
+}
