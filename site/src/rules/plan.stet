@@ -7,6 +7,8 @@ pub const max_districts = 11
 pub type DistrictCount = Int where min_districts <= it <= max_districts
 pub type District = Int where 0 <= it < max_districts
 
+pub fn letter(district: District) -> Str { "ABCDEFGHIJK"[district..district + 1] }
+
 // `homes` has each sheep's district. A district's bellwether is its first sheep in reading order,
 // and `steps` has how far each sheep would walk to reach its own without crossing a fence.
 pub type Plan {
@@ -59,6 +61,10 @@ pub fn Plan.checked(district_count: DistrictCount, take homes: List<District>) -
   }
 
   Plan { district_count, homes, bellwethers, steps }
+}
+
+pub fn Plan.members(self, district: District) -> List<Sheep> {
+  field.all_sheep.filter(sheep => @homes[sheep] == district)
 }
 
 // There's one rail between each two neighbors that are in different districts.

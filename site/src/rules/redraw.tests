@@ -13,10 +13,7 @@ test "fences keep moving, for every number of districts" {
 }
 
 fn districts(plan: Plan) -> List<List<Sheep>> {
-  List.filled_by(
-    plan.district_count,
-    district => all_sheep.filter(sheep => plan.homes[sheep] == district),
-  )
+  List.filled_by(plan.district_count, district => plan.members(district))
 }
 
 test "one move changes two districts at most" (seed: u16, count: DistrictCount) {

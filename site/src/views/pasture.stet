@@ -1,0 +1,52 @@
+import ../classroom
+import ../drawing/fence
+import ../drawing/geometry
+import ../rules/field { Sheep }
+import ../rules/flock { Color }
+import ../rules/plan { District, letter }
+import ./fences { Fences }
+
+const sheep_scale = 0.92
+
+pub view Pasture() {
+  <svg
+    class="pasture"
+    viewBox="0 0 {geometry.width} {geometry.height}"
+    role="img"
+    aria-label="The pasture"
+  >
+    for district, race in classroom.election.races key district {
+      <path
+        class="grass {race.winner().name}"
+        style.--hue-shift={district * 4 % 11 * 6 - 30}
+        d={geometry.patches_path(classroom.plan.members(district))}
+      />
+    }
+    for sheep, color in classroom.flock.colors key sheep {
+      <GrazingSheep sheep={sheep} color={color}/>
+    }
+    <Fences/>
+    for district in 0..classroom.plan.district_count { <Sign district={district}/> }
+  </svg>
+}
+
+view GrazingSheep(sheep: Sheep, color: Color) {
+  live place = geometry.center(sheep)
+
+  // Each has a stance of its own, so that the flock doesn't look stamped out.
+  live facing = if sheep * sheep % 11 < 4 { -1.0 } else { 1.0 }
+  live tilt = sheep * 5 % 13 - 6
+
+  <g transform="translate({@place.x} {@place.y - 3.0}) rotate({@tilt}) scale({@facing * sheep_scale} {sheep_scale})">
+    <use class="sheep {color.name}" href="#sheep"/>
+  </g>
+}
+
+view Sign(district: District) {
+  live place = fence.sign_place(classroom.plan, district)
+
+  <g class="sign" transform="translate({@place.x} {@place.y - 22.0})">
+    <rect x="-11" y="-11" width="22" height="21" rx="5"/>
+    <text y="5">{letter(district)}</text>
+  </g>
+}
