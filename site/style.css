@@ -52,9 +52,24 @@ main {
 h1 { font-size: clamp(1.7rem, 3vw, 2.5rem); line-height: 1.1; }
 h2 { font-size: 1.25rem; }
 
-.masthead p { color: var(--faint-ink); }
-.field { grid-column: 1; display: grid; gap: 10px; }
+hgroup p { font-size: 1rem; line-height: 1.35; color: var(--faint-ink); }
 
-@media (width < 960px) {
+.field, .results { display: grid; grid-template-columns: minmax(0, 1fr); gap: 10px; }
+
+.sheet {
+  display: grid;
+  grid-template-columns: minmax(0, 1fr);
+  gap: 6px;
+  padding: 10px 14px;
+  border: 1px solid var(--line);
+  border-radius: 14px;
+  background: var(--sheet);
+}
+
+@media (width < 1000px) {
   main { grid-template-columns: minmax(0, 1fr); max-width: 720px; padding: 14px 12px 32px; }
+}
+
+@media (prefers-reduced-motion: reduce) {
+  * { animation: none !important; transition: none !important; }
 }

@@ -1,4 +1,5 @@
 // The page's state. The rules for changing it are in rules/lesson.stet.
+import ./rules/goal { Goal }
 import ./rules/lesson { Lesson }
 import ./rules/patterns { Pattern }
 
@@ -8,6 +9,9 @@ pub var lesson = Lesson(Pattern.two_huddles.flock(1), 9, :favor_black)
 pub live flock = @lesson.flock()
 pub live plan = @lesson.plan
 pub live election = @lesson.election()
+
+pub fn follow(goal: Goal) { @lesson.follow(goal) }
+pub fn search_longer() { @lesson.search_longer() }
 
 task search {
   run while @lesson.is_searching()

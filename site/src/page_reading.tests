@@ -1,5 +1,7 @@
 // Helpers that open the page, and read back what it draws without going through its state.
 import test_tabs { BrowserTab, css, open_tab, wait }
+import ./drawing/geometry { Point, center }
+import ./rules/field { Sheep, all_sheep, neighbors }
 
 // Long enough for a search to end, and for the posts to walk to its answer.
 pub fn settle() { wait(5s) }
@@ -8,4 +10,61 @@ pub fn open_settled() -> BrowserTab {
   tab = open_tab("/")
   settle()
   tab
+}
+
+pub fn text_of(tab: BrowserTab, selector: Str) -> Text { tab.texts(css(selector)).join(" | ") }
+
+pub fn attribute_of(tab: BrowserTab, selector: Str, name: Str) -> Text {
+  tab.attribute(css(selector), name) else panic("{selector} has no {name}")
+}
+
+// The numbers in a path, a transform or a style.
+pub fn numbers_in(text: Str) -> List<F64> {
+  var spaced = ""
+  for c in text.chars {
+    spaced.push_char(if c is '0'..='9' | '.' | '-' { c } else { ' ' })
+  }
+
+  spaced.words().list().filter_map(word => word.to_float())
+}
+
+pub fn drawn_rails(tab: BrowserTab) -> Text { attribute_of(tab, ".inner-fence .lower", "d") }
+
+pub fn black_sheep(tab: BrowserTab) -> List<Sheep> {
+  all_sheep.filter(sheep => tab.count(css(".flock > :nth-child({sheep + 1}) .black")) == 1)
+}
+
+pub data Pen { members: List<Sheep>, black: Int, white: Int, is_black_win: Bool }
+
+// Holds the election again from the picture alone, by seeing which sheep the drawn rails shut in
+// together. The pens are in reading order.
+pub fn drawn_pens(tab: BrowserTab) -> List<Pen> {
+  black = black_sheep(tab)
+  var rail_middles = List<Point>(), pens = List<Pen>()
+  for ends in numbers_in(drawn_rails(tab)).chunks(4) {
+    rail_middles.push(Point { x: ends[0] + ends[2], y: ends[1] + ends[3] } / 2.0)
+  }
+
+  for first in all_sheep {
+    if pens.any(pen => pen.members.has(first)) { continue }
+    members = roam(first, rail_middles)
+    votes = members.count(sheep => black.has(sheep))
+    is_black_win = votes * 2 > members.size or (votes * 2 == members.size and black.has(first))
+    pens.push(Pen { black: votes, white: members.size - votes, members, is_black_win })
+  }
+
+  pens
+}
+
+fn roam(first: Sheep, rail_middles: [Point]) -> List<Sheep> {
+  var met: List<Sheep> = [first], waiting: List<Sheep> = [first]
+  while waiting.pop() is some(sheep) {
+    for other in neighbors[sheep] {
+      if met.has(other) or rail_middles.has((center(sheep) + center(other)) / 2.0) { continue }
+      met.push(other)
+      waiting.push(other)
+    }
+  }
+
+  met.sorted()
 }

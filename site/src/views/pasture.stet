@@ -22,9 +22,11 @@ pub view Pasture() {
         d={geometry.patches_path(classroom.plan.members(district))}
       />
     }
-    for sheep, color in classroom.flock.colors key sheep {
-      <GrazingSheep sheep={sheep} color={color}/>
-    }
+    <g class="flock">
+      for sheep, color in classroom.flock.colors key sheep {
+        <GrazingSheep sheep={sheep} color={color}/>
+      }
+    </g>
     <Fences/>
     for district in 0..classroom.plan.district_count { <Sign district={district}/> }
   </svg>

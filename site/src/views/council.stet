@@ -1,0 +1,41 @@
+// The ballots, and under them the council that they elect.
+import ../classroom
+import ../rules/field { flock_size }
+import ../rules/flock { Color }
+import ../wording
+
+pub view Council() {
+  live black_votes = classroom.flock.votes(:black)
+
+  <section class="council sheet" aria-label="The result">
+    <h2 aria-live="polite">{wording.verdict(classroom.flock, classroom.election)}</h2>
+    <div class="tally votes">
+      <Figure count={@black_votes} color={:black} noun="vote"/>
+      <div class="ballots white" aria-hidden="true">
+        <div class="black" style.width="{100.0 * F64(@black_votes) / F64(flock_size)}%"></div>
+      </div>
+      <Figure count={classroom.flock.votes(:white)} color={:white} noun="vote"/>
+    </div>
+    <div class="tally members">
+      <Figure count={classroom.election.seats(:black)} color={:black} noun="seat"/>
+      <div class="bench" aria-hidden="true">
+        for color in Color.all {
+          for _ in 0..classroom.election.seats(color) { <Councilor color={color}/> }
+        }
+      </div>
+      <Figure count={classroom.election.seats(:white)} color={:white} noun="seat"/>
+    </div>
+  </section>
+}
+
+view Figure(count: Int, color: Color, noun: Str) {
+  <p><b>"{count}"</b>" {color.name} {noun}{if count == 1 { "" } else { "s" }}"</p>
+}
+
+view Councilor(color: Color) {
+  <svg class="councilor {color.name}" viewBox="-13 -13 26 29">
+    <path class="coat" d="M-10 17a4 4 0 0 1-1-7a5 5 0 0 1 4-7h14a5 5 0 0 1 4 7a4 4 0 0 1-1 7Z"/>
+    <path class="sash" d="M-8 5L8 17"/>
+    <use href="#head"/>
+  </svg>
+}

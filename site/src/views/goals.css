@@ -1,0 +1,46 @@
+.goals { display: grid; grid-template-columns: repeat(4, minmax(0, 1fr)); gap: 8px; }
+
+.goal {
+  display: grid;
+  grid-template-columns: minmax(0, 1fr) 88px;
+  gap: 3px 7px;
+  align-items: center;
+  padding: 7px 9px;
+  border: 2px solid var(--line);
+  border-radius: 12px;
+  background: var(--sheet);
+  text-align: start;
+  cursor: pointer;
+  transition: border-color 0.15s, translate 0.15s;
+}
+
+.goal:hover { border-color: #c9967e; translate: 0 -1px; }
+.goal[aria-pressed="true"] { border-color: var(--barn); box-shadow: 0 3px 0 var(--barn); }
+.goal[aria-pressed="true"] strong { color: var(--barn); }
+
+strong { grid-column: 1 / -1; font: 700 1.15rem/1.2 var(--font-heading); }
+svg { grid-row: 2 / 4; width: 100%; height: auto; }
+small { font-size: 0.75rem; line-height: 1.2; color: var(--faint-ink); }
+b { display: block; color: var(--ink); white-space: nowrap; }
+
+.outline { fill: none; stroke: #5d3a1c; stroke-width: 13; stroke-linecap: round; }
+.searching svg { opacity: 0.6; }
+
+.seats { display: flex; gap: 1px; }
+.seats i {
+  flex: 0 1 9px;
+  height: 12px;
+  border: 1px solid var(--wool-edge);
+  border-radius: 5px 5px 1px 1px;
+  background: var(--wool);
+}
+
+.caption { position: relative; display: flex; gap: 8px; align-items: center; min-height: 2.4rem; }
+.caption p { flex: 1; line-height: 1.3; }
+.caption progress { position: absolute; inset: auto 0 -5px; width: 100%; height: 3px; }
+
+@media (width < 660px) {
+  .goals { grid-template-columns: repeat(2, minmax(0, 1fr)); }
+  .caption { flex-wrap: wrap; }
+  .caption p { flex-basis: 100%; min-height: 2lh; }
+}

@@ -1,0 +1,70 @@
+import test_tabs { css, open_tab }
+import ../page_reading {
+  attribute_of, black_sheep, drawn_pens, drawn_rails, numbers_in, open_settled, settle, text_of,
+}
+
+with test_tabs
+
+test "each goal moves the fences and no vote, and seats the council that the picture elects" {
+  tab = open_settled()
+  ballots = black_sheep(tab)
+  var fences = Set<Text>()
+  for goal in Goal.all {
+    tab.click(wording.goal_title(goal))
+    settle()
+    fences.add(drawn_rails(tab))
+    expect black_sheep(tab) == ballots
+    expect text_of(tab, ".votes b") == "60 | 75"
+
+    pens = drawn_pens(tab)
+    wins = pens.count(pen => pen.is_black_win)
+    expect pens.map(pen => pen.members.size) == List.filled(9, 15)
+    expect text_of(tab, ".members b") == "{wins} | {9 - wins}"
+    expect tab.count(css(".councilor.black")) == wins and tab.count(css(".councilor")) == 9
+    expect tab.count(css(".goal[aria-pressed=true] .seats .black")) == wins
+    for i, pen in pens {
+      grass =
+        ".pasture .grass.{if pen.is_black_win { "black" } else { "white" }}:nth-child({i + 1})"
+      expect attribute_of(tab, grass, "d") == geometry.patches_path(pen.members)
+    }
+  }
+
+  expect fences.size == 4
+}
+
+test "each card's figure is true of the fences that it puts up" {
+  tab = open_settled()
+  expect text_of(tab, "#found-favor_black b")
+    == "{drawn_pens(tab).count(pen => pen.black > 7)} black seats"
+
+  tab.click("Favor white")
+  settle()
+  expect text_of(tab, "#found-favor_white b")
+    == "{drawn_pens(tab).count(pen => pen.white > 7)} white seats"
+
+  tab.click("Keep compact")
+  settle()
+  expect text_of(tab, "#found-compact b") == "{numbers_in(drawn_rails(tab)).size / 4} fence rails"
+
+  tab.click("Close races")
+  settle()
+  expect text_of(tab, "#found-close_races b")
+    == "{drawn_pens(tab).count(pen => pen.black is 7 | 8)} close races"
+}
+
+test "a plan is called the best found only once the search is over" {
+  tab = open_tab("/")
+  tab.click("Keep compact")
+  expect text_of(tab, ".caption p") == "Searching for a plan for using the least fence…"
+  settle()
+  first = text_of(tab, ".caption p")
+  expect first.starts_with("The best plan found for using the least fence, in ")
+  expect first.ends_with(" tries. A better one may exist.")
+
+  tab.click("Search longer")
+  expect text_of(tab, ".caption p").starts_with("Searching") and tab.is_disabled("Search longer")
+  settle()
+  tries =
+    [first, text_of(tab, ".caption p")].map(caption => numbers_in(caption.replace(",", ""))[0])
+  expect tries[1] > tries[0]
+}

@@ -1,0 +1,54 @@
+// The sentences that the page makes from its results.
+import ./rules/election { Election }
+import ./rules/flock { Color, Flock }
+import ./rules/goal { Goal, Outcome }
+import ./rules/lesson { Lesson }
+
+pub table goal_title(goal: Goal) -> Str {
+  :favor_black => "Favor black"
+  :favor_white => "Favor white"
+  :compact     => "Keep compact"
+  :close_races => "Close races"
+}
+
+table purpose(goal: Goal) -> Str {
+  :favor_black => "electing black sheep"
+  :favor_white => "electing white sheep"
+  :compact     => "using the least fence"
+  :close_races => "races within two votes"
+}
+
+// The search proves nothing about plans that it didn't try, so none is ever called the best.
+pub fn plan_caption(lesson: Lesson) -> Text {
+  tries = lesson.leaders.plans_tried.with_commas()
+  match lesson.reason {
+    :best_found(goal) =>
+      "The best plan found for {purpose(goal)}, in {tries} tries. A better one may exist."
+    :awaiting(goal) => "Searching for a plan for {purpose(goal)}…"
+    :held => "These fences stay put while you paint. Pick a goal to move them."
+  }
+}
+
+pub fn achievement(goal: Goal, outcome: Outcome) -> Text {
+  match goal {
+    :favor_black => outcome.election.seats(:black).with_noun("black seat", "black seats")
+    :favor_white => outcome.election.seats(:white).with_noun("white seat", "white seats")
+    :compact => "{outcome.rails} fence rails"
+    :close_races => outcome.election.close_races().with_noun("close race", "close races")
+  }
+}
+
+// The flock has an odd number of sheep, so one color always has more votes.
+pub fn verdict(flock: Flock, election: Election) -> Text {
+  majority: Color = if flock.votes(:black) > flock.votes(:white) { :black } else { :white }
+  minority = majority.other()
+  if election.seats(minority) > election.seats(majority) {
+    "{minority.title} loses the vote, and wins the council."
+  } else if election.seats(minority) == election.seats(majority) {
+    "{majority.title} wins the vote, but the council is split."
+  } else if election.seats(minority) == 0 {
+    "{majority.title} wins the vote, and every seat."
+  } else {
+    "{majority.title} wins the vote, and the council."
+  }
+}

@@ -1,0 +1,18 @@
+import ./rules/fixtures { bands, black_where }
+import ./rules/plan { DistrictCount }
+
+fn verdict_in_bands(count: DistrictCount, flock: Flock) -> Text {
+  verdict(flock, Election(flock, bands(count)))
+}
+
+test "the verdict compares the vote with the council" {
+  well_placed = black_where(sheep => sheep < 90 and sheep % 45 < 23)
+  expect verdict_in_bands(3, well_placed) == "Black loses the vote, and wins the council."
+  expect verdict_in_bands(3, well_placed.swapped()) == "White loses the vote, and wins the council."
+  expect verdict_in_bands(4, black_where(sheep => sheep < 67))
+    == "White wins the vote, but the council is split."
+  expect verdict_in_bands(3, black_where(sheep => sheep < 68))
+    == "Black wins the vote, and the council."
+  expect verdict_in_bands(3, black_where(sheep => sheep < 22))
+    == "White wins the vote, and every seat."
+}
