@@ -28,7 +28,7 @@ pub fn numbers_in(text: Str) -> List<F64> {
   spaced.words().list().filter_map(word => word.to_float())
 }
 
-pub fn drawn_rails(tab: BrowserTab) -> Text { attribute_of(tab, ".inner-fence .lower", "d") }
+pub fn drawn_rails(tab: BrowserTab) -> Text { attribute_of(tab, ".built .lower", "d") }
 
 pub fn black_sheep(tab: BrowserTab) -> List<Sheep> {
   all_sheep.filter(sheep => tab.count(css(".flock > :nth-child({sheep + 1}) .black")) == 1)

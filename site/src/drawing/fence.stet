@@ -10,6 +10,7 @@ const border_rails: List<Rail> = borders.map(((a, b)) => rail_between(a, b))
 
 // The fence round the whole pasture, which never moves.
 pub const outer_rails: List<Rail> = all_sheep.flat_map(sheep => open_sides(sheep))
+pub const outer_posts: List<Point> = posts(outer_rails)
 
 fn sides(sheep: Sheep) -> List<Rail> {
   around = corners(sheep)

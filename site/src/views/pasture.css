@@ -1,3 +1,8 @@
 .pasture { display: block; width: 100%; border-radius: 18px; background: #e6d5a8; user-select: none; }
 .sign rect { fill: var(--barn); stroke: #fff8e8; stroke-width: 1.5; }
 .sign text { fill: white; font-size: 15px; font-weight: 700; text-anchor: middle; }
+
+/* There are no districts to show while the posts are on their way. */
+.grass, .sign { transition: fill 0.6s, opacity 0.6s; }
+.walking .grass { fill: oklch(78% 0.1 138); transition: none; }
+.walking .sign { opacity: 0; transition: none; }

@@ -11,6 +11,7 @@ const sheep_scale = 0.92
 pub view Pasture() {
   <svg
     class="pasture"
+    class.walking={fences.are_walking}
     viewBox="0 0 {geometry.width} {geometry.height}"
     role="img"
     aria-label="The pasture"

@@ -1,0 +1,37 @@
+import test_tabs { css, wait }
+import ../page_reading { attribute_of, drawn_rails, open_settled, settle }
+
+with test_tabs
+
+test "the posts walk to a new plan, and then its rails go up" {
+  tab = open_settled()
+  tab.click("Keep compact")
+  wait(300ms)
+  expect tab.count(css(".walker")) > 20 and tab.count(css(".built")) == 0
+  earlier = attribute_of(tab, ".post + .walker", "transform")
+  wait(300ms)
+  expect attribute_of(tab, ".post + .walker", "transform") != earlier
+  settle()
+  expect tab.count(css(".walker")) == 0 and tab.count(css(".built")) == 1
+
+  tab.click("Keep compact")
+  expect tab.count(css(".built")) == 1
+}
+
+test "a change of mind in the middle of a walk brings the first fences back" {
+  tab = open_settled()
+  first = drawn_rails(tab)
+  tab.click("Favor white")
+  wait(500ms)
+  tab.click("Favor black")
+  settle()
+  expect drawn_rails(tab) == first
+}
+
+test "someone who asks for less motion gets the new fences at once" {
+  tab = open_settled()
+  first = drawn_rails(tab)
+  tab.set_reduced_motion(true)
+  tab.click("Keep compact")
+  expect tab.count(css(".walker")) == 0 and drawn_rails(tab) != first
+}
