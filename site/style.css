@@ -50,7 +50,11 @@ main {
 }
 
 h1 { font-size: clamp(1.7rem, 3vw, 2.5rem); line-height: 1.1; }
-h2 { font-size: 1.25rem; }
+h2 { font: 700 1.3rem/1.2 var(--font-heading); }
+h2, p { margin: 0; }
+
+button.small { border: 1px solid var(--line); background: var(--sheet); }
+button.small:hover { border-color: var(--barn); }
 
 hgroup p { font-size: 1rem; line-height: 1.35; color: var(--faint-ink); }
 

@@ -1,10 +1,29 @@
+import widgets/shortcuts
+import ./classroom
 import ./views/council { Council }
+import ./views/easel { Easel }
 import ./views/figures
 import ./views/goals { Goals, PlanCaption }
-import ./views/pasture { Pasture }
+import ./views/toolbar { Toolbar }
+
+type Edit = undo | redo
+
+const commands = [
+  shortcuts.Command { id: Edit.undo, label: "Undo", keys: "mod+z" },
+  shortcuts.Command { id: Edit.redo, label: "Redo", keys: "mod+shift+z" },
+]
+
+var listener = shortcuts.Listener()
+
+fn press(event: KeyEvent) {
+  match @listener.press(event, commands) else return {
+    :undo => classroom.undo_painting()
+    :redo => classroom.redo_painting()
+  }
+}
 
 view Page() {
-  <main class="light">
+  <main class="light" on.keydown={press(event)}>
     <figures.Definitions/>
     <div class="field">
       <hgroup>
@@ -16,7 +35,8 @@ view Page() {
       </hgroup>
       <Goals/>
       <PlanCaption/>
-      <Pasture/>
+      <Easel/>
+      <Toolbar/>
     </div>
     <div class="results">
       <Council/>

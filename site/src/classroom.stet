@@ -1,23 +1,77 @@
 // The page's state. The rules for changing it are in rules/lesson.stet.
+import extra/undo { History }
+import ./drawing/geometry { Point }
+import ./rules/field { Sheep }
+import ./rules/flock { Color, Flock }
 import ./rules/goal { Goal }
 import ./rules/lesson { Lesson }
 import ./rules/patterns { Pattern }
 
+// A stroke gives every sheep that it crosses the color that it gave the first.
+type Stroke { pointer: Int, color: Color, tip: Point }
+
 pub var lesson = Lesson(Pattern.two_huddles.flock(1), 9, :favor_black)
+pub var history = History<Flock>.new()
+var stroke: Stroke? = none
 
 // The lesson changes with every slice of the search, and these spare the views most of that.
 pub live flock = @lesson.flock()
 pub live plan = @lesson.plan
 pub live election = @lesson.election()
 
-pub fn follow(goal: Goal) { @lesson.follow(goal) }
-pub fn search_longer() { @lesson.search_longer() }
-
+// The search waits for a stroke to end, so that fences never move under the brush.
 task search {
-  run while @lesson.is_searching()
+  run while @lesson.is_searching() and @stroke is none
 
   loop {
     _ = await Window.next_frame()
     @lesson.work()
   }
+}
+
+pub fn follow(goal: Goal) { @lesson.follow(goal) }
+pub fn search_longer() { @lesson.search_longer() }
+
+fn change_flock(next: Flock) {
+  end_stroke()
+  if next == @flock { return }
+  @history.record(@flock)
+  @lesson.repaint(next)
+}
+
+pub fn flip(sheep: Sheep) {
+  var painted = copy @flock
+  painted.paint(sheep, @flock.colors[sheep].other())
+  change_flock(painted)
+}
+
+// Only a stroke's first sheep goes in the history, so Undo takes back the whole stroke.
+pub fn begin_stroke(pointer: Int, tip: Point) {
+  sheep = geometry.sheep_at(tip) else return
+  flip(sheep)
+  @stroke = Stroke { pointer, color: @flock.colors[sheep], tip }
+}
+
+pub fn extend_stroke(pointer: Int, tip: Point) {
+  current = @stroke else return
+  if current.pointer != pointer { return }
+
+  var painted = copy @flock
+  for sheep in geometry.sheep_along(current.tip, tip) { painted.paint(sheep, current.color) }
+  @lesson.repaint(painted)
+  @stroke = Stroke { ..current, tip }
+}
+
+pub fn end_stroke() { @stroke = none }
+
+pub fn undo_painting() {
+  end_stroke()
+  var restored = copy @flock
+  if @history.undo(edit restored) { @lesson.repaint(restored) }
+}
+
+pub fn redo_painting() {
+  end_stroke()
+  var restored = copy @flock
+  if @history.redo(edit restored) { @lesson.repaint(restored) }
 }

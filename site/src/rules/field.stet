@@ -36,3 +36,10 @@ fn find_neighbors(sheep: Sheep) -> List<Sheep> {
 pub fn distance_squared(a: Sheep, b: Sheep) -> Int {
   (column_of(a) - column_of(b)).pow(2) + 3 * (row_of(a) - row_of(b)).pow(2)
 }
+
+// The sheep that's this many places along and rows down, stopping at the field's edge.
+pub fn step_from(sheep: Sheep, along: Int, down: Int) -> Sheep {
+  row = (row_of(sheep) + down).clamp(0, row_count - 1)
+  in_row = all_sheep.filter(other => row_of(other) == row)
+  in_row[(column_of(sheep) / 2 + along).clamp(0, in_row.size - 1)]
+}

@@ -9,3 +9,9 @@ test "the rows don't wrap round" {
 }
 
 expect row_of(flock_size - 1) == row_count - 1
+
+test "a step stops at the field's edge" {
+  expect step_from(0, -1, -1) == 0 and step_from(134, 1, 1) == 134
+  expect step_from(13, 1, 0) == 13 and step_from(13, 0, 1) == 26
+  expect step_from(step_from(5, 0, 1), 0, 1) == 32
+}

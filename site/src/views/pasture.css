@@ -6,3 +6,8 @@
 .grass, .sign { transition: fill 0.6s, opacity 0.6s; }
 .walking .grass { fill: oklch(78% 0.1 138); transition: none; }
 .walking .sign { opacity: 0; transition: none; }
+
+/* A sheep is drawn afresh when it's painted, and so it hops. */
+.sheep { animation: hop 0.3s ease-out; }
+
+@keyframes hop { 40% { translate: 0 -10px; } }

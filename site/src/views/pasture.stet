@@ -8,13 +8,12 @@ import ./fences { Fences }
 
 const sheep_scale = 0.92
 
-pub view Pasture() {
+pub view Pasture(children: view()) {
   <svg
     class="pasture"
     class.walking={fences.are_walking}
     viewBox="0 0 {geometry.width} {geometry.height}"
-    role="img"
-    aria-label="The pasture"
+    aria-hidden="true"
   >
     for district, race in classroom.election.races key district {
       <path
@@ -30,6 +29,7 @@ pub view Pasture() {
     </g>
     <Fences/>
     for district in 0..classroom.plan.district_count { <Sign district={district}/> }
+    children()
   </svg>
 }
 
@@ -41,7 +41,7 @@ view GrazingSheep(sheep: Sheep, color: Color) {
   live tilt = sheep * 5 % 13 - 6
 
   <g transform="translate({@place.x} {@place.y - 3.0}) rotate({@tilt}) scale({@facing * sheep_scale} {sheep_scale})">
-    <use class="sheep {color.name}" href="#sheep"/>
+    <use key={color} class="sheep {color.name}" href="#sheep"/>
   </g>
 }
 

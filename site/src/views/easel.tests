@@ -1,0 +1,85 @@
+import test_tabs { BrowserTab, css, wait }
+import ../page_reading { black_sheep, drawn_rails, open_settled, settle, text_of }
+
+with test_tabs
+
+fn on_screen(tab: BrowserTab, sheep: Sheep) -> Point {
+  geometry.center(sheep) * (tab.bounding_box(css(".easel")).width / geometry.width)
+}
+
+fn point_at(tab: BrowserTab, sheep: Sheep) {
+  place = on_screen(tab, sheep)
+  tab.point_at(css(".easel"), place.x, place.y)
+}
+
+// Sheep 9 to 13, at the top right, start out white.
+fn begin_stroke(tab: BrowserTab) {
+  point_at(tab, 13)
+  tab.pointer_down()
+}
+
+test "a quick drag paints every sheep that it crosses one color, and is undone in one step" {
+  tab = open_settled()
+  before = black_sheep(tab)
+  begin_stroke(tab)
+  point_at(tab, 0)
+  tab.pointer_up()
+  point_at(tab, 26)
+  after = field.all_sheep.filter(sheep => sheep <= 13 or before.has(sheep))
+  expect black_sheep(tab) == after
+
+  tab.click("Undo")
+  expect black_sheep(tab) == before and tab.is_disabled("Undo")
+  tab.click("Redo")
+  expect black_sheep(tab) == after and tab.is_disabled("Redo")
+}
+
+test "the fences wait for the brush to lift, but are no longer called the best found" {
+  tab = open_settled()
+  fences = drawn_rails(tab)
+  begin_stroke(tab)
+  point_at(tab, 0)
+  settle()
+  expect drawn_rails(tab) == fences and text_of(tab, ".caption p").starts_with("Searching")
+  tab.pointer_up()
+  settle()
+  expect drawn_rails(tab) != fences
+    and text_of(tab, ".caption p").starts_with("The best plan found")
+}
+
+test "Undo in the middle of a stroke ends it" {
+  tab = open_settled()
+  begin_stroke(tab)
+  expect text_of(tab, ".votes b") == "61 | 74"
+  tab.press("ctrl+z")
+  point_at(tab, 9)
+  expect text_of(tab, ".votes b") == "60 | 75"
+}
+
+test "a press outside the fence paints nothing" {
+  tab = open_settled()
+  tab.point_at(css(".easel"), 10.0, 10.0)
+  tab.pointer_down()
+  tab.pointer_up()
+  expect text_of(tab, ".votes b") == "60 | 75" and tab.is_disabled("Undo")
+}
+
+test "two fingers don't paint a line between them" {
+  tab = open_settled()
+  (left, right) = (on_screen(tab, 9), on_screen(tab, 13))
+  tab.finger_down(css(".easel"), left.x, left.y)
+  tab.finger_down(css(".easel"), right.x, right.y, finger: 2)
+  tab.finger_move(css(".easel"), left.x + 2.0, left.y)
+  expect text_of(tab, ".votes b") == "62 | 73"
+}
+
+test "the keyboard paints too" {
+  tab = open_settled()
+  expect not black_sheep(tab).has(26)
+  tab.focus(css(".easel"))
+  for _ in 0..13 { tab.press("right") }
+  tab.press("down")
+  tab.press("space")
+  expect black_sheep(tab).has(26) and text_of(tab, ".votes b") == "61 | 74"
+  expect text_of(tab, ".easel p").starts_with("Row 2, sheep 13: black")
+}
