@@ -6,6 +6,7 @@ import ./rules/flock { Color, Flock }
 import ./rules/goal { Goal }
 import ./rules/lesson { Lesson }
 import ./rules/patterns { Pattern }
+import ./rules/plan { DistrictCount }
 
 // A stroke gives every sheep that it crosses the color that it gave the first.
 type Stroke { pointer: Int, color: Color, tip: Point }
@@ -30,6 +31,8 @@ task search {
 }
 
 pub fn follow(goal: Goal) { @lesson.follow(goal) }
+pub fn hold_fences() { @lesson.hold() }
+pub fn divide_into(count: DistrictCount) { @lesson.divide_into(count) }
 pub fn search_longer() { @lesson.search_longer() }
 
 fn change_flock(next: Flock) {
@@ -38,6 +41,10 @@ fn change_flock(next: Flock) {
   @history.record(@flock)
   @lesson.repaint(next)
 }
+
+pub fn use_pattern(pattern: Pattern) { change_flock(pattern.flock(Random.below(1_000_000))) }
+pub fn swap_colors() { change_flock(@flock.swapped()) }
+pub fn wash_white() { change_flock(Flock(_ => :white)) }
 
 pub fn flip(sheep: Sheep) {
   var painted = copy @flock

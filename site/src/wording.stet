@@ -1,8 +1,10 @@
 // The sentences that the page makes from its results.
 import ./rules/election { Election }
+import ./rules/field { flock_size }
 import ./rules/flock { Color, Flock }
 import ./rules/goal { Goal, Outcome }
 import ./rules/lesson { Lesson }
+import ./rules/plan { DistrictCount }
 
 pub table goal_title(goal: Goal) -> Str {
   :favor_black => "Favor black"
@@ -36,6 +38,12 @@ pub fn achievement(goal: Goal, outcome: Outcome) -> Text {
     :compact => "{outcome.rails} fence rails"
     :close_races => outcome.election.close_races().with_noun("close race", "close races")
   }
+}
+
+pub fn district_sizes(count: DistrictCount) -> Text {
+  smallest = flock_size / count
+  "{count} districts of {smallest}"
+    + if flock_size % count == 0 { "" } else { " or {smallest + 1}" }
 }
 
 // The flock has an odd number of sheep, so one color always has more votes.

@@ -1,5 +1,4 @@
 import ./rules/fixtures { bands, black_where }
-import ./rules/plan { DistrictCount }
 
 fn verdict_in_bands(count: DistrictCount, flock: Flock) -> Text {
   verdict(flock, Election(flock, bands(count)))

@@ -59,6 +59,13 @@ pub view PlanCaption() {
     <button class="small" aria-disabled={@is_searching} on.click={classroom.search_longer()}>
       <Icon name={icons.search}/>"Search longer"
     </button>
+    <button
+      class="small"
+      aria-disabled={classroom.lesson.goal() is none}
+      on.click={classroom.hold_fences()}
+    >
+      <Icon name={icons.pin}/>"Hold fences"
+    </button>
     if @is_searching {
       <progress aria-label="Searching" value={classroom.lesson.progress()}></progress>
     }

@@ -1,5 +1,8 @@
 import icons { Icon }
 import ../classroom
+import ../rules/patterns { Pattern }
+import ../rules/plan { max_districts, min_districts }
+import ../wording
 
 pub view Toolbar() {
   <div class="toolbar">
@@ -22,4 +25,26 @@ pub view Toolbar() {
       <Icon name={icons.redo_2}/>"Redo"
     </button>
   </div>
+  <div class="toolbar">
+    for pattern in Pattern.all {
+      <button class="small" on.click={classroom.use_pattern(pattern)}>{pattern.title}</button>
+    }
+    <button class="small" on.click={classroom.swap_colors()}>"Swap colors"</button>
+    <button class="small" on.click={classroom.wash_white()}>"All white"</button>
+    <DistrictSlider/>
+  </div>
+}
+
+view DistrictSlider() {
+  <label>
+    <span class="district-sizes">{wording.district_sizes(classroom.plan.district_count)}</span>
+    <input
+      type="range"
+      aria-label="Districts"
+      min={min_districts}
+      max={max_districts}
+      value={classroom.plan.district_count}
+      on.input={classroom.divide_into(value)}
+    />
+  </label>
 }

@@ -1,0 +1,50 @@
+import test_tabs { css, open_tab, wait }
+import ../page_reading { black_sheep, drawn_pens, drawn_rails, open_settled, settle, text_of }
+
+with test_tabs
+
+test "the slider refences the same flock, even in the middle of a search" {
+  tab = open_tab("/")
+  ballots = black_sheep(tab)
+  tab.type("Districts", "11")
+  wait(300ms)
+  tab.type("Districts", "7")
+  settle()
+  expect text_of(tab, ".district-sizes") == "7 districts of 19 or 20"
+  expect drawn_pens(tab).map(pen => pen.members.size).sorted() == [19, 19, 19, 19, 19, 20, 20]
+  expect tab.count(css(".councilor")) == 7 and black_sheep(tab) == ballots
+}
+
+test "held fences count a new flock's votes, until a goal is picked" {
+  tab = open_settled()
+  fences = drawn_rails(tab)
+  tab.click("Hold fences")
+  tab.click("Swap colors")
+  settle()
+  expect drawn_rails(tab) == fences and tab.count(css(".goal[aria-pressed=true]")) == 0
+  expect text_of(tab, ".council b") == "75 | 60 | 2 | 7"
+  expect text_of(tab, ".council h2") == "White loses the vote, and wins the council."
+  expect text_of(tab, ".caption p").starts_with("These fences stay put")
+
+  tab.click("Favor black")
+  settle()
+  expect drawn_rails(tab) != fences
+}
+
+test "a flock of one color takes every seat, and washing it twice is one step to undo" {
+  tab = open_tab("/")
+  tab.click("All white")
+  tab.click("All white")
+  settle()
+  expect text_of(tab, ".council b") == "0 | 135 | 0 | 9"
+  tab.click("Undo")
+  expect text_of(tab, ".votes b") == "60 | 75" and tab.is_disabled("Undo")
+}
+
+test "a ready-made flock replaces the painted one" {
+  tab = open_tab("/")
+  tab.click("All white")
+  tab.click("Two sides")
+  black = black_sheep(tab)
+  expect black.size == 60 and black.has(108) and not black.has(121)
+}
