@@ -23,7 +23,7 @@ html, body, main { background: var(--paper); color: var(--ink); }
   --eyes: #fff;
   --legs: #17151a;
   --grass-lightness: 64%;
-  --grass-hue: 155;
+  --grass-hue: 152;
 }
 
 .white {
@@ -33,11 +33,11 @@ html, body, main { background: var(--paper); color: var(--ink); }
   --eyes: #2b2722;
   --legs: #867059;
   --grass-lightness: 89%;
-  --grass-hue: 122;
+  --grass-hue: 114;
 }
 
 /* Dark grass is a black win and pale grass a white one. The hue only tells districts apart. */
-.grass { fill: oklch(var(--grass-lightness) 0.1 calc(var(--grass-hue) + var(--hue-shift, 0))); }
+.grass { fill: oklch(var(--grass-lightness) 0.09 calc(var(--grass-hue) + var(--hue-shift, 0))); }
 
 main {
   display: grid;

@@ -4,6 +4,7 @@ import ./views/council { Council }
 import ./views/easel { Easel }
 import ./views/figures
 import ./views/goals { Goals, PlanCaption }
+import ./views/lineup { Lineup }
 import ./views/toolbar { Toolbar }
 
 type Edit = undo | redo
@@ -40,6 +41,7 @@ view Page() {
     </div>
     <div class="results">
       <Council/>
+      <Lineup/>
     </div>
   </main>
 }

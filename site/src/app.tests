@@ -7,6 +7,6 @@ test "the page opens on a fenced flock" {
   tab = open_settled()
   expect tab.count(css(".pasture .sheep.black")) == 60
   expect tab.count(css(".pasture .sheep.white")) == 75
-  expect tab.texts(css(".sign")).join("") == "ABCDEFGHI"
+  expect tab.texts(css(".pasture .sign")).join("") == "ABCDEFGHI"
   expect tab.count(css(".pasture .grass.black")) == 7
 }

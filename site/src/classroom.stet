@@ -5,8 +5,9 @@ import ./rules/field { Sheep }
 import ./rules/flock { Color, Flock }
 import ./rules/goal { Goal }
 import ./rules/lesson { Lesson }
+import ./rules/lining_up { line_up }
 import ./rules/patterns { Pattern }
-import ./rules/plan { DistrictCount }
+import ./rules/plan { District, DistrictCount }
 
 // A stroke gives every sheep that it crosses the color that it gave the first.
 type Stroke { pointer: Int, color: Color, tip: Point }
@@ -14,11 +15,20 @@ type Stroke { pointer: Int, color: Color, tip: Point }
 pub var lesson = Lesson(Pattern.two_huddles.flock(1), 9, :favor_black)
 pub var history = History<Flock>.new()
 var stroke: Stroke? = none
+var pointed_line: Int? = none
 
 // The lesson changes with every slice of the search, and these spare the views most of that.
 pub live flock = @lesson.flock()
 pub live plan = @lesson.plan
 pub live election = @lesson.election()
+
+pub live lines = line_up(@flock, @plan)
+
+pub live pointed_district: District? = if @pointed_line is some(row) {
+  @lines.get(row)?.district
+} else {
+  none
+}
 
 // The search waits for a stroke to end, so that fences never move under the brush.
 task search {
@@ -29,6 +39,8 @@ task search {
     @lesson.work()
   }
 }
+
+pub fn point_at_line(row: Int?) { @pointed_line = row }
 
 pub fn follow(goal: Goal) { @lesson.follow(goal) }
 pub fn hold_fences() { @lesson.hold() }

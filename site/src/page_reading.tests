@@ -4,10 +4,17 @@ import ./drawing/geometry { Point, center }
 import ./rules/field { Sheep, all_sheep, neighbors }
 
 // Long enough for a search to end, and for the posts to walk to its answer.
-pub fn settle() { wait(5s) }
+pub fn settle() { wait(8s) }
+
+// The tests that run in Chromium spend most of their time painting, so this halves the frames.
+pub fn open_page() -> BrowserTab {
+  tab = open_tab("/")
+  tab.set_frame_rate(30)
+  tab
+}
 
 pub fn open_settled() -> BrowserTab {
-  tab = open_tab("/")
+  tab = open_page()
   settle()
   tab
 }

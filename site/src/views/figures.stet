@@ -1,4 +1,6 @@
 // The drawings that several pictures share. Their colors come from the class "black" or "white".
+import ../drawing/geometry { Point }
+import ../rules/plan { District, letter }
 
 const fleece = "M-15 8a7 7 0 0 1-5-11a7.5 7.5 0 0 1 9-8a8 8 0 0 1 13-1a7.5 7.5 0 0 1 11 7"
   + "a7 7 0 0 1-3 13a8 8 0 0 1-12 2a8.5 8.5 0 0 1-13-2Z"
@@ -21,4 +23,11 @@ pub view Definitions() {
       </g>
     </defs>
   </svg>
+}
+
+pub view Sign(district: District, place: Point) {
+  <g class="sign" transform="translate({place.x} {place.y})">
+    <rect x="-11" y="-11" width="22" height="21" rx="5"/>
+    <text y="5">{letter(district)}</text>
+  </g>
 }

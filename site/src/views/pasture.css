@@ -1,11 +1,10 @@
 .pasture { display: block; width: 100%; border-radius: 18px; background: #e6d5a8; user-select: none; }
-.sign rect { fill: var(--barn); stroke: #fff8e8; stroke-width: 1.5; }
-.sign text { fill: white; font-size: 15px; font-weight: 700; text-anchor: middle; }
+.mist { fill: var(--paper); opacity: 0.7; }
 
 /* There are no districts to show while the posts are on their way. */
-.grass, .sign { transition: fill 0.6s, opacity 0.6s; }
+.grass, .signs { transition: fill 0.6s, opacity 0.6s; }
 .walking .grass { fill: oklch(78% 0.1 138); transition: none; }
-.walking .sign { opacity: 0; transition: none; }
+.walking .signs { opacity: 0; transition: none; }
 
 /* A sheep is drawn afresh when it's painted, and so it hops. */
 .sheep { animation: hop 0.3s ease-out; }

@@ -3,8 +3,9 @@ import ../drawing/fence
 import ../drawing/geometry
 import ../rules/field { Sheep }
 import ../rules/flock { Color }
-import ../rules/plan { District, letter }
+import ../rules/plan { District }
 import ./fences { Fences }
+import ./figures { Sign }
 
 const sheep_scale = 0.92
 
@@ -28,7 +29,12 @@ pub view Pasture(children: view()) {
       }
     </g>
     <Fences/>
-    for district in 0..classroom.plan.district_count { <Sign district={district}/> }
+    <g class="signs" transform="translate(0 -22)">
+      for district in 0..classroom.plan.district_count {
+        <Sign district={district} place={fence.sign_place(classroom.plan, district)}/>
+      }
+    </g>
+    if classroom.pointed_district is some(district) { <Mist district={district}/> }
     children()
   </svg>
 }
@@ -45,11 +51,9 @@ view GrazingSheep(sheep: Sheep, color: Color) {
   </g>
 }
 
-view Sign(district: District) {
-  live place = fence.sign_place(classroom.plan, district)
+// Fades every district but this one.
+view Mist(district: District) {
+  others = field.all_sheep.filter(sheep => classroom.plan.homes[sheep] != district)
 
-  <g class="sign" transform="translate({@place.x} {@place.y - 22.0})">
-    <rect x="-11" y="-11" width="22" height="21" rx="5"/>
-    <text y="5">{letter(district)}</text>
-  </g>
+  <path class="mist" d={geometry.patches_path(others)}/>
 }

@@ -1,0 +1,30 @@
+.needed { --fate: #a9cf94; }
+.surplus { --fate: #f7c331; }
+.losing { --fate: #e7b3ad; }
+
+.lineup > svg { width: 100%; }
+.stretch { fill: var(--fate); stroke: var(--sheet); stroke-width: 1.5; }
+.ground { fill: transparent; }
+.lane:hover .ground { fill: var(--line); }
+.count { fill: var(--faint-ink); font-size: 13px; text-anchor: middle; }
+.winner { fill: var(--ink); font-size: 16px; font-weight: 700; }
+.halfway { stroke: var(--ink); stroke-dasharray: 2 3; }
+.halfway, .voters { pointer-events: none; }
+.bell { fill: #ffd23c; stroke: #5d3a1c; }
+
+/* The two sides face each other. */
+.black { scale: 0.54; }
+.white { scale: -0.54 0.54; }
+
+/* The sheep set off as the posts arrive, and the lanes are marked once the fences are up. */
+.voters > g { transition: translate 0.3s; }
+.waiting .voters > g { transition: translate 0.9s ease-in-out calc(1.1s + var(--dawdle)); }
+.lane { transition: opacity 0.6s 0.5s; }
+.waiting .lane { opacity: 0; transition: none; }
+
+.fates { display: grid; grid-template-columns: repeat(3, 1fr); gap: 6px; margin: 0; line-height: 1.3; }
+.fates div { padding-inline-start: 6px; border-inline-start: 10px solid var(--fate); }
+dt, dd { margin: 0; font-size: 0.8rem; font-weight: 400; }
+dt, .tie { color: var(--faint-ink); }
+b { color: var(--ink); }
+.tie { font-size: 0.8rem; }
