@@ -1,33 +1,52 @@
 // What the class has in front of it: a flock, the fences that stand, and the search for others.
 import ./election { Election }
 import ./flock { Flock }
-import ./goal { Goal }
+import ./goal { Goal, Outcome }
 import ./leaders { Leaders }
 import ./plan { DistrictCount, Plan }
-import ./redraw
+import ./sample { Sample }
 import ./search { Search }
 
 // The search runs in slices that are short enough to fit between two frames.
 const steps_per_slice = 50
+const samples_per_slice = 5
 
 // Why the standing fences are there, which is all that the page may say about them.
-pub type Reason = best_found(Goal) | awaiting(Goal) | held
+pub type Reason = best_found(Goal) | awaiting(Goal) | sampled(position: Int) | held
+
+fn Reason.while_searching(self) -> Reason {
+  if self is :best_found(goal) { :awaiting(goal) } else { self }
+}
 
 pub type Lesson {
   pub readonly leaders: Leaders,
   pub readonly plan: Plan,
   pub readonly reason: Reason,
+  pub readonly sample: Sample,
   search: Search?,
 }
   // Fences are called the best found only while they lead for that goal, on today's flock.
   claim if @reason is :best_found(goal) { @plan == @leaders.best(goal).plan and @search is none }
+  claim if @reason is :sampled(position) { @sample.plans.get(position) == @plan }
+  claim @search is not none or @sample.is_full()
+  // Nobody can pull a plan from the heap that beats the best found.
+  claim every plan in @sample.plans { is_no_better(plan, @leaders) }
 
-pub fn Lesson.new(flock: Flock, district_count: DistrictCount, goal: Goal) -> Lesson {
+spec fn is_no_better(plan: Plan, leaders: Leaders) -> Bool {
+  every goal: Goal {
+    not goal.prefers(Outcome(leaders.flock, plan), leaders.best(goal))
+  }
+}
+
+// A sampled plan stands until the search has found one for the goal.
+pub fn Lesson.new(flock: Flock, district_count: DistrictCount, goal: Goal?) -> Lesson {
   claim result.flock() == flock
 
-  plan = redraw.furrows(district_count)
+  sample = Sample(district_count)
+  plan = copy sample.plans[0]
   leaders = Leaders(flock, plan)
-  Lesson { search: Search(leaders), leaders, plan, reason: :awaiting(goal) }
+  reason: Reason = if goal is some(wanted) { :awaiting(wanted) } else { :sampled(0) }
+  Lesson { search: Search(leaders), leaders, plan, sample, reason }
 }
 
 pub fn Lesson.flock(self) -> read Flock { @leaders.flock }
@@ -39,7 +58,7 @@ pub fn Lesson.progress(self) -> F64 { @search?.progress() else 1.0 }
 pub fn Lesson.goal(self) -> Goal? {
   match @reason {
     :best_found(goal) | :awaiting(goal) => goal
-    :held => none
+    :sampled(_) | :held => none
   }
 }
 
@@ -62,43 +81,64 @@ pub fn Lesson.hold(edit self) {
   @reason = :held
 }
 
-// The old leaders are judged again on the new votes, and the search goes on from the best of them.
+pub fn Lesson.show_sampled(edit self, position: Int) {
+  claim @flock() == old @flock()
+
+  @plan = @sample.plans[position]
+  @reason = :sampled(position)
+}
+
+// The sample and the old leaders are judged again on the new votes, and the search goes on from the
+// best of them.
 pub fn Lesson.repaint(edit self, flock: Flock) {
   claim @flock() == flock and @plan == old @plan
 
   if flock == @flock() { return }
   var leaders = Leaders(flock, @plan)
   for goal in Goal.all { leaders.consider(@leaders.best(goal).plan) }
-  @search_from(leaders)
+  for done, plan in @sample.plans {
+    invariant leaders.flock == flock
+    invariant every judged in @sample.plans[..done] { is_no_better(judged, leaders) }
+
+    leaders.consider(plan)
+  }
+
+  @leaders = leaders
+  @search = Search(@leaders)
+  @reason = @reason.while_searching()
 }
 
 pub fn Lesson.divide_into(edit self, district_count: DistrictCount) {
   claim @flock() == old @flock()
 
   if district_count == @plan.district_count { return }
-  plan = redraw.furrows(district_count)
-  @search_from(Leaders(@flock(), plan))
-  @plan = plan
+  self = Lesson(@flock(), district_count, @goal())
 }
 
 pub fn Lesson.search_longer(edit self) {
   claim @leaders == old @leaders
 
-  if not @is_searching() { @search_from(copy @leaders) }
+  if @is_searching() { return }
+  @search = Search(@leaders)
+  @reason = @reason.while_searching()
 }
 
-fn Lesson.search_from(edit self, take leaders: Leaders) {
-  if @reason is :best_found(goal) { @reason = :awaiting(goal) }
-  @search = Search(leaders)
-  @leaders = leaders
-}
-
-// Does the next slice of the search, if there is one.
+// Does the next slice of work, which is to fill the sample and then to search.
 pub fn Lesson.work(edit self) {
   claim @flock() == old @flock()
   claim if old @goal() is none { @plan == old @plan }
 
+  if not @sample.is_full() {
+    for _ in 0..samples_per_slice { @sample_one() }
+    return
+  }
+
   var search = @search.take() else return
   search.advance(edit @leaders, steps_per_slice)
-  if not search.is_finished() { @search = search } else if @goal() is some(goal) { @follow(goal) }
+  if not search.is_finished() { @search = search }
+  if @goal() is some(goal) { @follow(goal) }
+}
+
+fn Lesson.sample_one(edit self) {
+  if not @sample.is_full() { @leaders.consider(@sample.grow()) }
 }

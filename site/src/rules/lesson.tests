@@ -53,3 +53,14 @@ test "a change of districts in the middle of a search leaves no plan of the old 
   finish(edit lesson)
   expect Goal.all.all(goal => lesson.leaders.best(goal).plan.district_count == 7)
 }
+
+test "a sampled plan stays up when the search ends, until the districts change" {
+  var lesson = started()
+  lesson.work()
+  lesson.show_sampled(3)
+  finish(edit lesson)
+  expect lesson.reason == :sampled(3) and lesson.plan == lesson.sample.plans[3]
+
+  lesson.divide_into(4)
+  expect lesson.reason == :sampled(0) and lesson.plan.district_count == 4
+}

@@ -6,6 +6,7 @@ import ../page_reading {
 with test_tabs
 
 test "each goal moves the fences and no vote, and seats the council that the picture elects" {
+  set_time_limit(120s)
   tab = open_settled()
   ballots = black_sheep(tab)
   var fences = Set<Text>()

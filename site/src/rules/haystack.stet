@@ -1,0 +1,22 @@
+// A sample's plans, piled up by how many seats black would win under them.
+import ./election { Election }
+import ./flock { Flock }
+import ./sample { Sample }
+
+// There's a pile for each number of black seats from 0 up, which holds positions in the sample.
+pub data Haystack { piles: List<List<Int>> }
+
+pub fn Haystack.new(flock: Flock, sample: Sample) -> Haystack {
+  var piles = List.filled(sample.plans[0].district_count + 1, List<Int>())
+  for position, plan in sample.plans { piles[Election(flock, plan).seats(:black)].push(position) }
+  Haystack { piles }
+}
+
+pub fn Haystack.size(self) -> Int { @piles.sum(pile => pile.size) }
+pub fn Haystack.with_fewer(self, seats: Int) -> Int { @piles[..seats].sum(pile => pile.size) }
+pub fn Haystack.with_more(self, seats: Int) -> Int { @piles[seats + 1..].sum(pile => pile.size) }
+
+// Goes round a pile's plans in turn. Returns none if it's empty.
+pub fn Haystack.next_in_pile(self, seats: Int, after: Int) -> Int? {
+  @piles[seats].first_where(position => position > after) else try @piles[seats].first()
+}
