@@ -4,6 +4,7 @@ import ./views/council { Council }
 import ./views/easel { Easel }
 import ./views/figures
 import ./views/goals { Goals, PlanCaption }
+import ./views/heap { HeapOfPlans }
 import ./views/lineup { Lineup }
 import ./views/toolbar { Toolbar }
 
@@ -42,6 +43,7 @@ view Page() {
     <div class="results">
       <Council/>
       <Lineup/>
+      <HeapOfPlans/>
     </div>
   </main>
 }

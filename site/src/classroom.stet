@@ -4,6 +4,7 @@ import ./drawing/geometry { Point }
 import ./rules/field { Sheep }
 import ./rules/flock { Color, Flock }
 import ./rules/goal { Goal }
+import ./rules/haystack { Haystack }
 import ./rules/lesson { Lesson }
 import ./rules/lining_up { line_up }
 import ./rules/patterns { Pattern }
@@ -21,7 +22,9 @@ var pointed_line: Int? = none
 pub live flock = @lesson.flock()
 pub live plan = @lesson.plan
 pub live election = @lesson.election()
+live sample = @lesson.sample
 
+pub live haystack = Haystack(@flock, @sample)
 pub live lines = line_up(@flock, @plan)
 
 pub live pointed_district: District? = if @pointed_line is some(row) {
@@ -46,6 +49,11 @@ pub fn follow(goal: Goal) { @lesson.follow(goal) }
 pub fn hold_fences() { @lesson.hold() }
 pub fn divide_into(count: DistrictCount) { @lesson.divide_into(count) }
 pub fn search_longer() { @lesson.search_longer() }
+
+pub fn pull_from_pile(seats: Int) {
+  latest = if @lesson.reason is :sampled(position) { position } else { -1 }
+  if @haystack.next_in_pile(seats, latest) is some(next) { @lesson.show_sampled(next) }
+}
 
 fn change_flock(next: Flock) {
   end_stroke()

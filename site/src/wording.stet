@@ -3,6 +3,7 @@ import ./rules/election { Election }
 import ./rules/field { flock_size }
 import ./rules/flock { Color, Flock }
 import ./rules/goal { Goal, Outcome }
+import ./rules/haystack { Haystack }
 import ./rules/lesson { Lesson }
 import ./rules/plan { DistrictCount }
 
@@ -60,4 +61,16 @@ pub fn verdict(flock: Flock, election: Election) -> Text {
   } else {
     "{majority.title} wins the vote, and the council."
   }
+}
+
+pub fn place_in_heap(haystack: Haystack, black_seats: Int) -> Text {
+  same = how_many(haystack.piles[black_seats].size)
+  fewer = how_many(haystack.with_fewer(black_seats))
+  more = how_many(haystack.with_more(black_seats))
+  "Black gets {black_seats.with_noun("seat", "seats")} in {same} of these {haystack.size()} plans, "
+    + "fewer in {fewer} and more in {more}."
+}
+
+fn how_many(count: Int) -> Text {
+  if count == 0 { "none" } else { "{count}" }
 }

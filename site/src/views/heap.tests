@@ -1,0 +1,56 @@
+import test_tabs { css }
+import ../page_reading {
+  black_sheep, drawn_pens, drawn_rails, open_page, open_settled, settle, text_of,
+}
+import ../rules/sample { Sample }
+
+with test_tabs
+
+fn pile(seats: Int) -> Text { ".pile:nth-child({seats + 1})" }
+
+test "each pile has a bale for each sampled plan with that result" {
+  tab = open_page()
+  tab.click("Keep compact")
+  settle()
+
+  black = black_sheep(tab)
+  var sample = Sample(9), sizes = List.filled(10, 0)
+  while not sample.is_full() { _ = sample.grow() }
+  for plan in sample.plans {
+    votes = List.filled_by(9, district => black.count(sheep => plan.homes[sheep] == district))
+    sizes[votes.count(count => count >= 8)] += 1
+  }
+
+  expect List.filled_by(10, seats => Int(tab.count(css("{pile(seats)} .bale")))) == sizes
+  expect tab.texts(css(".pile:enabled .size"))
+    == sizes.filter(size => size > 0).map(size => "{size}")
+
+  wins = drawn_pens(tab).count(pen => pen.is_black_win)
+  expect text_of(tab, ".pile[aria-current] b") == "{wins}"
+  expect text_of(tab, ".place")
+    == "Black gets {wins} seats in {sizes[wins]} of these 200 plans, "
+      + "fewer in {sizes[..wins].sum()} and more in {sizes[wins + 1..].sum()}."
+}
+
+test "each click on a pile puts up another of its plans, which isn't called the best" {
+  tab = open_settled()
+  var fences = Set<Text>()
+  for _ in 0..2 {
+    tab.click(css(pile(4)))
+    settle()
+    fences.add(drawn_rails(tab))
+    expect drawn_pens(tab).count(pen => pen.is_black_win) == 4
+    expect text_of(tab, ".caption p")
+      .ends_with("from the heap, drawn without looking at any votes.")
+  }
+
+  expect fences.size == 2 and tab.count(css(".goal[aria-pressed=true]")) == 0
+}
+
+test "the heap is counted again as soon as the flock changes" {
+  tab = open_settled()
+  tab.click("All white")
+  expect tab.count(css("{pile(0)} .bale")) == 200 and tab.is_disabled("4 black seats: 0 plans")
+  expect text_of(tab, ".place")
+    == "Black gets 0 seats in 200 of these 200 plans, fewer in none and more in none."
+}
