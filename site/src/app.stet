@@ -2,10 +2,12 @@ import widgets/shortcuts
 import ./classroom
 import ./views/council { Council }
 import ./views/easel { Easel }
+import ./views/exercises { Exercises }
 import ./views/figures
 import ./views/goals { Goals, PlanCaption }
 import ./views/heap { HeapOfPlans }
 import ./views/lineup { Lineup }
+import ./views/returns { Returns }
 import ./views/toolbar { Toolbar }
 
 type Edit = undo | redo
@@ -45,5 +47,7 @@ view Page() {
       <Lineup/>
       <HeapOfPlans/>
     </div>
+    <Exercises/>
+    <Returns/>
   </main>
 }

@@ -1,0 +1,21 @@
+import test_tabs { css }
+import ../page_reading { drawn_pens, open_page, settle }
+
+with test_tabs
+
+test "the returns agree with a count of the pasture" {
+  tab = open_page()
+  tab.type("Districts", "11")
+  settle()
+  tab.click(css(".returns summary"))
+  pens = drawn_pens(tab)
+  expect pens.any(pen => pen.black == pen.white)
+  for i, pen in pens {
+    (most, fewest) = (max(pen.black, pen.white), min(pen.black, pen.white))
+    winner = (if pen.is_black_win { "Black" } else { "White" })
+      + (if most == fewest { ", by the bell" } else { "" })
+    surplus = max(most - fewest - 1, 0) / 2
+    expect tab.texts(css(".returns td"))[i * 6..i * 6 + 6]
+      == ["{letter(i)}", winner, "{pen.black}", "{pen.white}", "{surplus}", "{fewest}"]
+  }
+}
