@@ -60,6 +60,8 @@ hgroup p { font-size: 1rem; line-height: 1.35; color: var(--faint-ink); }
 
 .field, .results { display: grid; grid-template-columns: minmax(0, 1fr); gap: 10px; }
 
+.sharing { color: var(--faint-ink); }
+
 .sheet {
   display: grid;
   grid-template-columns: minmax(0, 1fr);

@@ -1,11 +1,12 @@
 // The page's state. The rules for changing it are in rules/lesson.stet.
+import router
 import extra/undo { History }
+import ./address
 import ./drawing/geometry { Point }
 import ./rules/field { Sheep }
 import ./rules/flock { Color, Flock }
 import ./rules/goal { Goal }
 import ./rules/haystack { Haystack }
-import ./rules/lesson { Lesson }
 import ./rules/lining_up { line_up }
 import ./rules/patterns { Pattern }
 import ./rules/plan { District, DistrictCount }
@@ -13,7 +14,7 @@ import ./rules/plan { District, DistrictCount }
 // A stroke gives every sheep that it crosses the color that it gave the first.
 type Stroke { pointer: Int, color: Color, tip: Point }
 
-pub var lesson = Lesson(Pattern.two_huddles.flock(1), 9, :favor_black)
+pub var lesson = address.read_lesson()
 pub var history = History<Flock>.new()
 var stroke: Stroke? = none
 var pointed_line: Int? = none
@@ -41,6 +42,16 @@ task search {
     _ = await Window.next_frame()
     @lesson.work()
   }
+}
+
+live link = address.link_to(@lesson)
+
+// The pause is because browsers limit how often a page may change its address.
+task keep_address {
+  restart on @link
+
+  await sleep(300ms)
+  router.replace(@link)
 }
 
 pub fn point_at_line(row: Int?) { @pointed_line = row }

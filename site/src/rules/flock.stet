@@ -26,3 +26,16 @@ pub fn Flock.paint(edit self, sheep: Sheep, color: Color) {
 }
 
 pub fn Flock.swapped(self) -> Flock { Flock(sheep => @colors[sheep].other()) }
+
+// A "b" or a "w" for each sheep.
+pub fn Flock.letters(self) -> Text {
+  @colors.map(color => if color == :black { "b" } else { "w" }).join("")
+}
+
+pub fn Flock.from_letters(letters: Str) -> Flock? {
+  if letters.size != flock_size or letters.bytes.any(letter => letter is not 'b' | 'w') {
+    return none
+  }
+
+  Flock(sheep => if letters[sheep] == 'b' { :black } else { :white })
+}

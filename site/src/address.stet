@@ -1,0 +1,23 @@
+// The page's address holds the flock, the districts and the goal, so that a class can reload its
+// work or pass it on. Anything in it that can't be read falls back to the opening lesson's.
+import router
+import ./rules/flock { Flock }
+import ./rules/goal { Goal }
+import ./rules/lesson { Lesson }
+import ./rules/patterns { Pattern }
+import ./rules/plan { DistrictCount }
+
+pub fn read_lesson() -> Lesson {
+  flock = Flock.from_letters(parameter("flock")) else Pattern.two_huddles.flock(1)
+  goal = Goal.from_name(parameter("goal")) else :favor_black
+  Lesson(flock, district_count() else 9, goal)
+}
+
+fn parameter(name: Str) -> Text { router.query(name) else "" }
+
+fn district_count() -> DistrictCount? { DistrictCount.of(try parameter("districts").to_int()) }
+
+pub fn link_to(lesson: Lesson) -> Href {
+  (count, goal) = (lesson.plan.district_count, lesson.goal()?.name else "")
+  "?districts={count}&goal={goal}&flock={lesson.flock().letters()}"
+}
