@@ -7,8 +7,11 @@ import ./rules/lesson { Lesson }
 import ./rules/patterns { Pattern }
 import ./rules/plan { DistrictCount }
 
+// This flock opens the lesson because its four goals elect four different councils.
+const opening_seed = 11
+
 pub fn read_lesson() -> Lesson {
-  flock = Flock.from_letters(parameter("flock")) else Pattern.two_huddles.flock(1)
+  flock = Flock.from_letters(parameter("flock")) else Pattern.two_huddles.flock(opening_seed)
   goal = Goal.from_name(parameter("goal")) else :favor_black
   Lesson(flock, district_count() else 9, goal)
 }

@@ -8,7 +8,7 @@ import ./sample { Sample }
 import ./search { Search }
 
 // The search runs in slices that are short enough to fit between two frames.
-const steps_per_slice = 50
+const steps_per_slice = 60
 const samples_per_slice = 5
 
 // Why the standing fences are there, which is all that the page may say about them.

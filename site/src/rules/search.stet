@@ -8,10 +8,14 @@ import ./plan { Plan }
 import ./race { Race }
 import ./redraw
 
-pub const steps_per_round = 3000
+pub const steps_per_round = 4800
 
 const first_temperature = 0.04
 const last_temperature = 0.003
+const share_of_trades = 0.7
+
+// What a rail costs, in seats. It's just enough to keep the fences from wandering for no reason.
+const rail_cost = 0.002
 
 pub type Search { scouts: List<Outcome>, steps_taken: Int = 0, rng: Rng }
 
@@ -49,7 +53,7 @@ fn Search.step(edit self, edit leaders: Leaders) {
 }
 
 fn propose(plan: Plan, edit rng: Rng) -> Plan? {
-  if rng.chance(0.7) {
+  if rng.chance(share_of_trades) {
     redraw.trade_sheep(plan, edit rng)
   } else {
     redraw.move_one_fence(plan, edit rng)
@@ -61,10 +65,10 @@ fn propose(plan: Plan, edit rng: Rng) -> Plan? {
 fn promise(goal: Goal, outcome: Outcome) -> F64 {
   (races, rails) = (outcome.election.races, F64(outcome.rails))
   match goal {
-    :favor_black => races.sum(race => nearness_to_win(race, :black)) - 0.003 * rails
-    :favor_white => races.sum(race => nearness_to_win(race, :white)) - 0.003 * rails
-    :compact => -0.03 * rails
-    :close_races => races.sum(nearness_to_close) - 0.003 * rails
+    :favor_black => races.sum(race => nearness_to_win(race, :black)) - rail_cost * rails
+    :favor_white => races.sum(race => nearness_to_win(race, :white)) - rail_cost * rails
+    :compact => -6.0 * rail_cost * rails
+    :close_races => races.sum(nearness_to_close) - rail_cost * rails
   }
 }
 
