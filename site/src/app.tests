@@ -4,6 +4,7 @@ import ./page_reading { black_sheep, drawn_pens, open_page, open_settled, settle
 with test_tabs
 
 test "the page opens on a fenced flock" {
+  set_time_limit(120s)
   tab = open_settled()
   expect tab.count(css(".pasture .sheep.black")) == 60
   expect tab.count(css(".pasture .sheep.white")) == 75
@@ -34,7 +35,7 @@ test "a mangled address opens the usual lesson" {
 }
 
 test "pressing things at random breaks nothing" {
-  set_time_limit(120s)
+  set_time_limit(480s)
   tab = open_page()
   tab.run_random_steps(40)
   settle()

@@ -1,5 +1,5 @@
 import test_tabs { BrowserTab, css, wait }
-import ../page_reading { black_sheep, drawn_rails, open_settled, settle, text_of }
+import ../page_reading { black_sheep, drawn_rails, open_page, open_settled, settle, text_of }
 
 with test_tabs
 
@@ -19,7 +19,8 @@ fn begin_stroke(tab: BrowserTab) {
 }
 
 test "a quick drag paints every sheep that it crosses one color, and is undone in one step" {
-  tab = open_settled()
+  set_time_limit(120s)
+  tab = open_page()
   before = black_sheep(tab)
   begin_stroke(tab)
   point_at(tab, 0)
@@ -35,6 +36,7 @@ test "a quick drag paints every sheep that it crosses one color, and is undone i
 }
 
 test "the fences wait for the brush to lift, but are no longer called the best found" {
+  set_time_limit(120s)
   tab = open_settled()
   fences = drawn_rails(tab)
   begin_stroke(tab)
@@ -48,7 +50,8 @@ test "the fences wait for the brush to lift, but are no longer called the best f
 }
 
 test "Undo in the middle of a stroke ends it" {
-  tab = open_settled()
+  set_time_limit(120s)
+  tab = open_page()
   begin_stroke(tab)
   expect text_of(tab, ".votes b") == "61 | 74"
   tab.press("ctrl+z")
@@ -57,7 +60,8 @@ test "Undo in the middle of a stroke ends it" {
 }
 
 test "a press outside the fence paints nothing" {
-  tab = open_settled()
+  set_time_limit(120s)
+  tab = open_page()
   tab.point_at(css(".easel"), 10.0, 10.0)
   tab.pointer_down()
   tab.pointer_up()
@@ -65,7 +69,8 @@ test "a press outside the fence paints nothing" {
 }
 
 test "two fingers don't paint a line between them" {
-  tab = open_settled()
+  set_time_limit(120s)
+  tab = open_page()
   (left, right) = (on_screen(tab, 9), on_screen(tab, 13))
   tab.finger_down(css(".easel"), left.x, left.y)
   tab.finger_down(css(".easel"), right.x, right.y, finger: 2)
@@ -74,7 +79,8 @@ test "two fingers don't paint a line between them" {
 }
 
 test "the keyboard paints too" {
-  tab = open_settled()
+  set_time_limit(120s)
+  tab = open_page()
   expect not black_sheep(tab).has(26)
   tab.focus(css(".easel"))
   for _ in 0..13 { tab.press("right") }

@@ -4,6 +4,7 @@ import ../page_reading { attribute_of, drawn_rails, open_settled, settle }
 with test_tabs
 
 test "the posts walk to a new plan, and then its rails go up" {
+  set_time_limit(120s)
   tab = open_settled()
   tab.click("Keep compact")
   wait(300ms)
@@ -19,6 +20,7 @@ test "the posts walk to a new plan, and then its rails go up" {
 }
 
 test "a change of mind in the middle of a walk brings the first fences back" {
+  set_time_limit(120s)
   tab = open_settled()
   first = drawn_rails(tab)
   tab.click("Favor white")
@@ -29,6 +31,7 @@ test "a change of mind in the middle of a walk brings the first fences back" {
 }
 
 test "someone who asks for less motion gets the new fences at once" {
+  set_time_limit(120s)
   tab = open_settled()
   first = drawn_rails(tab)
   tab.set_reduced_motion(true)

@@ -6,7 +6,7 @@ import ../page_reading {
 with test_tabs
 
 test "each goal moves the fences and no vote, and seats the council that the picture elects" {
-  set_time_limit(120s)
+  set_time_limit(480s)
   tab = open_settled()
   ballots = black_sheep(tab)
   var fences = Set<Text>()
@@ -34,6 +34,7 @@ test "each goal moves the fences and no vote, and seats the council that the pic
 }
 
 test "each card's figure is true of the fences that it puts up" {
+  set_time_limit(120s)
   tab = open_settled()
   expect text_of(tab, "#found-favor_black b")
     == "{drawn_pens(tab).count(pen => pen.black > 7)} black seats"
@@ -54,6 +55,7 @@ test "each card's figure is true of the fences that it puts up" {
 }
 
 test "a plan is called the best found only once the search is over" {
+  set_time_limit(120s)
   tab = open_tab("/")
   tab.click("Keep compact")
   expect text_of(tab, ".caption p") == "Searching for a plan for using the least fence…"

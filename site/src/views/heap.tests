@@ -9,6 +9,7 @@ with test_tabs
 fn pile(seats: Int) -> Text { ".pile:nth-child({seats + 1})" }
 
 test "each pile has a bale for each sampled plan with that result" {
+  set_time_limit(120s)
   tab = open_page()
   tab.click("Keep compact")
   settle()
@@ -33,6 +34,7 @@ test "each pile has a bale for each sampled plan with that result" {
 }
 
 test "each click on a pile puts up another of its plans, which isn't called the best" {
+  set_time_limit(120s)
   tab = open_settled()
   var fences = Set<Text>()
   for _ in 0..2 {
@@ -48,6 +50,7 @@ test "each click on a pile puts up another of its plans, which isn't called the 
 }
 
 test "the heap is counted again as soon as the flock changes" {
+  set_time_limit(120s)
   tab = open_settled()
   tab.click("All white")
   expect tab.count(css("{pile(0)} .bale")) == 200 and tab.is_disabled("4 black seats: 0 plans")

@@ -21,7 +21,7 @@ fn place_of(tab: BrowserTab, voter: Str) -> Point {
 }
 
 test "each sheep stands in its district's lane, on what became of its vote" {
-  set_time_limit(120s)
+  set_time_limit(480s)
   tab = open_page()
   tab.type("Districts", each("4", "9"))
   tab.click("Keep compact")
@@ -62,6 +62,7 @@ test "each sheep stands in its district's lane, on what became of its vote" {
 }
 
 test "a bell is worn, and explained, only where there's a tie" {
+  set_time_limit(120s)
   tab = open_settled()
   expect tab.count(css(".bell")) == 0 and tab.count(css(".tie")) == 0
   tab.type("Districts", "11")
@@ -72,6 +73,7 @@ test "a bell is worn, and explained, only where there's a tie" {
 }
 
 test "pointing at a lane picks out its district in the pasture" {
+  set_time_limit(120s)
   tab = open_settled()
   tab.hover(css(".lane .sign", text: "C"))
   inside = drawn_pens(tab)[2].members

@@ -4,6 +4,7 @@ import ../page_reading { drawn_pens, open_page, settle }
 with test_tabs
 
 test "the returns agree with a count of the pasture" {
+  set_time_limit(120s)
   tab = open_page()
   tab.type("Districts", "11")
   settle()

@@ -4,6 +4,7 @@ import ../page_reading { black_sheep, drawn_pens, drawn_rails, open_settled, set
 with test_tabs
 
 test "the slider refences the same flock, even in the middle of a search" {
+  set_time_limit(120s)
   tab = open_tab("/")
   ballots = black_sheep(tab)
   tab.type("Districts", "11")
@@ -16,6 +17,7 @@ test "the slider refences the same flock, even in the middle of a search" {
 }
 
 test "held fences count a new flock's votes, until a goal is picked" {
+  set_time_limit(120s)
   tab = open_settled()
   fences = drawn_rails(tab)
   tab.click("Hold fences")
@@ -32,6 +34,7 @@ test "held fences count a new flock's votes, until a goal is picked" {
 }
 
 test "a flock of one color takes every seat, and washing it twice is one step to undo" {
+  set_time_limit(120s)
   tab = open_tab("/")
   tab.click("All white")
   tab.click("All white")
