@@ -2,7 +2,7 @@
 .surplus { --fate: #f7c331; }
 .losing { --fate: #e7b3ad; }
 
-.lineup > svg { width: 100%; }
+.lineup > svg { width: 100%; will-change: transform; }
 .stretch { fill: var(--fate); stroke: var(--sheet); stroke-width: 1.5; }
 .ground { fill: transparent; }
 .lane:hover .ground { fill: var(--line); }

@@ -1,4 +1,5 @@
-.pasture { display: block; width: 100%; border-radius: 18px; background: #e6d5a8; user-select: none; }
+.pasture { display: grid; border-radius: 18px; background: #e6d5a8; user-select: none; }
+.layer { grid-area: 1 / 1; width: 100%; height: auto; will-change: transform; pointer-events: none; }
 .mist { fill: var(--paper); opacity: 0.7; }
 
 /* There are no districts to show while the posts are on their way. */

@@ -10,33 +10,39 @@ import ./figures { Sign }
 const sheep_scale = 0.92
 
 pub view Pasture(children: view()) {
-  <svg
-    class="pasture"
-    class.walking={fences.are_walking}
-    viewBox="0 0 {geometry.width} {geometry.height}"
-    aria-hidden="true"
-  >
-    for district, race in classroom.election.races key district {
-      <path
-        class="grass {race.winner().name}"
-        style.--hue-shift={district * 4 % 11 * 6 - 30}
-        d={geometry.patches_path(classroom.plan.members(district))}
-      />
-    }
-    <g class="flock">
-      for sheep, color in classroom.flock.colors key sheep {
-        <GrazingSheep sheep={sheep} color={color}/>
+  <div class="pasture" class.walking={fences.are_walking} aria-hidden="true">
+    <Layer>
+      for district, race in classroom.election.races key district {
+        <path
+          class="grass {race.winner().name}"
+          style.--hue-shift={district * 4 % 11 * 6 - 30}
+          d={geometry.patches_path(classroom.plan.members(district))}
+        />
       }
-    </g>
-    <Fences/>
-    <g class="signs" transform="translate(0 -22)">
-      for district in 0..classroom.plan.district_count {
-        <Sign district={district} place={fence.sign_place(classroom.plan, district)}/>
-      }
-    </g>
-    if classroom.pointed_district is some(district) { <Mist district={district}/> }
-    children()
-  </svg>
+    </Layer>
+    <Layer>
+      <g class="flock">
+        for sheep, color in classroom.flock.colors key sheep {
+          <GrazingSheep sheep={sheep} color={color}/>
+        }
+      </g>
+    </Layer>
+    <Layer>
+      <Fences/>
+      <g class="signs" transform="translate(0 -22)">
+        for district in 0..classroom.plan.district_count {
+          <Sign district={district} place={fence.sign_place(classroom.plan, district)}/>
+        }
+      </g>
+      if classroom.pointed_district is some(district) { <Mist district={district}/> }
+      children()
+    </Layer>
+  </div>
+}
+
+// The picture is in layers, so that the browser needn't repaint every sheep when a post moves.
+view Layer(children: view()) {
+  <svg class="layer" viewBox="0 0 {geometry.width} {geometry.height}">children()</svg>
 }
 
 view GrazingSheep(sheep: Sheep, color: Color) {
