@@ -60,7 +60,7 @@ hgroup p { font-size: 1rem; line-height: 1.35; color: var(--faint-ink); }
 
 .field, .results { display: grid; grid-template-columns: minmax(0, 1fr); gap: 10px; }
 
-.sharing { color: var(--faint-ink); }
+.sharing { padding-top: 10px; color: var(--faint-ink); }
 
 .sheet {
   display: grid;
@@ -74,6 +74,7 @@ hgroup p { font-size: 1rem; line-height: 1.35; color: var(--faint-ink); }
 
 @media (width < 1000px) {
   main { grid-template-columns: minmax(0, 1fr); max-width: 720px; padding: 14px 12px 32px; }
+  hgroup p { font-size: 0.9rem; }
 }
 
 @media (prefers-reduced-motion: reduce) {

@@ -43,3 +43,12 @@ test "pressing things at random breaks nothing" {
   expect tab.count(css(".councilor")) == pens.size
   expect tab.count(css(".councilor.black")) == pens.count(pen => pen.is_black_win)
 }
+
+test "the page fits a phone" {
+  set_time_limit(120s)
+  tab = open_page()
+  tab.resize(360, 740)
+  tab.type("Districts", "11")
+  tab.click(css(".returns summary"))
+  expect not tab.overflows_horizontally(css("html"))
+}

@@ -1,5 +1,5 @@
-.council { gap: 2px; }
-h2 { text-align: center; color: var(--barn); }
+.council { gap: 2px; container-type: inline-size; }
+h2 { font-size: min(1.3rem, 4.8cqw); text-align: center; color: var(--barn); }
 
 .tally { display: grid; grid-template-columns: 4.2rem minmax(0, 1fr) 4.2rem; gap: 6px; align-items: center; }
 .tally p { font-size: 0.75rem; line-height: 1.1; text-align: center; color: var(--faint-ink); }
@@ -15,5 +15,10 @@ h2 { text-align: center; color: var(--barn); }
 .councilor { flex: 1; align-self: end; min-width: 0; max-height: 42px; animation: take-seat 0.5s ease-out; }
 .coat { fill: var(--wool); stroke: var(--wool-edge); stroke-width: 0.9; }
 .sash { stroke: #cf4b2c; stroke-width: 3.5; }
+
+/* The new council stays out of sight until its fences are up. */
+.councilor, .members p { transition: translate 0.5s ease-out, opacity 0.5s; }
+.waiting .councilor { translate: 0 100%; transition: none; }
+.waiting .members p { opacity: 0; transition: none; }
 
 @keyframes take-seat { from { translate: 0 100%; } }

@@ -3,12 +3,19 @@ import ../classroom
 import ../rules/field { flock_size }
 import ../rules/flock { Color }
 import ../wording
+import ./fences
 
 pub view Council() {
   live black_votes = classroom.flock.votes(:black)
 
-  <section class="council sheet" aria-label="The result">
-    <h2 aria-live="polite">{wording.verdict(classroom.flock, classroom.election)}</h2>
+  <section class="council sheet" class.waiting={fences.are_walking} aria-label="The result">
+    <h2 aria-live="polite">
+      if fences.are_walking {
+        "The fences are on the move…"
+      } else {
+        {wording.verdict(classroom.flock, classroom.election)}
+      }
+    </h2>
     <div class="tally votes">
       <Figure count={@black_votes} color={:black} noun="vote"/>
       <div class="ballots white" aria-hidden="true">

@@ -11,6 +11,12 @@ fn point_of(event: PointerEvent) -> Point {
   Point { x: event.x, y: event.y } * (geometry.width / event.width)
 }
 
+fn put_brush_down(event: PointerEvent) {
+  if event.button != 0 { return }
+  classroom.begin_stroke(event.id, point_of(event))
+  @cursor = geometry.sheep_at(point_of(event)) else @cursor
+}
+
 fn press(event: KeyEvent) {
   if event.ctrl or event.alt or event.meta { return }
   match event.key {
@@ -37,7 +43,7 @@ pub view Easel() {
     aria-label="The pasture. Move with the arrow keys, and press Space to paint a sheep."
     tabindex="0"
     on.keydown={press(event)}
-    on.pointerdown={if event.button == 0 { classroom.begin_stroke(event.id, point_of(event)) }}
+    on.pointerdown={put_brush_down(event)}
     on.pointermove={classroom.extend_stroke(event.id, point_of(event))}
     on.pointerup={classroom.end_stroke()}
     on.pointercancel={classroom.end_stroke()}

@@ -9,6 +9,7 @@ test "the posts walk to a new plan, and then its rails go up" {
   tab.click("Keep compact")
   wait(300ms)
   expect tab.count(css(".walker")) > 20 and tab.count(css(".built")) == 0
+  expect tab.is_visible("The fences are on the move…")
   earlier = attribute_of(tab, ".post + .walker", "transform")
   wait(300ms)
   expect attribute_of(tab, ".post + .walker", "transform") != earlier

@@ -2,7 +2,7 @@
 
 .goal {
   display: grid;
-  grid-template-columns: minmax(0, 1fr) 88px;
+  grid-template-columns: minmax(0, 1fr) 84px;
   gap: 3px 7px;
   align-items: center;
   padding: 7px 9px;
@@ -38,6 +38,10 @@ b { display: block; color: var(--ink); white-space: nowrap; }
 .caption { position: relative; display: flex; gap: 8px; align-items: center; min-height: 2.4rem; }
 .caption p { flex: 1; line-height: 1.3; }
 .caption progress { position: absolute; inset: auto 0 -5px; width: 100%; height: 3px; }
+
+@media (1000px <= width < 1200px) {
+  .goal { column-gap: 4px; padding-inline: 5px; }
+}
 
 @media (width < 660px) {
   .goals { grid-template-columns: repeat(2, minmax(0, 1fr)); }

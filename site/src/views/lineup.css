@@ -13,8 +13,10 @@
 .bell { fill: #ffd23c; stroke: #5d3a1c; }
 
 /* The two sides face each other. */
-.black { scale: 0.54; }
-.white { scale: -0.54 0.54; }
+.voters { --size: 0.54; }
+.crowded .voters { --size: 0.47; }
+.black { scale: var(--size); }
+.white { scale: calc(-1 * var(--size)) var(--size); }
 
 /* The sheep set off as the posts arrive, and the lanes are marked once the fences are up. */
 .voters > g { transition: translate 0.3s; }
@@ -22,7 +24,7 @@
 .lane { transition: opacity 0.6s 0.5s; }
 .waiting .lane { opacity: 0; transition: none; }
 
-.fates { display: grid; grid-template-columns: repeat(3, 1fr); gap: 6px; margin: 0; line-height: 1.3; }
+.fates { display: grid; grid-template-columns: repeat(auto-fit, minmax(9.5rem, 1fr)); gap: 6px; margin: 0; line-height: 1.3; }
 .fates div { padding-inline-start: 6px; border-inline-start: 10px solid var(--fate); }
 dt, dd { margin: 0; font-size: 0.8rem; font-weight: 400; }
 dt, .tie { color: var(--faint-ink); }

@@ -10,8 +10,8 @@ import ./figures { Sign }
 
 const width = 500.0
 const height = 288.0
-const lane_left = 50.0
-const lane_width = 424.0
+const lane_left = 54.0
+const lane_width = 416.0
 const sheep_per_rank = 17
 
 live row_height = height / F64(classroom.lines.size)
@@ -43,6 +43,8 @@ pub view Lineup() {
     <svg
       viewBox="0 0 {width} {height}"
       role="img"
+      on.pointerleave={classroom.point_at_line(none)}
+      class.crowded={flock_size > sheep_per_rank * classroom.lines.size}
       aria-label="The lineup. Its figures are in the returns, below."
     >
       for row, line in classroom.lines key row { <Lane row={row} line={line}/> }
@@ -75,7 +77,6 @@ view Lane(row: Int, line: Line) {
     class="lane"
     transform="translate(0 {(F64(row) + 0.5) * @row_height})"
     on.pointerenter={classroom.point_at_line(row)}
-    on.pointerleave={classroom.point_at_line(none)}
   >
     <rect class="ground" y={-@row_height / 2.0} width={width} height={@row_height} rx="6"/>
     <Sign district={line.district} place={Point { x: 13.0 }}/>
@@ -93,7 +94,7 @@ view Lane(row: Int, line: Line) {
       <text
         class="count"
         class.winner={line.race.winner() == color}
-        x={if color == :black { lane_left - 13.0 } else { width - 13.0 }}
+        x={if color == :black { lane_left - 17.0 } else { width - 13.0 }}
         y="5"
       >
         "{line.race.votes(color)}"

@@ -20,3 +20,14 @@ test "the returns agree with a count of the pasture" {
       == ["{letter(i)}", winner, "{pen.black}", "{pen.white}", "{surplus}", "{fewest}"]
   }
 }
+
+test "the open table follows the number of districts" {
+  set_time_limit(120s)
+  tab = open_page()
+  tab.click(css(".returns summary"))
+  for count in [11, 3] {
+    tab.type("Districts", "{count}")
+    settle()
+    expect tab.count(css(".returns td")) == count * 6
+  }
+}
