@@ -97,7 +97,6 @@ pub fn Lesson.repaint(edit self, flock: Flock) {
   var leaders = Leaders(flock, @plan)
   for goal in Goal.all { leaders.consider(@leaders.best(goal).plan) }
   for done, plan in @sample.plans {
-    invariant leaders.flock == flock
     invariant every judged in @sample.plans[..done] { is_no_better(judged, leaders) }
 
     leaders.consider(plan)

@@ -73,7 +73,6 @@ pub fn Plan.rail_count(self) -> Int { field.borders.count(((a, b)) => @homes[a] 
 fn is_balanced(homes: [District], district_count: DistrictCount) -> Bool {
   var sizes = List.filled(district_count, 0)
   for at, home in homes {
-    invariant sizes.size == district_count
     invariant every district, size in sizes { size == headcount(homes[..at], district) }
 
     sizes[home] += 1
@@ -120,6 +119,7 @@ pub proof fn districts_are_connected(plan: Plan, has_heard: [Bool], a: Sheep, b:
   require has_spread(plan, has_heard) and plan.homes[a] == plan.homes[b]
   claim has_heard[a] == has_heard[b]
 
+  // Each agrees with the bellwether that they share.
   agrees_with_bellwether(plan, has_heard, a)
   agrees_with_bellwether(plan, has_heard, b)
 }
