@@ -27,6 +27,11 @@ test "each goal moves the fences and no vote, and seats the council that the pic
       grass =
         ".pasture .grass.{if pen.is_black_win { "black" } else { "white" }}:nth-child({i + 1})"
       expect attribute_of(tab, grass, "d") == geometry.patches_path(pen.members)
+      sketched = grass.replace(".pasture", ".goal[aria-pressed=true]")
+      expect attribute_of(tab, sketched, "d") == geometry.patches_path(pen.members)
+
+      sign = numbers_in(attribute_of(tab, ".signs > :nth-child({i + 1})", "transform"))
+      expect pen.members.map(geometry.center).has(geometry.Point { x: sign[0], y: sign[1] })
     }
   }
 
