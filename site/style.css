@@ -33,7 +33,7 @@ html, body, main { background: var(--paper); color: var(--ink); }
   --eyes: #2b2722;
   --legs: #867059;
   --grass-lightness: 89%;
-  --grass-hue: 114;
+  --grass-hue: 128;
 }
 
 /* Dark grass is a black win and pale grass a white one. The hue only tells districts apart. */

@@ -24,8 +24,8 @@
 .lane { transition: opacity 0.6s 0.5s; }
 .waiting .lane { opacity: 0; transition: none; }
 
-.fates { display: grid; grid-template-columns: repeat(auto-fit, minmax(9.5rem, 1fr)); gap: 6px; margin: 0; line-height: 1.3; }
-.fates div { padding-inline-start: 6px; border-inline-start: 10px solid var(--fate); }
+.fates { display: grid; grid-template-columns: repeat(auto-fit, minmax(8.8rem, 1fr)); gap: 6px; margin: 0; line-height: 1.3; }
+.fates div { padding-inline-start: 6px; border-inline-start: 8px solid var(--fate); }
 dt, dd { margin: 0; font-size: 0.8rem; font-weight: 400; }
 dt, .tie { color: var(--faint-ink); }
 b { color: var(--ink); }
