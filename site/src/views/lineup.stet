@@ -105,8 +105,8 @@ view Lane(row: Int, line: Line) {
 
 table meaning(fate: Fate) -> Str {
   :needed  => "to win a seat"
-  :surplus => "on top of a win"
-  :losing  => "elected nobody"
+  :surplus => "past a win"
+  :losing  => "in a lost race"
 }
 
 view Fates() {
