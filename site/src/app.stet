@@ -1,5 +1,8 @@
 import widgets/shortcuts
+import ./address
 import ./classroom
+import ./rules/leaders { Leaders }
+import ./rules/lesson { Lesson }
 import ./views/council { Council }
 import ./views/easel { Easel }
 import ./views/exercises { Exercises }
@@ -10,6 +13,14 @@ import ./views/lineup { Lineup }
 import ./views/returns { Returns }
 import ./views/toolbar { Toolbar }
 
+// Changing fences never changes a vote. A lesson's flock is kept in its leaders, so it only gets
+// other votes by getting new ones. No control or task may cause that, apart from those for painting.
+// Besides those, the page opens with a flock, and `divide_into` is proved to keep the one it has.
+claim never uses Leaders.new except [
+  easel.press, easel.put_brush_down, easel.move_brush, toolbar.FlockButtons, toolbar.UndoButtons,
+  undo_or_redo, address.read_lesson, Lesson.divide_into,
+]
+
 type Edit = undo | redo
 
 const commands = [
@@ -19,7 +30,7 @@ const commands = [
 
 var listener = shortcuts.Listener()
 
-fn press(event: KeyEvent) {
+fn undo_or_redo(event: KeyEvent) {
   match @listener.press(event, commands) else return {
     :undo => classroom.undo_painting()
     :redo => classroom.redo_painting()
@@ -27,7 +38,7 @@ fn press(event: KeyEvent) {
 }
 
 view Page() {
-  <main class="light" on.keydown={press(event)}>
+  <main class="light" on.keydown={undo_or_redo(event)}>
     <figures.Definitions/>
     <div class="field">
       <hgroup>

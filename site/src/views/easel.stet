@@ -17,6 +17,8 @@ fn put_brush_down(event: PointerEvent) {
   @cursor = geometry.sheep_at(point_of(event)) else @cursor
 }
 
+fn move_brush(event: PointerEvent) { classroom.extend_stroke(event.id, point_of(event)) }
+
 fn press(event: KeyEvent) {
   if event.ctrl or event.alt or event.meta { return }
   match event.key {
@@ -44,7 +46,7 @@ pub view Easel() {
     tabindex="0"
     on.keydown={press(event)}
     on.pointerdown={put_brush_down(event)}
-    on.pointermove={classroom.extend_stroke(event.id, point_of(event))}
+    on.pointermove={move_brush(event)}
     on.pointerup={classroom.end_stroke()}
     on.pointercancel={classroom.end_stroke()}
     on.blur={classroom.end_stroke()}

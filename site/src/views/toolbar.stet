@@ -10,29 +10,37 @@ pub view Toolbar() {
       <b>"Click or drag over the sheep to paint them."</b>
       " Black wins the dark grass, and white the pale."
     </p>
-    <button
-      class="small"
-      disabled={not classroom.history.can_undo()}
-      on.click={classroom.undo_painting()}
-    >
-      <Icon name={icons.undo_2}/>"Undo"
-    </button>
-    <button
-      class="small"
-      disabled={not classroom.history.can_redo()}
-      on.click={classroom.redo_painting()}
-    >
-      <Icon name={icons.redo_2}/>"Redo"
-    </button>
+    <UndoButtons/>
   </div>
   <div class="toolbar">
-    for pattern in Pattern.all {
-      <button class="small" on.click={classroom.use_pattern(pattern)}>{pattern.title}</button>
-    }
-    <button class="small" on.click={classroom.swap_colors()}>"Swap colors"</button>
-    <button class="small" on.click={classroom.wash_white()}>"All white"</button>
+    <FlockButtons/>
     <DistrictSlider/>
   </div>
+}
+
+view UndoButtons() {
+  <button
+    class="small"
+    disabled={not classroom.history.can_undo()}
+    on.click={classroom.undo_painting()}
+  >
+    <Icon name={icons.undo_2}/>"Undo"
+  </button>
+  <button
+    class="small"
+    disabled={not classroom.history.can_redo()}
+    on.click={classroom.redo_painting()}
+  >
+    <Icon name={icons.redo_2}/>"Redo"
+  </button>
+}
+
+view FlockButtons() {
+  for pattern in Pattern.all {
+    <button class="small" on.click={classroom.use_pattern(pattern)}>{pattern.title}</button>
+  }
+  <button class="small" on.click={classroom.swap_colors()}>"Swap colors"</button>
+  <button class="small" on.click={classroom.wash_white()}>"All white"</button>
 }
 
 view DistrictSlider() {

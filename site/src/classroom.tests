@@ -1,0 +1,53 @@
+import test_tabs { BrowserTab, css, wait }
+import ./page_reading { black_sheep, open_page, settle }
+import ./wording
+
+with test_tabs
+
+// Every control for the fences, and the passing of time.
+type Fencing = pick(Goal) | search_longer | hold | divide(DistrictCount) | pull_from_heap | pause
+
+fn perform(tab: BrowserTab, step: Fencing) {
+  match step {
+    :pick(goal) => tab.click(wording.goal_title(goal))
+    :search_longer => tab.click("Search longer")
+    :hold => tab.click("Hold fences")
+    :divide(count) => tab.type("Districts", "{count}")
+    :pull_from_heap => tab.click(css(".pile b", text: tab.texts(css(".pile:enabled b"))[0]))
+    :pause => settle()
+  }
+}
+
+// Leaves a step to undo and a step to redo, so that a stray use of either would show.
+fn expect_votes_to_survive(steps: [Fencing]) {
+  tab = open_page()
+  opening = black_sheep(tab)
+  tab.click("Two sides")
+  painted = black_sheep(tab)
+  tab.click("All white")
+  tab.click("Undo")
+  for step in steps {
+    perform(tab, step)
+    expect black_sheep(tab) == painted
+  }
+
+  tab.click("Undo")
+  expect black_sheep(tab) == opening and tab.is_disabled("Undo")
+  tab.click("Redo")
+  expect black_sheep(tab) == painted
+  tab.press("ctrl+shift+z")
+  expect black_sheep(tab) == [] and tab.is_disabled("Redo")
+}
+
+test "no control for the fences changes a vote, or what Undo and Redo bring back" {
+  set_time_limit(240s)
+  expect_votes_to_survive([
+    :pause, :search_longer, :pick(:compact), :pause, :pick(:favor_white), :hold, :pull_from_heap,
+    :divide(4), :pause,
+  ])
+}
+
+test "nor does one that's used in the middle of a search" {
+  set_time_limit(120s)
+  expect_votes_to_survive([:pick(:close_races), :hold, :pull_from_heap, :divide(11)])
+}
