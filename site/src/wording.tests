@@ -15,3 +15,14 @@ test "the verdict compares the vote with the council" {
   expect verdict_in_bands(3, black_where(sheep => sheep < 22))
     == "White wins the vote, and every seat."
 }
+
+test "the caption gives the number of plans that were tried, or a plan's place in the heap" {
+  var lesson = Lesson(black_where(sheep => sheep < 60), 3, :favor_white)
+  while lesson.is_searching() { lesson.work() }
+  tries = lesson.leaders.plans_tried.with_commas()
+  expect plan_caption(lesson)
+    == "The best plan found for electing white sheep, in {tries} tries. A better one may exist."
+
+  lesson.show_sampled(199)
+  expect plan_caption(lesson) == "Plan 200 from the heap, drawn without looking at any votes."
+}

@@ -1,6 +1,7 @@
-import test_tabs { css, open_tab }
+import test_tabs { BrowserTab, css, open_tab }
 import ../page_reading {
-  attribute_of, black_sheep, drawn_pens, drawn_rails, numbers_in, open_settled, settle, text_of,
+  attribute_of, black_sheep, drawn_pens, drawn_rails, numbers_in, open_page, open_settled, settle,
+  text_of,
 }
 
 with test_tabs
@@ -75,4 +76,52 @@ test "a plan is called the best found only once the search is over" {
   tries =
     [first, text_of(tab, ".caption p")].map(caption => numbers_in(caption.replace(",", ""))[0])
   expect tries[1] > tries[0]
+}
+
+const boasts = [
+  "best", "better", "optim", "possible", "perfect", "ideal", "unbeat", "maxim", "minim", "fairest",
+]
+
+const cards: List<Text> = [
+  "Favor black Best found: black seats",
+  "Favor white Best found: white seats",
+  "Keep compact Best found: fence rails",
+  "Close races Best found: close races",
+]
+
+// These lines, with their numbers left out, are all on the page, and nothing else on it ranks a
+// plan.
+fn expect_only_boasts(tab: BrowserTab, lines: [Text]) {
+  var page = text_of(tab, "body").words().list().filter(word => not word[0].is_digit()).join(" ")
+  for line in lines {
+    expect page.contains(line)
+    page = page.replace(line, "")
+  }
+
+  expect boasts.filter(boast => page.lower_ascii().contains(boast)) == []
+}
+
+test "nothing on the page calls a plan more than the best found for its goal" {
+  set_time_limit(240s)
+  tab = open_page()
+  tab.click(css(".returns summary"))
+  expect_only_boasts(tab, cards)
+  settle()
+  for (goal, purpose) in [
+    ("Favor black", "electing black sheep"),
+    ("Favor white", "electing white sheep"),
+    ("Keep compact", "using the least fence"),
+    ("Close races", "races within two votes"),
+  ] {
+    tab.click(goal)
+    expect_only_boasts(
+      tab,
+      cards + ["The best plan found for {purpose}, in tries. A better one may exist."],
+    )
+  }
+
+  for control in ["Hold fences", css(".pile b", text: "4")] {
+    tab.click(control)
+    expect_only_boasts(tab, cards)
+  }
 }
