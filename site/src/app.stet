@@ -14,8 +14,9 @@ import ./views/returns { Returns }
 import ./views/toolbar { Toolbar }
 
 // Changing fences never changes a vote. A lesson's flock is kept in its leaders, so it only gets
-// other votes by getting new ones. No control or task may cause that, apart from those for painting.
-// Besides those, the page opens with a flock, and `divide_into` is proved to keep the one it has.
+// other votes by getting new ones. No control or task may cause that, apart from those for
+// painting. Besides those, the page opens with a flock, and `divide_into` is proved to keep the one
+// it has.
 claim never uses Leaders.new except [
   easel.press, easel.put_brush_down, easel.move_brush, toolbar.FlockButtons, toolbar.UndoButtons,
   undo_or_redo, address.read_lesson, Lesson.divide_into,

@@ -25,6 +25,7 @@ pub fn Leaders.best(self, goal: Goal) -> read Outcome { @outcomes[Int(goal)] }
 
 pub fn Leaders.consider(edit self, plan: Plan) -> ignorable Outcome {
   claim @flock == old @flock and result == Outcome(@flock, plan)
+  claim @plans_tried == old @plans_tried + 1
   claim every goal: Goal {
     @best(goal) == result or @best(goal) == (old self).best(goal)
   }

@@ -31,6 +31,8 @@ pub type Lesson {
   claim @search is not none or @sample.is_full()
   // Nobody can pull a plan from the heap that beats the best found.
   claim every plan in @sample.plans { is_no_better(plan, @leaders) }
+  // Nor do the standing fences beat it, even if they were held while the flock changed.
+  claim is_no_better(@plan, @leaders)
 
 spec fn is_no_better(plan: Plan, leaders: Leaders) -> Bool {
   every goal: Goal {
@@ -64,7 +66,7 @@ pub fn Lesson.goal(self) -> Goal? {
 
 // Moves the fences to this goal's leader, or has them move when the search is over.
 pub fn Lesson.follow(edit self, goal: Goal) {
-  claim @flock() == old @flock()
+  claim @flock() == old @flock() and @leaders == old @leaders
 
   if @is_searching() {
     @reason = :awaiting(goal)
@@ -76,13 +78,13 @@ pub fn Lesson.follow(edit self, goal: Goal) {
 
 // Leaves the fences where they are, whatever is painted or found.
 pub fn Lesson.hold(edit self) {
-  claim @flock() == old @flock() and @plan == old @plan
+  claim @flock() == old @flock() and @leaders == old @leaders and @plan == old @plan
 
   @reason = :held
 }
 
 pub fn Lesson.show_sampled(edit self, position: Int) {
-  claim @flock() == old @flock()
+  claim @flock() == old @flock() and @leaders == old @leaders
 
   @plan = @sample.plans[position]
   @reason = :sampled(position)
@@ -127,6 +129,11 @@ pub fn Lesson.work(edit self) {
   claim @flock() == old @flock()
   claim if old @goal() is none { @plan == old @plan }
 
+  // Searching never makes a leader worse.
+  claim every goal: Goal {
+    not goal.prefers((old @leaders).best(goal), @leaders.best(goal))
+  }
+
   if not @sample.is_full() {
     for _ in 0..samples_per_slice { @sample_one() }
     return
@@ -140,4 +147,19 @@ pub fn Lesson.work(edit self) {
 
 fn Lesson.sample_one(edit self) {
   if not @sample.is_full() { @leaders.consider(@sample.grow()) }
+}
+
+// What "best found" promises, without using the goals' own ranking. No plan that the class can put
+// up does better at what the card says.
+pub proof fn no_plan_on_show_beats_a_card(lesson: Lesson, rival: Plan) {
+  require rival == lesson.plan
+    or lesson.sample.plans.has(rival)
+    or any goal: Goal { rival == lesson.leaders.best(goal).plan }
+
+  spec leaders = lesson.leaders
+  spec election = Election(lesson.flock(), rival)
+  claim election.seats(:black) <= leaders.best(:favor_black).election.seats(:black)
+  claim election.seats(:white) <= leaders.best(:favor_white).election.seats(:white)
+  claim election.close_races() <= leaders.best(:close_races).election.close_races()
+  claim rival.rail_count() >= leaders.best(:compact).rails
 }

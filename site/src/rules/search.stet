@@ -40,6 +40,9 @@ pub fn Search.advance(edit self, edit leaders: Leaders, steps: Int) {
 }
 
 fn Search.step(edit self, edit leaders: Leaders) {
+  // No plan is found and then left out of the running.
+  claim after propose returned some(found) { Leaders.consider(plan: found) called }
+
   temperature = first_temperature * (last_temperature / first_temperature).pow(@progress())
   for goal in Goal.all {
     edit scout = @scouts[Int(goal)]
