@@ -7,7 +7,7 @@ import ./sample { Sample }
 pub data Haystack { piles: List<List<Int>> }
 
 pub fn Haystack.new(flock: Flock, sample: Sample) -> Haystack {
-  var piles = List.filled(sample.plans[0].district_count + 1, List<Int>())
+  var piles = List.filled(sample.district_count() + 1, List<Int>())
   for position, plan in sample.plans { piles[Election(flock, plan).seats(:black)].push(position) }
   Haystack { piles }
 }

@@ -2,7 +2,7 @@
 // whichever one it was drawn for.
 import ./flock { Flock }
 import ./goal { Goal, Outcome }
-import ./plan { Plan }
+import ./plan { DistrictCount, Plan }
 
 pub type Leaders {
   pub readonly flock: Flock,
@@ -10,6 +10,9 @@ pub type Leaders {
   outcomes: List<Outcome>,
 }
   claim @outcomes.size == Goal.all.size
+  claim every outcome in @outcomes {
+    outcome.plan.district_count == @outcomes[0].plan.district_count
+  }
   // Each leader's results are those of this flock.
   claim every outcome in @outcomes { outcome == Outcome(@flock, outcome.plan) }
   // No leader is beaten at its own goal by another's.
@@ -22,8 +25,11 @@ pub fn Leaders.new(flock: Flock, first: Plan) -> Leaders {
 }
 
 pub fn Leaders.best(self, goal: Goal) -> read Outcome { @outcomes[Int(goal)] }
+pub fn Leaders.district_count(self) -> DistrictCount { @outcomes[0].plan.district_count }
 
 pub fn Leaders.consider(edit self, plan: Plan) -> ignorable Outcome {
+  proved require plan.district_count == @district_count()
+  claim @district_count() == old @district_count()
   claim @flock == old @flock and result == Outcome(@flock, plan)
   claim @plans_tried == old @plans_tried + 1
   claim every goal: Goal {

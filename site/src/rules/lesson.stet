@@ -25,8 +25,13 @@ pub type Lesson {
   pub readonly sample: Sample,
   search: Search?,
 }
+  // Plans are only ever compared with others that have the same number of districts.
+  claim @leaders.district_count() == @plan.district_count
+  claim @sample.district_count() == @plan.district_count
+  claim if @search is some(running) { running.is_for(@plan.district_count) }
   // Fences are called the best found only while they lead for that goal, on today's flock.
   claim if @reason is :best_found(goal) { @plan == @leaders.best(goal).plan and @search is none }
+  claim if @reason is :awaiting(_) { @search is not none }
   claim if @reason is :sampled(position) { @sample.plans.get(position) == @plan }
   claim @search is not none or @sample.is_full()
   // Nobody can pull a plan from the heap that beats the best found.
@@ -43,6 +48,7 @@ spec fn is_no_better(plan: Plan, leaders: Leaders) -> Bool {
 // A sampled plan stands until the search has found one for the goal.
 pub fn Lesson.new(flock: Flock, district_count: DistrictCount, goal: Goal?) -> Lesson {
   claim result.flock() == flock
+  claim result.plan.district_count == district_count and result.goal() == goal
 
   sample = Sample(district_count)
   plan = copy sample.plans[0]
@@ -67,6 +73,12 @@ pub fn Lesson.goal(self) -> Goal? {
 // Moves the fences to this goal's leader, or has them move when the search is over.
 pub fn Lesson.follow(edit self, goal: Goal) {
   claim @flock() == old @flock() and @leaders == old @leaders
+  claim @goal() == goal
+  claim if old @is_searching() {
+    @reason == :awaiting(goal) and @plan == old @plan
+  } else {
+    @reason == :best_found(goal) and @plan == @leaders.best(goal).plan
+  }
 
   if @is_searching() {
     @reason = :awaiting(goal)
@@ -79,12 +91,14 @@ pub fn Lesson.follow(edit self, goal: Goal) {
 // Leaves the fences where they are, whatever is painted or found.
 pub fn Lesson.hold(edit self) {
   claim @flock() == old @flock() and @leaders == old @leaders and @plan == old @plan
+  claim @reason == :held
 
   @reason = :held
 }
 
 pub fn Lesson.show_sampled(edit self, position: Int) {
   claim @flock() == old @flock() and @leaders == old @leaders
+  claim @reason == :sampled(position)
 
   @plan = @sample.plans[position]
   @reason = :sampled(position)
@@ -93,7 +107,7 @@ pub fn Lesson.show_sampled(edit self, position: Int) {
 // The sample and the old leaders are judged again on the new votes, and the search goes on from the
 // best of them.
 pub fn Lesson.repaint(edit self, flock: Flock) {
-  claim @flock() == flock and @plan == old @plan
+  claim @flock() == flock and @plan == old @plan and @goal() == old @goal()
 
   if flock == @flock() { return }
   var leaders = Leaders(flock, @plan)
@@ -111,13 +125,15 @@ pub fn Lesson.repaint(edit self, flock: Flock) {
 
 pub fn Lesson.divide_into(edit self, district_count: DistrictCount) {
   claim @flock() == old @flock()
+  claim @plan.district_count == district_count and @goal() == old @goal()
 
   if district_count == @plan.district_count { return }
   self = Lesson(@flock(), district_count, @goal())
 }
 
 pub fn Lesson.search_longer(edit self) {
-  claim @leaders == old @leaders
+  claim @leaders == old @leaders and @plan == old @plan and @goal() == old @goal()
+  claim @is_searching()
 
   if @is_searching() { return }
   @search = Search(@leaders)
@@ -127,6 +143,7 @@ pub fn Lesson.search_longer(edit self) {
 // Does the next slice of work, which is to fill the sample and then to search.
 pub fn Lesson.work(edit self) {
   claim @flock() == old @flock()
+  claim @plan.district_count == old @plan.district_count and @goal() == old @goal()
   claim if old @goal() is none { @plan == old @plan }
 
   // Searching never makes a leader worse.
@@ -135,22 +152,37 @@ pub fn Lesson.work(edit self) {
   }
 
   if not @sample.is_full() {
-    for _ in 0..samples_per_slice { @sample_one() }
+    for _ in 0..samples_per_slice {
+      invariant every goal: Goal {
+        not goal.prefers((old @leaders).best(goal), @leaders.best(goal))
+      }
+
+      @sample_one()
+    }
+
     return
   }
 
   var search = @search.take() else return
   search.advance(edit @leaders, steps_per_slice)
-  if not search.is_finished() { @search = search }
-  if @goal() is some(goal) { @follow(goal) }
+  if not search.is_finished() {
+    @search = search
+  } else if @reason is :awaiting(goal) {
+    @plan = @leaders.best(goal).plan
+    @reason = :best_found(goal)
+  }
 }
 
 fn Lesson.sample_one(edit self) {
+  claim every goal: Goal {
+    not goal.prefers((old @leaders).best(goal), @leaders.best(goal))
+  }
+
   if not @sample.is_full() { @leaders.consider(@sample.grow()) }
 }
 
-// What "best found" promises, without using the goals' own ranking. No plan that the class can put
-// up does better at what the card says.
+// What "best found" promises, without using the goals' own ranking. The plans that the class can
+// put up all have the same number of districts, and none does better at what a card says.
 pub proof fn no_plan_on_show_beats_a_card(lesson: Lesson, rival: Plan) {
   require rival == lesson.plan
     or lesson.sample.plans.has(rival)
@@ -158,6 +190,7 @@ pub proof fn no_plan_on_show_beats_a_card(lesson: Lesson, rival: Plan) {
 
   spec leaders = lesson.leaders
   spec election = Election(lesson.flock(), rival)
+  claim rival.district_count == lesson.plan.district_count
   claim election.seats(:black) <= leaders.best(:favor_black).election.seats(:black)
   claim election.seats(:white) <= leaders.best(:favor_white).election.seats(:white)
   claim election.close_races() <= leaders.best(:close_races).election.close_races()

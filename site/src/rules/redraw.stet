@@ -7,6 +7,8 @@ import ./plan { District, DistrictCount, Plan }
 
 // A plan to start from, whose districts follow a plow up and down the rows.
 pub fn furrows(count: DistrictCount) -> Plan {
+  claim result.district_count == count
+
   plowed = all_sheep.sorted_by(sheep => {
     (row, column) = (field.row_of(sheep), field.column_of(sheep))
     (row, if row % 2 == 0 { column } else { -column })
@@ -20,6 +22,8 @@ pub fn furrows(count: DistrictCount) -> Plan {
 // Takes down the fence between two districts and builds it somewhere else. Returns none if the tree
 // that it drew has no branch that splits them evenly.
 pub fn move_one_fence(plan: Plan, edit rng: Rng) -> Plan? {
+  claim if result is some(next) { next.district_count == plan.district_count }
+
   (root, across) = pick_fence(plan, edit rng)
   (kept, other) = (plan.homes[root], plan.homes[across])
   var homes = plan.homes.map(home => if home == other { kept } else { home })
@@ -36,6 +40,8 @@ pub fn move_one_fence(plan: Plan, edit rng: Rng) -> Plan? {
 // Bends a fence in two places, so that the districts on either side trade a sheep. Many trades can
 // grow the long arms that a random tree seldom has. Returns none if a district would come apart.
 pub fn trade_sheep(plan: Plan, edit rng: Rng) -> Plan? {
+  claim if result is some(next) { next.district_count == plan.district_count }
+
   (given, across) = pick_fence(plan, edit rng)
   (giver, taker) = (plan.homes[given], plan.homes[across])
   along_fence = all_sheep.filter(sheep => {

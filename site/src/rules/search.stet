@@ -19,8 +19,14 @@ const rail_cost = 0.002
 
 pub type Search { scouts: List<Outcome>, steps_taken: Int = 0, rng: Rng }
 
+pub spec fn Search.is_for(self, district_count: Int) -> Bool {
+  every scout in @scouts { scout.plan.district_count == district_count }
+}
+
 // Begins a round, in which each scout sets out from its goal's leader.
 pub fn Search.new(leaders: Leaders) -> Search {
+  claim result.is_for(leaders.district_count())
+
   Search {
     scouts: Goal.all.map(goal => copy leaders.best(goal)),
     rng: random.new(leaders.plans_tried),
@@ -31,6 +37,9 @@ pub fn Search.is_finished(self) -> Bool { @steps_taken >= steps_per_round }
 pub fn Search.progress(self) -> F64 { F64(@steps_taken) / F64(steps_per_round) }
 
 pub fn Search.advance(edit self, edit leaders: Leaders, steps: Int) {
+  proved require @is_for(leaders.district_count())
+  claim leaders.district_count() == old leaders.district_count()
+    and @is_for(leaders.district_count())
   claim leaders.flock == old leaders.flock
   claim every goal: Goal {
     not goal.prefers((old leaders).best(goal), leaders.best(goal))
@@ -40,6 +49,8 @@ pub fn Search.advance(edit self, edit leaders: Leaders, steps: Int) {
 }
 
 fn Search.step(edit self, edit leaders: Leaders) {
+  proved require @is_for(leaders.district_count())
+
   // No plan is found and then left out of the running.
   claim after propose returned some(found) { Leaders.consider(plan: found) called }
 
