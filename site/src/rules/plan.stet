@@ -1,5 +1,5 @@
 // A plan shares the sheep out among fenced districts. It knows nothing of how they vote.
-import ./field { Sheep, are_neighbors, flock_size, neighbors }
+import ./field { Sheep, are_neighbors, column_of, flock_size, neighbors, row_of }
 
 pub const min_districts = 3
 pub const max_districts = 11
@@ -22,6 +22,8 @@ pub type Plan {
   // No district is empty.
   claim @bellwethers.size == @district_count
   claim every district in 0..@district_count { @homes[@bellwethers[district]] == district }
+  // No sheep comes before its district's bellwether.
+  claim every sheep in 0..flock_size { @bellwethers[@homes[sheep]] <= sheep }
   // Sizes differ by at most one.
   claim every a in 0..@district_count {
     every b in 0..@district_count { headcount(@homes, a) <= headcount(@homes, b) + 1 }
@@ -103,6 +105,13 @@ fn find_routes(homes: [District], bellwethers: [Sheep]) -> Routes {
   }
 
   Routes { steps, next }
+}
+
+// The page calls a bellwether "the first sheep in its top row".
+pub proof fn bellwether_leads_its_top_row(plan: Plan, sheep: Sheep) {
+  spec bellwether = plan.bellwethers[plan.homes[sheep]]
+  claim row_of(bellwether) <= row_of(sheep)
+  claim if row_of(bellwether) == row_of(sheep) { column_of(bellwether) <= column_of(sheep) }
 }
 
 // A rumor passes between any two neighbors that have no fence between them.
