@@ -7,6 +7,21 @@ import ./sample { Sample }
 pub data Haystack { piles: List<List<Int>> }
 
 pub fn Haystack.new(flock: Flock, sample: Sample) -> Haystack {
+  claim result.piles.size == sample.district_count() + 1
+  claim result.piles.sum(pile => pile.size) == sample.plans.size
+
+  // Each plan is in the pile for its result, once, and in no other.
+  claim every position, plan in sample.plans {
+    every seats, pile in result.piles {
+      pile.count(it => it == position)
+        == if Election(flock, plan).seats(:black) == seats { 1 } else { 0 }
+    }
+  }
+
+  claim every pile in result.piles {
+    every position in pile { 0 <= position < sample.plans.size }
+  }
+
   var piles = List.filled(sample.district_count() + 1, List<Int>())
   for position, plan in sample.plans { piles[Election(flock, plan).seats(:black)].push(position) }
   Haystack { piles }
@@ -18,5 +33,11 @@ pub fn Haystack.with_more(self, seats: Int) -> Int { @piles[seats + 1..].sum(pil
 
 // Goes round a pile's plans in turn. Returns none if it's empty.
 pub fn Haystack.next_in_pile(self, seats: Int, after: Int) -> Int? {
+  claim if result is some(position) {
+    @piles[seats].has(position)
+  } else {
+    @piles[seats].is_empty()
+  }
+
   @piles[seats].first_where(position => position > after) else try @piles[seats].first()
 }
