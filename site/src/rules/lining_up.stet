@@ -16,6 +16,24 @@ pub data Stretch { key start: Int, count: Int, fate: Fate }
 
 // Black's strongest district comes first, and white's last.
 pub fn line_up(flock: Flock, plan: Plan) -> List<Line> {
+  // Each district has one line, which shows its race.
+  claim result.size == plan.district_count
+  claim every district in 0..plan.district_count {
+    result.count(line => line.district == district) == 1
+  }
+
+  claim every line in result { Election(flock, plan).races.get(line.district) == line.race }
+
+  // Each sheep stands in its district's line, once, and in no other.
+  claim every line in result { plan.is_roll_of(line.district, line.members) }
+
+  // No white sheep stands to the left of a black one.
+  claim every line in result {
+    every slot in 1..line.members.size {
+      flock.colors[line.members[slot - 1]] == :black or flock.colors[line.members[slot]] == :white
+    }
+  }
+
   var lines = List<Line>()
   for district, race in Election(flock, plan).races {
     members = plan.members(district).sorted_by(sheep => Int(flock.colors[sheep]))

@@ -65,7 +65,24 @@ pub fn Plan.checked(district_count: DistrictCount, take homes: List<District>) -
   Plan { district_count, homes, bellwethers, steps }
 }
 
+// Whether the roll has each of the district's sheep once, and no others.
+pub spec fn Plan.is_roll_of(self, district: District, roll: [Sheep]) -> Bool {
+  every sheep in 0..flock_size {
+    roll.count(it => it == sheep) == if @homes[sheep] == district { 1 } else { 0 }
+  }
+}
+
 pub fn Plan.members(self, district: District) -> List<Sheep> {
+  claim @is_roll_of(district, result)
+
+  prove every at, sheep in field.all_sheep { sheep == at }
+  prove every called in 0..=flock_size {
+    every sheep in 0..flock_size {
+      field.all_sheep[..called].filter(it => @homes[it] == district).count(it => it == sheep)
+        == if sheep < called and @homes[sheep] == district { 1 } else { 0 }
+    }
+  }
+
   field.all_sheep.filter(sheep => @homes[sheep] == district)
 }
 
