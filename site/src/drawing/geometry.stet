@@ -49,3 +49,16 @@ pub fn sheep_along(from: Point, to: Point) -> List<Sheep> {
 expect all_sheep.all(sheep => sheep_at(center(sheep) + Point { x: 25.0, y: 15.0 }) == sheep)
 expect sheep_at(Point {}) is none
 expect Set.of(sheep_along(center(0), center(3))) == Set.of(all_sheep[..4])
+
+// The proof that districts are connected takes `are_neighbors` on trust, so this tries every pair.
+test "two sheep are neighbors just when their drawn patches share a side" {
+  for a in all_sheep {
+    for b in all_sheep {
+      share_a_side = corners(a).count(corner => corners(b).has(corner)) == 2
+      expect field.are_neighbors(a, b) == share_a_side
+      expect field.neighbors[a].has(b) == share_a_side
+      expect field.borders.count(border => border == (a, b) or border == (b, a))
+        == Int(share_a_side)
+    }
+  }
+}

@@ -6,7 +6,7 @@ import ./plan { Plan }
 pub type Goal = favor_black | favor_white | compact | close_races
 
 // A plan, and all that the goals need to know about it.
-pub data Outcome { plan: Plan, election: Election, rails: Int }
+pub data Outcome { plan: Plan, election: Election, rails: Size }
 
 pub fn Outcome.new(flock: Flock, plan: Plan) -> Outcome {
   Outcome { plan, election: Election(flock, plan), rails: plan.rail_count() }
@@ -23,5 +23,7 @@ pub fn Goal.score(self, outcome: Outcome) -> Int {
 
 // Between plans that score the same, every goal prefers the one with less fence.
 pub fn Goal.prefers(self, a: Outcome, b: Outcome) -> Bool {
+  claim never panics
+
   @score(a) > @score(b) or (@score(a) == @score(b) and a.rails < b.rails)
 }

@@ -1,5 +1,6 @@
 // The best plan found so far for each goal, on one flock. Every plan is judged for all the goals,
 // whichever one it was drawn for.
+import ./election { Election }
 import ./flock { Flock }
 import ./goal { Goal, Outcome }
 import ./plan { DistrictCount, Plan }
@@ -24,7 +25,13 @@ pub fn Leaders.new(flock: Flock, first: Plan) -> Leaders {
   Leaders { flock, plans_tried: 1, outcomes: List.filled(Goal.all.size, Outcome(flock, first)) }
 }
 
-pub fn Leaders.best(self, goal: Goal) -> read Outcome { @outcomes[Int(goal)] }
+pub fn Leaders.best(self, goal: Goal) -> read Outcome {
+  claim result.election == Election(@flock, result.plan)
+    and result.rails == result.plan.rail_count()
+
+  @outcomes[Int(goal)]
+}
+
 pub fn Leaders.district_count(self) -> DistrictCount { @outcomes[0].plan.district_count }
 
 pub fn Leaders.consider(edit self, plan: Plan) -> ignorable Outcome {

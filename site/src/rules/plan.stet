@@ -41,6 +41,9 @@ spec fn can_step_closer(homes: [District], steps: [Size], sheep: Sheep) -> Bool 
 }
 
 fn is_step_closer(homes: [District], steps: [Size], sheep: Sheep, next: Sheep) -> Bool {
+  require homes.size == flock_size and steps.size == flock_size
+  claim never panics
+
   are_neighbors(sheep, next) and homes[next] == homes[sheep] and steps[next] < steps[sheep]
 }
 

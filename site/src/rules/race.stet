@@ -25,6 +25,7 @@ pub fn Race.is_close(self) -> Bool { @margin() <= close_margin }
 
 pub fn Race.winner(self) -> Color {
   claim @votes(result) >= @votes(result.other())
+  claim if @black != @white { (result == :black) == (@black > @white) }
   claim if @black == @white { result == @bell }
 
   if @black > @white { :black } else if @white > @black { :white } else { @bell }
@@ -45,7 +46,7 @@ pub fn Race.count(self, color: Color, fate: Fate) -> Int {
 pub proof fn every_vote_has_one_fate(race: Race, color: Color) {
   claim every fate: Fate { race.count(color, fate) >= 0 }
   claim race.count(color, :needed) + race.count(color, :surplus) + race.count(color, :losing)
-    == race.votes(color)
+    == if color == :black { race.black } else { race.white }
 }
 
 // The winner would still be ahead if all its surplus changed sides, but not if one more vote did.
