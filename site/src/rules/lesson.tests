@@ -64,3 +64,14 @@ test "a sampled plan stays up when the search ends, until the districts change" 
   lesson.divide_into(4)
   expect lesson.reason == :sampled(0) and lesson.plan.district_count == 4
 }
+
+test "the tries are counted afresh when the flock or the number of districts changes" {
+  var lesson = started()
+  finish(edit lesson)
+
+  // The standing plan, the four old leaders and the heap are judged again.
+  lesson.repaint(lesson.flock().swapped())
+  expect lesson.leaders.plans_tried == 1 + 4 + 200
+  lesson.divide_into(6)
+  expect lesson.leaders.plans_tried == 1
+}

@@ -59,6 +59,35 @@ test "Undo in the middle of a stroke ends it" {
   expect text_of(tab, ".votes b") == "60 | 75"
 }
 
+test "a stroke that's let go outside the pasture paints no more when the pointer comes back" {
+  set_time_limit(120s)
+  tab = open_page()
+  begin_stroke(tab)
+  tab.point_at(css(".easel"), on_screen(tab, 13).x, -60.0)
+  tab.pointer_up()
+  point_at(tab, 9)
+  expect text_of(tab, ".votes b") == "61 | 74"
+}
+
+test "a stroke that's interrupted doesn't hold up the search" {
+  set_time_limit(240s)
+  tab = open_page()
+  place = on_screen(tab, 13)
+  tab.finger_down(css(".easel"), place.x, place.y)
+  tab.cancel_touch()
+  settle()
+  expect text_of(tab, ".votes b") == "61 | 74"
+  expect text_of(tab, ".caption p").starts_with("The best plan found")
+}
+
+test "a right click paints nothing" {
+  set_time_limit(120s)
+  tab = open_page()
+  point_at(tab, 13)
+  tab.right_click(css(".easel"))
+  expect text_of(tab, ".votes b") == "60 | 75" and tab.is_disabled("Undo")
+}
+
 test "a press outside the fence paints nothing" {
   set_time_limit(120s)
   tab = open_page()
