@@ -1,5 +1,7 @@
 import test_tabs { BrowserTab, css, wait }
-import ../page_reading { black_sheep, drawn_rails, open_page, open_settled, settle, text_of }
+import ../page_reading {
+  black_sheep, drawn_pens, drawn_rails, open_page, open_settled, settle, text_of,
+}
 
 with test_tabs
 
@@ -117,4 +119,16 @@ test "the keyboard paints too" {
   tab.press("space")
   expect black_sheep(tab).has(26) and text_of(tab, ".votes b") == "61 | 74"
   expect text_of(tab, ".easel p").starts_with("Row 2, sheep 13: black")
+}
+
+test "a screen reader is told the district that each sheep is fenced in" {
+  set_time_limit(120s)
+  tab = open_settled()
+  pens = drawn_pens(tab)
+  tab.focus(css(".easel"))
+  for sheep in 0..14 {
+    district = pens.find_where(pen => pen.members.has(sheep)) else panic("a sheep has no pen")
+    expect text_of(tab, ".easel p").ends_with(", in district {letter(district)}")
+    tab.press("right")
+  }
 }

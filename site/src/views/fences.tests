@@ -20,6 +20,21 @@ test "the posts walk to a new plan, and then its rails go up" {
   expect tab.count(css(".built")) == 1
 }
 
+// Each rail in the pasture is a move and a line, so it begins with an "M".
+fn rails_in(path: Str) -> Set<Text> { Set.of(path.split('M').list().map(rail => "{rail}")) }
+
+test "no rail of an earlier plan is left standing inside a district" {
+  set_time_limit(120s)
+  tab = open_settled()
+  tab.click("Keep compact")
+  settle()
+  expect tab.count(css(".pasture .rails")) == 3
+  expect attribute_of(tab, ".layer > .rails:nth-child(1) .lower", "d")
+    == fence.rails_path(fence.outer_rails)
+  kept = attribute_of(tab, ".layer > .rails:nth-child(2) .lower", "d")
+  expect rails_in(kept + drawn_rails(tab)) == rails_in(drawn_rails(tab))
+}
+
 test "a change of mind in the middle of a walk brings the first fences back" {
   set_time_limit(120s)
   tab = open_settled()

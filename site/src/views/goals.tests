@@ -60,6 +60,28 @@ test "each card's figure is true of the fences that it puts up" {
     == "{drawn_pens(tab).count(pen => pen.black is 7 | 8)} close races"
 }
 
+// A card's words, its sketched fences, and its black and white seats.
+fn read_card(tab: BrowserTab, goal: Goal) -> (Text, Text, Int, Int) {
+  card = ".goal:nth-child({Int(goal) + 1})"
+  (black, white) = (tab.count(css("{card} i.black")), tab.count(css("{card} i.white")))
+  (text_of(tab, card), attribute_of(tab, "{card} .outline", "d"), black, white)
+}
+
+test "a card shows its own fences and council before it's picked" {
+  set_time_limit(240s)
+  tab = open_settled()
+  for goal in reverse Goal.all {
+    promised = read_card(tab, goal)
+    tab.click(wording.goal_title(goal))
+    settle()
+    expect read_card(tab, goal) == promised
+
+    (_, outline, black, white) = promised
+    expect outline == fence.rails_path(fence.outer_rails) + drawn_rails(tab)
+    expect black == drawn_pens(tab).count(pen => pen.is_black_win) and white == 9 - black
+  }
+}
+
 test "a plan is called the best found only once the search is over" {
   set_time_limit(120s)
   tab = open_tab("/")
