@@ -13,8 +13,7 @@ pub fn Haystack.new(flock: Flock, sample: Sample) -> Haystack {
   // Each plan is in the pile for its result, once, and in no other.
   claim every position, plan in sample.plans {
     every seats, pile in result.piles {
-      pile.count(it => it == position)
-        == if Election(flock, plan).seats(:black) == seats { 1 } else { 0 }
+      pile.count(it => it == position) == Int(Election(flock, plan).seats(:black) == seats)
     }
   }
 
@@ -23,7 +22,18 @@ pub fn Haystack.new(flock: Flock, sample: Sample) -> Haystack {
   }
 
   var piles = List.filled(sample.district_count() + 1, List<Int>())
-  for position, plan in sample.plans { piles[Election(flock, plan).seats(:black)].push(position) }
+  for position, plan in sample.plans {
+    // Each earlier plan is in its pile, and no later one is anywhere yet.
+    invariant every other, other_plan in sample.plans {
+      every seats, pile in piles {
+        pile.count(it => it == other)
+          == Int(other < position and Election(flock, other_plan).seats(:black) == seats)
+      }
+    }
+
+    piles[Election(flock, plan).seats(:black)].push(position)
+  }
+
   Haystack { piles }
 }
 

@@ -78,6 +78,7 @@ pub spec fn Plan.is_roll_of(self, district: District, roll: [Sheep]) -> Bool {
 pub fn Plan.members(self, district: District) -> List<Sheep> {
   claim @is_roll_of(district, result)
 
+  // The roll is right for however many of the sheep have been called.
   prove every at, sheep in field.all_sheep { sheep == at }
   prove every called in 0..=flock_size {
     every sheep in 0..flock_size {
