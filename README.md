@@ -27,20 +27,42 @@ It's written in Stet, whose pages are experimental. It has only been tried in Ch
 
 ## The rules that it keeps
 
-**Every sheep belongs to exactly one connected district, and sizes differ by at most one.** This is checked each time that a plan is made. It's proved that no plan can be made without the check, and that any plan that passes keeps the rule. It's only tested that the check lets good plans through, that the right sheep count as neighbors, and that the rails are drawn where the plan says.
+**Every sheep belongs to exactly one connected district, and sizes differ by at most one.**
 
-**Changing fences never changes a vote.** It's proved that searching, picking a goal or a sampled plan, holding the fences and changing the number of districts all leave every sheep's color alone. It's also proved that each district's tally counts just its own sheep, and that the tallies add up to the flock's votes under any plan. That each control does the right one of those things is only tested.
+- Checked each time that a plan is made. It's proved that any plan that passes keeps the rule, and that there's no way to make one that doesn't.
+- Proved: the standing fences, every goal's leader and every plan in the heap have the number of districts that the lesson was asked for.
+- Only tested: that the check lets good plans through, that sheep count as neighbors just when their patches share a side (for every pair), that the slider and the address ask for the right number, and that the rails are drawn where the plan says and nowhere else.
 
-**A plan is described only as the best found for its goal.** It's proved that the standing fences are marked as the best found only while they lead for that goal on the present flock, that searching never makes a leader worse, and that no plan in the heap, nor another goal's leader, beats it. How each goal ranks plans, and the words on the page, are only tested. Nothing says that a better plan doesn't exist, and a longer search often finds one.
+**Changing fences never changes a vote.**
 
-**Every district elects one councilor.** It's proved that the seats add up to the number of districts, that a winner never has fewer votes than the loser, and that each race's needed, surplus and losing votes add up to its ballots.
+- Proved: searching, picking a goal or a sampled plan, holding the fences and changing the number of districts all leave every sheep's color alone. Each district's tally counts just its own sheep, and the tallies add up to the flock's votes under any plan.
+- Checked by the compiler, for the whole page: only the brush, the pasture's keys, the buttons for whole flocks, Undo, Redo and reading the address can give a lesson other votes. Any other control or task that tries won't compile.
+- Only tested: that no control for the fences reads the address again, brings back an earlier lesson or disturbs Undo, and that the painting controls paint just the sheep that they should.
 
-The rest is only tested: the search's skill, the heap's piles, the lineup, the walking posts, painting by pointer and keyboard, Undo and the address. The page tests hold the election again from the drawn sheep and rails, and compare the page's figures with that.
+**A plan is described only as the best found for its goal.**
+
+- Proved: the standing fences are marked as the best found only while they lead for that goal on the present flock. Picking a goal puts up that goal's leader, at once or when the search ends.
+- Proved: every plan that the search finds is judged for all four goals, and searching never makes a leader worse.
+- Proved: a leader's figures are those of its own fences on the present flock. No plan in the heap, no other goal's leader and no standing fences beat it, in seats, close races or rails, whichever its goal counts.
+- Only tested: that less fence settles a draw, what counts as a close race or a rail, the number of tries, and the words on the page. One test reads the whole page for words such as "best", "possible" and "optimal", and allows only "best found" and "a better one may exist".
+- Nothing says that a better plan doesn't exist, and a longer search often finds one.
+
+**Every district elects one councilor.**
+
+- Proved: the seats add up to the number of districts. A race goes to the color with more votes, and a tie to the bellwether, who is the first sheep in the district's top row. Each race's needed, surplus and losing votes add up to its ballots.
+- Only tested: each color's totals of seats and wasted votes, and the verdict on the council.
+
+**The lineup has each sheep once, and the heap has each sampled plan once.**
+
+- Proved: each district has one line, with its own race and its own sheep, black before white. Each sampled plan is in the pile for the seats that black wins under it, and in no other.
+- Only tested: the order of the lines, the stretch that each sheep stands on, going round a pile's plans, and the sentence under the heap.
+
+The proofs stop at the values that the page draws from, and say nothing of a call that panics or never ends. So the drawing is only tested, as are the search's skill and that it ends, the walking posts, Undo and the address. The page tests hold the election again from the drawn sheep and rails, and compare the page's figures with that.
 
 ## The code
 
-- site/src/rules has the plans, the count and the search, with all the claims. Start at plan.stet and lesson.stet.
+- site/src/rules has the plans, the count and the search, with their claims. Start at plan.stet and lesson.stet.
 - site/src/drawing works out where patches, rails and walking posts go.
-- site/src/classroom.stet has the page's state, and site/src/views draws it.
+- site/src/classroom.stet has the page's state, and site/src/views draws it. site/src/app.stet lists the controls that may change a vote.
 
 It uses Stet's look, icons, extra/data_table, extra/undo and widgets/shortcuts. It leaves widgets/tabs, since no goal is selected while fences are held or come from the heap. It leaves extra/zoomable, since dragging has to paint, and widgets/tooltips, since the explanations should be in view on a projector or a touch screen.
