@@ -75,3 +75,18 @@ test "the tries are counted afresh when the flock or the number of districts cha
   lesson.divide_into(6)
   expect lesson.leaders.plans_tried == 1
 }
+
+test "the best found is still there when a flock is washed white and brought back" {
+  set_time_limit(120s)
+  flock = Pattern.one_huddle.flock(11)
+  var lesson = Lesson(flock, 9, :favor_black)
+  finish(edit lesson)
+  expect lesson.election().seats(:black) == 7
+
+  lesson.repaint(Flock(_ => :white))
+  finish(edit lesson)
+  lesson.repaint(flock)
+  finish(edit lesson)
+  expect lesson.reason == :best_found(:favor_black)
+  expect lesson.election().seats(:black) == 7
+}
