@@ -90,3 +90,36 @@ test "the best found is still there when a flock is washed white and brought bac
   expect lesson.reason == :best_found(:favor_black)
   expect lesson.election().seats(:black) == 7
 }
+
+// With so few flocks and numbers of districts, a session often comes back to one.
+type FewDistricts = Int where 3 <= it <= 4
+type Move = work | paint(Pattern) | divide(FewDistricts) | pick(Goal) | hold
+type Moves = List<Move> where it.size <= 12
+
+fn make(edit lesson: Lesson, move: Move) {
+  match move {
+    :work => lesson.work()
+    :paint(pattern) => lesson.repaint(pattern.flock(1))
+    :divide(count) => lesson.divide_into(count)
+    :pick(goal) => lesson.follow(goal)
+    :hold => lesson.hold()
+  }
+}
+
+test "no card is ever worse than one that was shown for the same ballots and districts" (
+  moves: Moves,
+) {
+  set_time_limit(240s)
+  var lesson = Lesson(Pattern.two_huddles.flock(1), 3, :favor_black)
+  var shown = List<(Flock, Outcome)>()
+  way_back: List<Move> = [:paint(:two_huddles), :divide(3)]
+  for move in moves + way_back {
+    for goal in Goal.all { shown.push((lesson.flock(), lesson.leaders.best(goal))) }
+    make(edit lesson, move)
+    for (flock, earlier) in shown {
+      if flock == lesson.flock() and earlier.plan.district_count == lesson.plan.district_count {
+        expect Goal.all.filter(goal => goal.prefers(earlier, lesson.leaders.best(goal))) == []
+      }
+    }
+  }
+}
