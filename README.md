@@ -22,7 +22,7 @@ It's written in Stet, whose pages are experimental. It has only been tried in Ch
 - Every district has to elect someone, so a tie goes the way of its *bellwether*, the first sheep in its top row. That favors neither color, though the search makes use of it.
 - A winner needs just over half of a district's votes, and any more are surplus.
 - Compact means the fewest fence rails, and a close race is one within two votes. Between plans that score the same, each goal prefers less fence.
-- "Best found" counts the plans tried since the flock or the number of districts last changed. A plan that's tried twice counts twice.
+- "Best found" counts the plans tried on this flock and number of districts since the page was opened, even if the class has been to others in between. A plan that's tried twice counts twice.
 - The heap comes from merging two districts and splitting them again at random, many times. That leans toward compact shapes, so it isn't an even sample of all possible plans.
 
 ## The rules that it keeps
@@ -43,6 +43,7 @@ It's written in Stet, whose pages are experimental. It has only been tried in Ch
 
 - Proved: the standing fences are marked as the best found only while they lead for that goal on the present flock. Picking a goal puts up that goal's leader, at once or when the search ends.
 - Proved: every plan that the search finds is judged for all four goals, and searching never makes a leader worse.
+- Proved: coming back to an earlier flock or number of districts brings back leaders that are at least as good as those that it had.
 - Proved: a leader's figures are those of its own fences on the present flock. No plan in the heap, no other goal's leader and no standing fences beat it, in seats, close races or rails, whichever its goal counts.
 - Only tested: that less fence settles a draw, what counts as a close race or a rail, the number of tries, and the words on the page. One test reads the whole page for words such as "best", "possible" and "optimal", and allows only "best found" and "a better one may exist".
 - Nothing says that a better plan doesn't exist, and a longer search often finds one.

@@ -34,6 +34,10 @@ pub fn Leaders.best(self, goal: Goal) -> read Outcome {
 
 pub fn Leaders.district_count(self) -> DistrictCount { @outcomes[0].plan.district_count }
 
+pub spec fn Leaders.are_no_worse_than(self, others: Leaders) -> Bool {
+  every goal: Goal { not goal.prefers(others.best(goal), @best(goal)) }
+}
+
 pub fn Leaders.consider(edit self, plan: Plan) -> ignorable Outcome {
   proved require plan.district_count == @district_count()
   claim @district_count() == old @district_count()

@@ -6,6 +6,7 @@ import ./leaders { Leaders }
 import ./plan { DistrictCount, Plan }
 import ./sample { Sample }
 import ./search { Search }
+import ./shelf { Shelf }
 
 // The search runs in slices that are short enough to fit between two frames.
 const steps_per_slice = 60
@@ -24,6 +25,7 @@ pub type Lesson {
   pub readonly reason: Reason,
   pub readonly sample: Sample,
   search: Search?,
+  shelf: Shelf,
 }
   // Plans are only ever compared with others that have the same number of districts.
   claim @leaders.district_count() == @plan.district_count
@@ -45,7 +47,27 @@ spec fn is_no_better(plan: Plan, leaders: Leaders) -> Bool {
   }
 }
 
+spec fn Lesson.leaders_for(self, flock: Flock, district_count: DistrictCount) -> Leaders? {
+  if flock == @leaders.flock and district_count == @plan.district_count { return @leaders }
+  @shelf.find(flock, district_count)
+}
+
+// Whatever had been found, for any flock and number of districts, has been kept or bettered.
+spec fn Lesson.remembers(self, before: Lesson) -> Bool {
+  every flock: Flock {
+    every count: DistrictCount {
+      if before.leaders_for(flock, count) is some(earlier) {
+        @leaders_for(flock, count) is some(later) and later.are_no_worse_than(earlier)
+      }
+    }
+  }
+}
+
 // A sampled plan stands until the search has found one for the goal.
+fn opening_reason(goal: Goal?) -> Reason {
+  if goal is some(wanted) { :awaiting(wanted) } else { :sampled(0) }
+}
+
 pub fn Lesson.new(flock: Flock, district_count: DistrictCount, goal: Goal?) -> Lesson {
   claim result.flock() == flock
   claim result.plan.district_count == district_count and result.goal() == goal
@@ -53,8 +75,8 @@ pub fn Lesson.new(flock: Flock, district_count: DistrictCount, goal: Goal?) -> L
   sample = Sample(district_count)
   plan = copy sample.plans[0]
   leaders = Leaders(flock, plan)
-  reason: Reason = if goal is some(wanted) { :awaiting(wanted) } else { :sampled(0) }
-  Lesson { search: Search(leaders), leaders, plan, sample, reason }
+  reason = opening_reason(goal)
+  Lesson { search: Search(leaders), leaders, plan, sample, reason, shelf: Shelf() }
 }
 
 pub fn Lesson.flock(self) -> read Flock { @leaders.flock }
@@ -74,6 +96,7 @@ pub fn Lesson.goal(self) -> Goal? {
 pub fn Lesson.follow(edit self, goal: Goal) {
   claim @flock() == old @flock() and @leaders == old @leaders
   claim @goal() == goal
+  claim @remembers(old self)
   claim if old @is_searching() {
     @reason == :awaiting(goal) and @plan == old @plan
   } else {
@@ -92,6 +115,7 @@ pub fn Lesson.follow(edit self, goal: Goal) {
 pub fn Lesson.hold(edit self) {
   claim @flock() == old @flock() and @leaders == old @leaders and @plan == old @plan
   claim @reason == :held
+  claim @remembers(old self)
 
   @reason = :held
 }
@@ -99,25 +123,35 @@ pub fn Lesson.hold(edit self) {
 pub fn Lesson.show_sampled(edit self, position: Int) {
   claim @flock() == old @flock() and @leaders == old @leaders
   claim @reason == :sampled(position)
+  claim @remembers(old self)
 
   @plan = @sample.plans[position]
   @reason = :sampled(position)
 }
 
 // The sample and the old leaders are judged again on the new votes, and the search goes on from the
-// best of them.
+// best of them, and of any that were found for these votes before.
 pub fn Lesson.repaint(edit self, flock: Flock) {
   claim @flock() == flock and @plan == old @plan and @goal() == old @goal()
+  claim @remembers(old self)
 
   if flock == @flock() { return }
-  var leaders = Leaders(flock, @plan)
-  for goal in Goal.all { leaders.consider(@leaders.best(goal).plan) }
+  var leaders = @shelf.resume(flock, @plan)
+  spec resumed = leaders
+  for goal in Goal.all {
+    invariant leaders.are_no_worse_than(resumed)
+
+    leaders.consider(@leaders.best(goal).plan)
+  }
+
   for done, plan in @sample.plans {
+    invariant leaders.are_no_worse_than(resumed)
     invariant every judged in @sample.plans[..done] { is_no_better(judged, leaders) }
 
     leaders.consider(plan)
   }
 
+  @shelf.put(@leaders)
   @leaders = leaders
   @search = Search(@leaders)
   @reason = @reason.while_searching()
@@ -126,14 +160,21 @@ pub fn Lesson.repaint(edit self, flock: Flock) {
 pub fn Lesson.divide_into(edit self, district_count: DistrictCount) {
   claim @flock() == old @flock()
   claim @plan.district_count == district_count and @goal() == old @goal()
+  claim @remembers(old self)
 
   if district_count == @plan.district_count { return }
-  self = Lesson(@flock(), district_count, @goal())
+  @reason = opening_reason(@goal())
+  @shelf.put(@leaders)
+  @sample = Sample(district_count)
+  @plan = @sample.plans[0]
+  @leaders = @shelf.resume(copy @leaders.flock, @plan)
+  @search = Search(@leaders)
 }
 
 pub fn Lesson.search_longer(edit self) {
   claim @leaders == old @leaders and @plan == old @plan and @goal() == old @goal()
   claim @is_searching()
+  claim @remembers(old self)
 
   if @is_searching() { return }
   @search = Search(@leaders)
@@ -145,6 +186,7 @@ pub fn Lesson.work(edit self) {
   claim @flock() == old @flock()
   claim @plan.district_count == old @plan.district_count and @goal() == old @goal()
   claim if old @goal() is none { @plan == old @plan }
+  claim @remembers(old self)
 
   // Searching never makes a leader worse.
   claim every goal: Goal {

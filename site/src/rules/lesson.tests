@@ -65,7 +65,7 @@ test "a sampled plan stays up when the search ends, until the districts change" 
   expect lesson.reason == :sampled(0) and lesson.plan.district_count == 4
 }
 
-test "the tries are counted afresh when the flock or the number of districts changes" {
+test "the tries are counted afresh for a new flock or number of districts" {
   var lesson = started()
   finish(edit lesson)
 

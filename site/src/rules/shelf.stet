@@ -1,0 +1,42 @@
+// The leaders for each flock and number of districts that the class has moved on from. If it comes
+// back to one, the best found there is still the best found.
+import ./flock { Flock }
+import ./goal { Goal, Outcome }
+import ./leaders { Leaders }
+import ./plan { DistrictCount, Plan }
+
+pub type Shelf { kept: Map<(Flock, DistrictCount), Leaders> }
+  claim every label, leaders in @kept {
+    leaders.flock == label.0 and leaders.district_count() == label.1
+  }
+
+pub fn Shelf.new() -> Shelf { Shelf { kept: Map() } }
+
+pub spec fn Shelf.find(self, flock: Flock, district_count: DistrictCount) -> Leaders? {
+  @kept.get((flock, district_count))
+}
+
+pub fn Shelf.put(edit self, leaders: Leaders) {
+  claim every flock: Flock {
+    every count: DistrictCount {
+      if flock == leaders.flock and count == leaders.district_count() {
+        @find(flock, count) == leaders
+      } else {
+        @find(flock, count) == (old self).find(flock, count)
+      }
+    }
+  }
+
+  @kept[(copy leaders.flock, leaders.district_count())] = leaders
+}
+
+// The best of this plan and of any that were kept for the same flock and number of districts.
+pub fn Shelf.resume(self, flock: Flock, plan: Plan) -> Leaders {
+  claim result.flock == flock and result.district_count() == plan.district_count
+  claim every goal: Goal { not goal.prefers(Outcome(flock, plan), result.best(goal)) }
+  claim if @find(flock, plan.district_count) is some(kept) { result.are_no_worse_than(kept) }
+
+  var leaders = copy @kept.get((copy flock, plan.district_count)) else return Leaders(flock, plan)
+  leaders.consider(plan)
+  leaders
+}
