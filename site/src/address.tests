@@ -1,5 +1,6 @@
-import test_tabs { css, open_tab, wait }
-import ./page_reading { black_sheep }
+import test_tabs { BrowserTab, css, open_tab, wait }
+import ./page_reading { black_sheep, text_of }
+import ./rules/field { Sheep }
 
 with test_tabs
 
@@ -17,4 +18,38 @@ test "a reload keeps a row of sheep that were painted without a pause" {
   painted = black_sheep(tab)
   tab.reload()
   expect black_sheep(tab) == painted
+}
+
+// Each way to change the lesson or the address.
+type Change = paint | use_pattern | undo | divide | pick_goal | go_back
+
+fn make(tab: BrowserTab, change: Change) {
+  match change {
+    :paint => tab.press_in(css(".easel"), "space")
+    :use_pattern => tab.click("Scattered")
+    :undo => tab.click("Undo")
+    :divide => tab.type("Districts", "4")
+    :pick_goal => tab.click("Close races")
+    :go_back => {
+      tab.visit(tab.address() + "#top")
+      tab.click("Swap colors")
+      wait(1s)
+      tab.back()
+    }
+  }
+}
+
+fn lesson_shown(tab: BrowserTab) -> (List<Sheep>, Text) {
+  (black_sheep(tab), text_of(tab, ".district-sizes, .goal[aria-pressed=true] strong"))
+}
+
+test "straight after any change, the address opens the lesson that's on the page" {
+  set_time_limit(240s)
+  tab = open_tab("/?districts=3")
+  tab.set_frame_rate(4)
+  tab.click("Two sides")
+  wait(1s)
+  make(tab, each(Change.all))
+  other = open_tab(tab.address(), browser: "pupil")
+  expect lesson_shown(other) == lesson_shown(tab)
 }
