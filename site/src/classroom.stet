@@ -46,12 +46,12 @@ task search {
 
 live link = address.link_to(@lesson)
 
-// The pause is because browsers limit how often a page may change its address.
+// The address is the only place where the class's work is kept, so it's written at once, and again
+// if Back brings up an older one. The router keeps within a browser's limit on such changes.
 task keep_address {
-  restart on @link
+  restart on @link, router.url
 
-  await sleep(300ms)
-  router.replace(@link)
+  if not router.url.contains("{@link}") { router.replace(@link) }
 }
 
 pub fn point_at_line(row: Int?) { @pointed_line = row }
