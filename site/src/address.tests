@@ -1,5 +1,5 @@
 import test_tabs { BrowserTab, css, open_tab, wait }
-import ./page_reading { black_sheep, text_of }
+import ./page_reading { black_sheep, drawn_rails, open_settled, settle, text_of }
 import ./rules/field { Sheep }
 
 with test_tabs
@@ -52,4 +52,20 @@ test "straight after any change, the address opens the lesson that's on the page
   make(tab, each(Change.all))
   other = open_tab(tab.address(), browser: "pupil")
   expect lesson_shown(other) == lesson_shown(tab)
+}
+
+test "a reload keeps fences that are held, and so their council" {
+  set_time_limit(240s)
+  tab = open_settled()
+  tab.click("Favor white")
+  tab.click("Hold fences")
+  settle()
+  fences = drawn_rails(tab)
+  expect text_of(tab, ".members b") == "0 | 9"
+
+  tab.reload()
+  settle()
+  expect text_of(tab, ".members b") == "0 | 9"
+  expect drawn_rails(tab) == fences
+  expect text_of(tab, ".caption p").starts_with("These fences stay put")
 }
