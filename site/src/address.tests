@@ -69,3 +69,19 @@ test "a reload keeps fences that are held, and so their council" {
   expect drawn_rails(tab) == fences
   expect text_of(tab, ".caption p").starts_with("These fences stay put")
 }
+
+// Each way that fences come to stand, and then a change of votes inside them.
+test "the address opens on the same fences, and with the same goal or none" {
+  set_time_limit(480s)
+  tab = open_tab("/?districts={each(3, 11)}")
+  tab.set_frame_rate(30)
+  settle()
+  first_pile = css(".pile b", text: tab.texts(css(".pile:enabled b"))[0])
+  tab.click(each("Keep compact", "Hold fences", first_pile))
+  wait(2s)
+  if each(false, true) { tab.click("Swap colors") }
+
+  other = open_tab(tab.address(), browser: "pupil")
+  expect drawn_rails(other) == drawn_rails(tab)
+  expect lesson_shown(other) == lesson_shown(tab)
+}
