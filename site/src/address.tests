@@ -1,5 +1,5 @@
 import test_tabs { BrowserTab, css, open_tab, wait }
-import ./page_reading { black_sheep, drawn_rails, open_settled, settle, text_of }
+import ./page_reading { black_sheep, drawn_pens, drawn_rails, open_settled, settle, text_of }
 import ./rules/field { Sheep }
 
 with test_tabs
@@ -70,6 +70,13 @@ test "a reload keeps fences that are held, and so their council" {
   expect text_of(tab, ".caption p").starts_with("These fences stay put")
 }
 
+fn expect_address_to_match(tab: BrowserTab) {
+  other = open_tab(tab.address(), browser: "pupil")
+  expect drawn_rails(other) == drawn_rails(tab)
+  expect lesson_shown(other) == lesson_shown(tab)
+  other.close()
+}
+
 // Each way that fences come to stand, and then a change of votes inside them.
 test "the address opens on the same fences, and with the same goal or none" {
   set_time_limit(480s)
@@ -79,9 +86,13 @@ test "the address opens on the same fences, and with the same goal or none" {
   first_pile = css(".pile b", text: tab.texts(css(".pile:enabled b"))[0])
   tab.click(each("Keep compact", "Hold fences", first_pile))
   wait(2s)
-  if each(false, true) { tab.click("Swap colors") }
+  expect_address_to_match(tab)
+  tab.click("Swap colors")
+  expect_address_to_match(tab)
+}
 
-  other = open_tab(tab.address(), browser: "pupil")
-  expect drawn_rails(other) == drawn_rails(tab)
-  expect lesson_shown(other) == lesson_shown(tab)
+test "fences that are missing, or in pieces, are searched for afresh" {
+  tab = open_tab("/?districts=3&goal=" + each("", "&fences={"ABC".repeat(45)}"))
+  expect drawn_pens(tab).map(pen => pen.members.size) == [45, 45, 45]
+  expect text_of(tab, ".caption p") == "Searching for a plan for electing black sheep…"
 }

@@ -62,7 +62,7 @@ view Page() {
     <Exercises/>
     <Returns/>
     <p class="sharing">
-      "This page's address holds your flock, so bookmark it or send it to your class. "
+      "This page's address holds your flock and fences, so bookmark it or send it to your class. "
       "In every plan, each district is in one piece, and their sizes differ by one sheep at most."
     </p>
   </main>

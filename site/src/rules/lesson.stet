@@ -79,6 +79,18 @@ pub fn Lesson.new(flock: Flock, district_count: DistrictCount, goal: Goal?) -> L
   Lesson { search: Search(leaders), leaders, plan, sample, reason, shelf: Shelf() }
 }
 
+// Opens on these fences. They're held if there's no goal, and otherwise the search has to beat them.
+pub fn Lesson.with_fences(flock: Flock, plan: Plan, goal: Goal?) -> Lesson {
+  claim result.flock() == flock and result.plan == plan and result.goal() == goal
+
+  var lesson = Lesson(flock, plan.district_count, goal)
+  lesson.leaders.consider(plan)
+  lesson.search = Search(lesson.leaders)
+  lesson.plan = plan
+  if goal is none { lesson.reason = :held }
+  lesson
+}
+
 pub fn Lesson.flock(self) -> read Flock { @leaders.flock }
 pub fn Lesson.election(self) -> Election { Election(@flock(), @plan) }
 pub fn Lesson.is_searching(self) -> Bool { @search is not none }

@@ -7,7 +7,9 @@ pub const max_districts = 11
 pub type DistrictCount = Int where min_districts <= it <= max_districts
 pub type District = Int where 0 <= it < max_districts
 
-pub fn letter(district: District) -> Str { "ABCDEFGHIJK"[district..district + 1] }
+const alphabet = "ABCDEFGHIJK"
+
+pub fn letter(district: District) -> Str { alphabet[district..district + 1] }
 
 // `homes` has each sheep's district. A district's bellwether is its first sheep in reading order,
 // and `steps` has how far each sheep would walk to reach its own without crossing a fence.
@@ -66,6 +68,15 @@ pub fn Plan.checked(district_count: DistrictCount, take homes: List<District>) -
   }
 
   Plan { district_count, homes, bellwethers, steps }
+}
+
+// The letter of each sheep's district.
+pub fn Plan.letters(self) -> Text { @homes.map(home => "{letter(home)}").join("") }
+
+pub fn Plan.from_letters(district_count: DistrictCount, letters: Str) -> Plan? {
+  var homes = List<District>()
+  for byte in letters.bytes { homes.push(try alphabet.bytes.find(byte)) }
+  Plan.checked(district_count, homes)
 }
 
 // Whether the roll has each of the district's sheep once, and no others.

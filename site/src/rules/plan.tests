@@ -1,4 +1,5 @@
 import ./field { all_sheep }
+import ./redraw
 
 // Three bands of 45 sheep, from top to bottom.
 fn bands() -> List<District> { List.filled_by(flock_size, sheep => sheep / 45) }
@@ -57,4 +58,18 @@ test "a plan is accepted just when each district is one piece" (
   var homes = bands()
   for (a, b) in swaps { homes.swap(a, b) }
   expect (Plan.checked(3, homes) is not none) == (count_pieces(homes) == 3)
+}
+
+test "a plan reads back from its letters" (count: DistrictCount) {
+  plan = redraw.furrows(count)
+  expect Plan.from_letters(count, plan.letters()) == plan
+}
+
+test "letters that aren't a plan with that many districts are refused" {
+  (a, b, c) = ("A".repeat(45), "B".repeat(45), "C".repeat(45))
+  expect Plan.from_letters(3, a + b + c)?.homes == bands()
+  expect Plan.from_letters(4, a + b + c) is none
+  for letters in [a + b, a + b + c + "?", a + b + c[2..] + "é", "C" + a + b + c[1..]] {
+    expect Plan.from_letters(3, letters) is none
+  }
 }
