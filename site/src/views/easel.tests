@@ -109,6 +109,18 @@ test "two fingers don't paint a line between them" {
   expect text_of(tab, ".votes b") == "62 | 73"
 }
 
+test "pinching to zoom in on a phone changes no vote" {
+  set_time_limit(120s)
+  tab = open_page()
+  tab.resize(390, 800)
+  tab.finger_down(css(".easel"), 270.0, 40.0)
+  tab.finger_down(css(".easel"), 320.0, 40.0, finger: 2)
+  tab.finger_move(css(".easel"), 200.0, 100.0)
+  tab.finger_up()
+  tab.finger_up(finger: 2)
+  expect text_of(tab, ".votes b") == "60 | 75"
+}
+
 test "the keyboard paints too" {
   set_time_limit(120s)
   tab = open_page()
