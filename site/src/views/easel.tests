@@ -121,6 +121,50 @@ test "pinching to zoom in on a phone changes no vote" {
   expect text_of(tab, ".votes b") == "60 | 75"
 }
 
+test "of all the ways to touch the pasture and let go, only a lone finger's tap paints" {
+  set_time_limit(480s)
+  tab = open_page()
+  tab.set_frame_rate(4)
+  tab.click("All white")
+  for fingers in 1..=3 {
+    for is_interrupted in [true, false] {
+      tab.click("Swap colors")
+      tab.click("Undo")
+      for finger in 1..=fingers {
+        place = on_screen(tab, finger * 3)
+        tab.finger_down(css(".easel"), place.x, place.y, finger: finger)
+        tab.finger_move(css(".easel"), place.x + 2.0, place.y, finger: finger)
+      }
+
+      if is_interrupted {
+        tab.cancel_touch()
+      } else {
+        for finger in 1..=fingers { tab.finger_up(finger: finger) }
+      }
+
+      if fingers == 1 and not is_interrupted {
+        expect black_sheep(tab) == [3]
+        tab.click("Undo")
+      }
+
+      expect text_of(tab, ".votes b") == "0 | 135" and tab.is_enabled("Redo")
+    }
+  }
+}
+
+test "a finger's drag paints from where it landed, and is undone in one step" {
+  set_time_limit(120s)
+  tab = open_page()
+  tab.click("All white")
+  (from, to) = (on_screen(tab, 9), on_screen(tab, 12))
+  tab.finger_down(css(".easel"), from.x, from.y)
+  tab.finger_move(css(".easel"), to.x, to.y)
+  tab.finger_up()
+  expect black_sheep(tab) == [9, 10, 11, 12]
+  tab.click("Undo")
+  expect text_of(tab, ".votes b") == "0 | 135"
+}
+
 test "the keyboard paints too" {
   set_time_limit(120s)
   tab = open_page()
