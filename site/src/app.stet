@@ -18,8 +18,8 @@ import ./views/toolbar { Toolbar }
 // painting. Besides those, the page opens with a flock, and `divide_into` is proved to keep the one
 // it has.
 claim never uses Leaders.new except [
-  easel.press, easel.put_brush_down, easel.move_brush, toolbar.FlockButtons, toolbar.UndoButtons,
-  undo_or_redo, address.read_lesson, Lesson.divide_into,
+  easel.press, easel.put_brush_down, easel.move_brush, easel.lift_brush, toolbar.FlockButtons,
+  toolbar.UndoButtons, undo_or_redo, address.read_lesson, Lesson.divide_into,
 ]
 
 type Edit = undo | redo

@@ -5,19 +5,57 @@ import ../rules/field { Sheep, step_from }
 import ../rules/plan { letter }
 import ./pasture { Pasture }
 
+// How many pixels a finger may slip before it counts as dragging.
+const tap_slack = 10.0
+
+type Contact { pointer: Int, place: Point }
+
 var cursor: Sheep = 0
+var fingers_down = Set<Int>()
+
+// A finger that has just landed may be starting a pinch, so it paints only once it lifts or drags.
+var resting_finger: Contact? = none
 
 fn point_of(event: PointerEvent) -> Point {
   Point { x: event.x, y: event.y } * (geometry.width / event.width)
 }
 
-fn put_brush_down(event: PointerEvent) {
-  if event.button != 0 { return }
-  classroom.begin_stroke(event.id, point_of(event))
-  @cursor = geometry.sheep_at(point_of(event)) else @cursor
+fn paint_from(contact: Contact) {
+  classroom.begin_stroke(contact.pointer, contact.place)
+  @cursor = geometry.sheep_at(contact.place) else @cursor
+  @resting_finger = none
 }
 
-fn move_brush(event: PointerEvent) { classroom.extend_stroke(event.id, point_of(event)) }
+fn put_brush_down(event: PointerEvent) {
+  if event.button != 0 { return }
+  contact = Contact { pointer: event.id, place: point_of(event) }
+  if event.touch {
+    @fingers_down.add(event.id)
+    @resting_finger = if @fingers_down.size == 1 { contact } else { none }
+  } else {
+    paint_from(contact)
+  }
+}
+
+fn move_brush(event: PointerEvent) {
+  if @resting_finger is some(finger) and finger.pointer == event.id {
+    pixels = finger.place.distance_to(point_of(event)) * event.width / geometry.width
+    if pixels > tap_slack { paint_from(finger) }
+  }
+
+  classroom.extend_stroke(event.id, point_of(event))
+}
+
+fn lift_brush(event: PointerEvent) {
+  if @resting_finger is some(finger) and finger.pointer == event.id { paint_from(finger) }
+  let_go(event)
+}
+
+fn let_go(event: PointerEvent) {
+  @fingers_down.swap_remove(event.id)
+  @resting_finger = none
+  classroom.end_stroke()
+}
 
 fn press(event: KeyEvent) {
   if event.ctrl or event.alt or event.meta { return }
@@ -47,8 +85,8 @@ pub view Easel() {
     on.keydown={press(event)}
     on.pointerdown={put_brush_down(event)}
     on.pointermove={move_brush(event)}
-    on.pointerup={classroom.end_stroke()}
-    on.pointercancel={classroom.end_stroke()}
+    on.pointerup={lift_brush(event)}
+    on.pointercancel={let_go(event)}
     on.blur={classroom.end_stroke()}
   >
     <Pasture><path class="cursor" d={geometry.patches_path([@cursor])}/></Pasture>

@@ -76,6 +76,7 @@ test "a stroke that's interrupted doesn't hold up the search" {
   tab = open_page()
   place = on_screen(tab, 13)
   tab.finger_down(css(".easel"), place.x, place.y)
+  tab.finger_move(css(".easel"), place.x - 20.0, place.y)
   tab.cancel_touch()
   settle()
   expect text_of(tab, ".votes b") == "61 | 74"
@@ -106,7 +107,7 @@ test "two fingers don't paint a line between them" {
   tab.finger_down(css(".easel"), left.x, left.y)
   tab.finger_down(css(".easel"), right.x, right.y, finger: 2)
   tab.finger_move(css(".easel"), left.x + 2.0, left.y)
-  expect text_of(tab, ".votes b") == "62 | 73"
+  expect text_of(tab, ".votes b") == "60 | 75"
 }
 
 test "pinching to zoom in on a phone changes no vote" {
