@@ -57,3 +57,13 @@ test "the heap is counted again as soon as the flock changes" {
   expect text_of(tab, ".place")
     == "Black gets 0 seats in 200 of these 200 plans, fewer in none and more in none."
 }
+
+test "Hold fences is off for a plan from the heap, and pressing it does nothing" {
+  set_time_limit(120s)
+  tab = open_settled()
+  tab.click(css(pile(4)))
+  caption = text_of(tab, ".caption p")
+  expect tab.is_disabled("Hold fences")
+  tab.press_in("Hold fences", "enter")
+  expect text_of(tab, ".caption p") == caption
+}
