@@ -126,7 +126,7 @@ pub fn Lesson.follow(edit self, goal: Goal) {
 // Leaves the fences where they are, whatever is painted or found.
 pub fn Lesson.hold(edit self) {
   claim @flock() == old @flock() and @leaders == old @leaders and @plan == old @plan
-  claim @reason == :held
+  claim if old @goal() is none { identical(self, old self) } else { @reason == :held }
   claim @remembers(old self)
 
   @reason = :held
@@ -172,6 +172,7 @@ pub fn Lesson.repaint(edit self, flock: Flock) {
 pub fn Lesson.divide_into(edit self, district_count: DistrictCount) {
   claim @flock() == old @flock()
   claim @plan.district_count == district_count and @goal() == old @goal()
+  claim if district_count == old @plan.district_count { identical(self, old self) }
   claim @remembers(old self)
 
   if district_count == @plan.district_count { return }
@@ -186,6 +187,7 @@ pub fn Lesson.divide_into(edit self, district_count: DistrictCount) {
 pub fn Lesson.search_longer(edit self) {
   claim @leaders == old @leaders and @plan == old @plan and @goal() == old @goal()
   claim @is_searching()
+  claim if old @is_searching() { identical(self, old self) }
   claim @remembers(old self)
 
   if @is_searching() { return }
