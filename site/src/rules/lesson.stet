@@ -79,7 +79,8 @@ pub fn Lesson.new(flock: Flock, district_count: DistrictCount, goal: Goal?) -> L
   Lesson { search: Search(leaders), leaders, plan, sample, reason, shelf: Shelf() }
 }
 
-// Opens on these fences. They're held if there's no goal, and otherwise the search has to beat them.
+// Opens on these fences. They're held if there's no goal, and otherwise the search has to beat
+// them.
 pub fn Lesson.with_fences(flock: Flock, plan: Plan, goal: Goal?) -> Lesson {
   claim result.flock() == flock and result.plan == plan and result.goal() == goal
 
@@ -129,7 +130,7 @@ pub fn Lesson.hold(edit self) {
   claim if old @goal() is none { identical(self, old self) } else { @reason == :held }
   claim @remembers(old self)
 
-  @reason = :held
+  if @goal() is not none { @reason = :held }
 }
 
 pub fn Lesson.show_sampled(edit self, position: Int) {
