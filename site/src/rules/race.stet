@@ -49,6 +49,12 @@ pub proof fn every_vote_has_one_fate(race: Race, color: Color) {
     == if color == :black { race.black } else { race.white }
 }
 
+// The losing votes are all of the loser's, and none of the winner's.
+pub proof fn only_the_loser_has_losing_votes(race: Race) {
+  claim race.count(:black, :losing) == if race.winner() == :black { 0 } else { race.black }
+  claim race.count(:white, :losing) == if race.winner() == :white { 0 } else { race.white }
+}
+
 // The winner would still be ahead if all its surplus changed sides, but not if one more vote did.
 pub proof fn surplus_could_be_spared(race: Race) {
   spec surplus = race.count(race.winner(), :surplus)
