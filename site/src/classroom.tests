@@ -51,3 +51,19 @@ test "nor does one that's used in the middle of a search" {
   set_time_limit(120s)
   expect_votes_to_survive([:pick(:close_races), :hold, :pull_from_heap, :divide(11)])
 }
+
+test "going back to earlier fences doesn't bring back the votes that they had" {
+  set_time_limit(240s)
+  tab = open_page()
+  round: List<Fencing> = [
+    :divide(4), :divide(9), :pick(:compact), :pause, :search_longer, :hold, :pull_from_heap,
+  ]
+  for pattern in ["Two sides", "One huddle"] {
+    tab.click(pattern)
+    painted = black_sheep(tab)
+    for step in round {
+      perform(tab, step)
+      expect black_sheep(tab) == painted
+    }
+  }
+}
