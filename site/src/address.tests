@@ -1,5 +1,7 @@
 import test_tabs { BrowserTab, css, open_tab, wait }
-import ./page_reading { black_sheep, drawn_pens, drawn_rails, open_settled, settle, text_of }
+import ./page_reading {
+  black_sheep, drawn_pens, drawn_rails, numbers_in, open_settled, settle, text_of,
+}
 import ./rules/field { Sheep }
 
 with test_tabs
@@ -95,4 +97,22 @@ test "fences that are missing, or in pieces, are searched for afresh" {
   tab = open_tab("/?districts=3&goal=" + each("", "&fences={"ABC".repeat(45)}"))
   expect drawn_pens(tab).map(pen => pen.members.size) == [45, 45, 45]
   expect text_of(tab, ".caption p") == "Searching for a plan for electing black sheep…"
+}
+
+// Each card's figure, so that more is better.
+fn card_scores(tab: BrowserTab) -> List<F64> {
+  tab.texts(css(".goal b")).map(card => {
+    numbers_in(card)[0] * if card.ends_with("rails") { -1.0 } else { 1.0 }
+  })
+}
+
+test "a reload makes no card worse, and nor does a second in the middle of the search" {
+  set_time_limit(240s)
+  tab = open_tab("/?districts=11&goal=favor_white")
+  tab.set_frame_rate(30)
+  settle()
+  before = card_scores(tab)
+  for _ in 0..each(1, 2) { tab.reload() }
+  settle()
+  for card, score in card_scores(tab) { expect score >= before[card] }
 }
