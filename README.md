@@ -14,7 +14,7 @@ It's written in Stet, whose pages are experimental. It has only been tried in Ch
 - **Paint the flock** by clicking or dragging, or with the arrow keys and Space. The search then starts again. On a touch screen, one finger paints and two zoom. *Hold fences* keeps them still, to see how one plan treats other votes.
 - **Read the lineup** to see whose votes were needed, surplus or losing. Point at a line to find its district.
 - **Compare with the heap** of 200 plans that were drawn without looking at the votes. Click a pile to put up one of its plans.
-- **Share the address.** It holds the flock, the standing fences and the goal. With a goal, the search goes on from those fences. Without one they open as held, even if they came from the heap. It doesn't hold Undo, or any other plan that was found.
+- **Share the address.** It holds the flock, the standing fences, the goal and the plans on the four cards. The search goes on from those, so fences that follow a goal may move to a better plan. Fences with no goal open as held, even if they came from the heap. It doesn't hold Undo, or what was found for earlier flocks.
 
 ## Choices that the brief left open
 

@@ -1,5 +1,6 @@
-// The page's address holds the flock, the fences and the goal, so that a class can reload its
-// work or pass it on. Anything in it that can't be read falls back to the opening lesson's.
+// The page's address holds the flock, the fences, the goal and each goal's leader, so that a class
+// can reload its work or pass it on. Anything in it that can't be read falls back to the opening
+// lesson's.
 import router
 import ./rules/flock { Flock }
 import ./rules/goal { Goal }
@@ -14,7 +15,8 @@ pub fn read_lesson() -> Lesson {
   flock = Flock.from_letters(parameter("flock")) else Pattern.two_huddles.flock(opening_seed)
   (count, goal) = (district_count() else 9, Goal.from_name(parameter("goal")))
   if Plan.from_letters(count, parameter("fences")) is some(plan) {
-    Lesson.with_fences(flock, plan, goal)
+    found = parameter("found").split('-').list().filter_map(it => Plan.from_letters(count, it))
+    Lesson.reopened(flock, plan, goal, found)
   } else {
     Lesson(flock, count, goal else :favor_black)
   }
@@ -26,5 +28,7 @@ fn district_count() -> DistrictCount? { DistrictCount.of(try parameter("district
 
 pub fn link_to(lesson: Lesson) -> Href {
   (count, goal) = (lesson.plan.district_count, lesson.goal()?.name else "")
-  "?districts={count}&goal={goal}&flock={lesson.flock().letters()}&fences={lesson.plan.letters()}"
+  (flock, fences) = (lesson.flock().letters(), lesson.plan.letters())
+  found = Goal.all.map(it => lesson.leaders.best(it).plan.letters()).join("-")
+  "?districts={count}&goal={goal}&flock={flock}&fences={fences}&found={found}"
 }

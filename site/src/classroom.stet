@@ -44,14 +44,14 @@ task search {
   }
 }
 
-live link = address.link_to(@lesson)
-
 // The address is the only place where the class's work is kept, so it's written at once, and again
-// if Back brings up an older one. The router keeps within a browser's limit on such changes.
+// if Back brings up an older one. The router keeps within a browser's limit on such changes. New
+// leaders wait for the end of their search, since it can find one in every frame.
 task keep_address {
-  restart on @link, router.url
+  restart on @flock, @plan, @lesson.goal(), @lesson.is_searching(), router.url
 
-  if not router.url.contains("{@link}") { router.replace(@link) }
+  link = address.link_to(@lesson)
+  if not router.url.contains("{link}") { router.replace(link) }
 }
 
 pub fn point_at_line(row: Int?) { @pointed_line = row }

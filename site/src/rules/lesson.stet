@@ -79,17 +79,24 @@ pub fn Lesson.new(flock: Flock, district_count: DistrictCount, goal: Goal?) -> L
   Lesson { search: Search(leaders), leaders, plan, sample, reason, shelf: Shelf() }
 }
 
-// Opens on these fences. They're held if there's no goal, and otherwise the search has to beat
-// them.
-pub fn Lesson.with_fences(flock: Flock, plan: Plan, goal: Goal?) -> Lesson {
+// Opens on `plan`, which is held if there's no goal. The search goes on from the plans found.
+pub fn Lesson.reopened(flock: Flock, plan: Plan, goal: Goal?, found: [Plan]) -> Lesson {
+  require every other in found { other.district_count == plan.district_count }
   claim result.flock() == flock and result.plan == plan and result.goal() == goal
+  claim every other in found { is_no_better(other, result.leaders) }
 
-  var lesson = Lesson(flock, plan.district_count, goal)
-  lesson.leaders.consider(plan)
-  lesson.search = Search(lesson.leaders)
-  lesson.plan = plan
-  if goal is none { lesson.reason = :held }
-  lesson
+  sample = Sample(plan.district_count)
+  var leaders = Leaders(flock, plan)
+  leaders.consider(sample.plans[0])
+  for done, other in found {
+    invariant is_no_better(plan, leaders) and is_no_better(sample.plans[0], leaders)
+    invariant every judged in found[..done] { is_no_better(judged, leaders) }
+
+    leaders.consider(other)
+  }
+
+  reason: Reason = if goal is some(wanted) { :awaiting(wanted) } else { :held }
+  Lesson { search: Search(leaders), leaders, plan, sample, reason, shelf: Shelf() }
 }
 
 pub fn Lesson.flock(self) -> read Flock { @leaders.flock }
