@@ -8,6 +8,12 @@ It's written in Stet, whose pages are experimental. It has only been tried in Ch
     stet prove --thorough             # proves the claims
     stet test --thorough --scripts    # runs the tests, some of them in Chromium
 
+## Open questions for the owner
+
+- **Should a tie elect someone?** With 4, 6, 7, 8, 10 or 11 districts, the search wins seats by arranging ties that its own bellwether settles. On the opening flock, 4 of white's 11 seats come that way. Allowing only 3, 5 or 9 districts would rule ties out.
+- **Is a vote "needed" if the bell would have won without it?** A 7 to 5 win shows 7 needed votes, though 6 would do for the side that has the bellwether. The alternative is to call the seventh surplus.
+- **Should the slider be off while fences are held?** Moving it takes them down, and moving it back puts up a plan from the heap. Undo only covers painting.
+
 ## Using it
 
 - **Pick a goal:** favor black, favor white, keep districts compact or make races close. The posts walk to the best plan found for it. *Search longer* tries more plans.
@@ -22,7 +28,7 @@ It's written in Stet, whose pages are experimental. It has only been tried in Ch
 - Every district has to elect someone, so a tie goes the way of its *bellwether*, the first sheep in its top row. That favors neither color, though the search makes use of it.
 - A winner needs just over half of a district's votes, and any more are surplus.
 - Compact means the fewest fence rails, and a close race is one within two votes. Between plans that score the same, each goal prefers less fence.
-- "Best found" counts the plans tried on this flock and number of districts since the page was opened, even if the class has been to others in between. A plan that's tried twice counts twice.
+- "Best found" covers every plan tried on this flock and number of districts, even if the class has been to others in between, and any that came in the address. Tries are counted from when the page opened, and a plan that's tried twice counts twice.
 - The heap comes from merging two districts and splitting them again at random, many times. That leans toward compact shapes, so it isn't an even sample of all possible plans.
 
 ## The rules that it keeps
@@ -36,21 +42,21 @@ It's written in Stet, whose pages are experimental. It has only been tried in Ch
 **Changing fences never changes a vote.**
 
 - Proved: searching, picking a goal or a sampled plan, holding the fences and changing the number of districts all leave every sheep's color alone. Each district's tally counts just its own sheep, and the tallies add up to the flock's votes under any plan.
-- Checked by the compiler, for the whole page: only the brush, the pasture's keys, the buttons for whole flocks, Undo, Redo and reading the address can give a lesson other votes. Any other control or task that tries won't compile.
+- Checked by the compiler, for the whole page: only the brush, the pasture's keys, the buttons for whole flocks, Undo, Redo and reading the address can give a lesson other votes. Any other control or task that repaints a lesson, or makes a new one, won't compile. That relies on leaders.stet, which alone can write a lesson's flock, doing so only in `Leaders.new`.
 - Only tested: that no control for the fences reads the address again, brings back an earlier lesson or disturbs Undo, and that the painting controls paint just the sheep that they should.
 
 **A plan is described only as the best found for its goal.**
 
 - Proved: the standing fences are marked as the best found only while they lead for that goal on the present flock. Picking a goal puts up that goal's leader, at once or when the search ends.
 - Proved: every plan that the search finds is judged for all four goals, and searching never makes a leader worse.
-- Proved: coming back to an earlier flock or number of districts brings back leaders that are at least as good as those that it had.
+- Proved: coming back to an earlier flock or number of districts brings back leaders that are at least as good as those that it had. A reopened lesson's leaders are at least as good as the plans that it's given. Carrying those through the address is only tested.
 - Proved: a leader's figures are those of its own fences on the present flock. No plan in the heap, no other goal's leader and no standing fences beat it, in seats, close races or rails, whichever its goal counts.
-- Only tested: that less fence settles a draw, what counts as a close race or a rail, the number of tries, and the words on the page. One test reads the whole page for words such as "best", "possible" and "optimal", and allows only "best found" and "a better one may exist".
+- Only tested: that less fence settles a draw, what counts as a close race or a rail, the number of tries, and the words on the page. One test reads the whole page for words such as "best", "possible" and "optimal", and allows only "best found" and "a better one may exist". It would miss a boast in other words.
 - Nothing says that a better plan doesn't exist, and a longer search often finds one.
 
 **Every district elects one councilor.**
 
-- Proved: the seats add up to the number of districts. A race goes to the color with more votes, and a tie to the bellwether, who is the first sheep in the district's top row. Each race's needed, surplus and losing votes add up to its ballots.
+- Proved: the seats add up to the number of districts. A race goes to the color with more votes, and a tie to the bellwether, who is the first sheep in the district's top row. Each race's needed, surplus and losing votes add up to its ballots, and the losing ones are just the loser's.
 - Only tested: each color's totals of seats and wasted votes, and the verdict on the council.
 
 **The lineup has each sheep once, and the heap has each sampled plan once.**
