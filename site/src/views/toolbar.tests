@@ -1,4 +1,4 @@
-import test_tabs { css, open_tab, wait }
+import test_tabs { BrowserTab, css, open_tab, wait }
 import ../page_reading { black_sheep, drawn_pens, drawn_rails, open_settled, settle, text_of }
 
 with test_tabs
@@ -50,4 +50,32 @@ test "a ready-made flock replaces the painted one" {
   tab.click("Two sides")
   black = black_sheep(tab)
   expect black.size == 60 and black.has(108) and not black.has(121)
+}
+
+fn slide_to(tab: BrowserTab, count: Int) {
+  tab.type("Districts", "{count}")
+  settle()
+}
+
+fn expect_held(tab: BrowserTab, fences: Str) {
+  expect text_of(tab, ".caption p")
+    == "These fences stay put while you paint. Pick a goal to move them."
+  expect drawn_rails(tab) == fences
+}
+
+test "held fences come back with the slider, even if no search has had time to end" {
+  set_time_limit(240s)
+  tab = open_settled()
+  tab.click("Hold fences")
+  fences = drawn_rails(tab)
+  slide_to(tab, 8)
+  expect text_of(tab, ".caption p") == "Plan 1 from the heap, drawn without looking at any votes."
+  slide_to(tab, 9)
+  expect text_of(tab, ".members b") == "7 | 2"
+  expect_held(tab, fences)
+
+  for count in [11, 3] { tab.type("Districts", "{count}") }
+  slide_to(tab, 9)
+  expect text_of(tab, ".members b") == "7 | 2"
+  expect_held(tab, fences)
 }
