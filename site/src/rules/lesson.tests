@@ -1,3 +1,4 @@
+import ./fixtures { bands }
 import ./patterns { Pattern }
 
 fn started() -> Lesson { Lesson(Pattern.two_huddles.flock(1), 5, :favor_black) }
@@ -93,7 +94,7 @@ test "the best found is still there when a flock is washed white and brought bac
 
 // With so few flocks and numbers of districts, a session often comes back to one.
 type FewDistricts = Int where 3 <= it <= 4
-type Move = work | paint(Pattern) | divide(FewDistricts) | pick(Goal) | hold
+type Move = work | paint(Pattern) | divide(FewDistricts) | pick(Goal) | hold | pull
 type Moves = List<Move> where it.size <= 12
 
 fn make(edit lesson: Lesson, move: Move) {
@@ -103,6 +104,7 @@ fn make(edit lesson: Lesson, move: Move) {
     :divide(count) => lesson.divide_into(count)
     :pick(goal) => lesson.follow(goal)
     :hold => lesson.hold()
+    :pull => lesson.show_sampled(lesson.sample.plans.size - 1)
   }
 }
 
@@ -120,6 +122,22 @@ test "no card is ever worse than one that was shown for the same ballots and dis
       if flock == lesson.flock() and earlier.plan.district_count == lesson.plan.district_count {
         expect Goal.all.filter(goal => goal.prefers(earlier, lesson.leaders.best(goal))) == []
       }
+    }
+  }
+}
+
+test "with no goal, each number of districts has the fences that were last seen there" (
+  moves: Moves,
+) {
+  set_time_limit(240s)
+  var lesson = Lesson.reopened(Pattern.two_huddles.flock(1), bands(3), none, [])
+  var last_seen = Map<DistrictCount, Plan>()
+  tour: List<Move> = [:hold, :divide(3), :divide(4), :divide(3)]
+  for move in moves + tour {
+    last_seen[lesson.plan.district_count] = lesson.plan
+    make(edit lesson, move)
+    if move is :divide(count) and lesson.goal() is none {
+      expect lesson.plan.letters() == (last_seen.get(count) else Sample(count).plans[0]).letters()
     }
   }
 }
