@@ -12,15 +12,15 @@ It's written in Stet, whose pages are experimental. It has only been tried in Ch
 
 - **Should a tie elect someone?** With 4, 6, 7, 8, 10 or 11 districts, the search wins seats by arranging ties that its own bellwether settles. On the opening flock, 4 of white's 11 seats come that way. Allowing only 3, 5 or 9 districts would rule ties out.
 - **Is a vote "needed" if the bell would have won without it?** A 7 to 5 win shows 7 needed votes, though 6 would do for the side that has the bellwether. The alternative is to call the seventh surplus.
-- **Should the slider be off while fences are held?** Moving it takes them down, and moving it back puts up a plan from the heap. Undo only covers painting.
 
 ## Using it
 
 - **Pick a goal:** favor black, favor white, keep districts compact or make races close. The posts walk to the best plan found for it. *Search longer* tries more plans.
 - **Paint the flock** by clicking or dragging, or with the arrow keys and Space. The search then starts again. On a touch screen, one finger paints and two zoom. *Hold fences* keeps them still, to see how one plan treats other votes.
+- **Change the number of districts** with the slider. With a goal picked, the fences follow it. With none, the fences that last stood at that number come back as held, wherever they came from, and count the votes as they are now. A number that hasn't been shown since the page opened gets Plan 1 from the heap. Undo and Redo cover only painting.
 - **Read the lineup** to see whose votes were needed, surplus or losing. Point at a line to find its district.
 - **Compare with the heap** of 200 plans that were drawn without looking at the votes. Click a pile to put up one of its plans.
-- **Share the address.** It holds the flock, the standing fences, the goal and the plans on the four cards. The search goes on from those, so fences that follow a goal may move to a better plan. Fences with no goal open as held, even if they came from the heap. It doesn't hold Undo, or what was found for earlier flocks.
+- **Share the address.** It holds the flock, the standing fences, the goal and the plans on the four cards. The search goes on from those, so fences that follow a goal may move to a better plan. Fences with no goal open as held, even if they came from the heap. It holds the fences for the present number of districts alone, and doesn't hold Undo, or what was found for earlier flocks.
 
 ## Choices that the brief left open
 
@@ -44,6 +44,11 @@ It's written in Stet, whose pages are experimental. It has only been tried in Ch
 - Proved: searching, picking a goal or a sampled plan, holding the fences and changing the number of districts all leave every sheep's color alone. Each district's tally counts just its own sheep, and the tallies add up to the flock's votes under any plan.
 - Checked by the compiler, for the whole page: only the brush, the pasture's keys, the buttons for whole flocks, Undo, Redo and reading the address can give a lesson other votes. Any other control or task that repaints a lesson, or makes a new one, won't compile. That relies on leaders.stet, which alone can write a lesson's flock, doing so only in `Leaders.new`.
 - Only tested: that no control for the fences reads the address again, brings back an earlier lesson or disturbs Undo, and that the painting controls paint just the sheep that they should.
+
+**With no goal picked, moving the slider away and back gives the same fences.**
+
+- Proved: painting, searching, picking a goal or a sampled plan, holding the fences and changing the number of districts all leave alone the fences that last stood at every other number. With no goal, a move to a number puts up those fences as held, or Plan 1 from the heap if there are none. The rules above and below cover them too, so they change no vote and beat no card.
+- Only tested: that the slider stays on while fences are held, and that the page keeps one lesson until it's closed or reloaded.
 
 **A plan is described only as the best found for its goal.**
 

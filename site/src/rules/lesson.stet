@@ -26,11 +26,13 @@ pub type Lesson {
   pub readonly sample: Sample,
   search: Search?,
   shelf: Shelf,
+  left_standing: Map<DistrictCount, Plan> = Map(),
 }
   // Plans are only ever compared with others that have the same number of districts.
   claim @leaders.district_count() == @plan.district_count
   claim @sample.district_count() == @plan.district_count
   claim if @search is some(running) { running.is_for(@plan.district_count) }
+  claim every count, plan in @left_standing { plan.district_count == count }
   // Fences are called the best found only while they lead for that goal, on today's flock.
   claim if @reason is :best_found(goal) { @plan == @leaders.best(goal).plan and @search is none }
   claim if @reason is :awaiting(_) { @search is not none }
@@ -52,14 +54,31 @@ spec fn Lesson.leaders_for(self, flock: Flock, district_count: DistrictCount) ->
   @shelf.find(flock, district_count)
 }
 
-// Whatever had been found, for any flock and number of districts, has been kept or bettered.
+// The fences that last stood at this number of districts, or none if it hasn't been shown.
+spec fn Lesson.fences_at(self, district_count: DistrictCount) -> Plan? {
+  if district_count == @plan.district_count { return @plan }
+  @left_standing.get(district_count)
+}
+
 spec fn Lesson.remembers(self, before: Lesson) -> Bool {
+  @remembers_leaders(before) and @remembers_fences(before)
+}
+
+// Whatever had been found, for any flock and number of districts, has been kept or bettered.
+spec fn Lesson.remembers_leaders(self, before: Lesson) -> Bool {
   every flock: Flock {
     every count: DistrictCount {
       if before.leaders_for(flock, count) is some(earlier) {
         @leaders_for(flock, count) is some(later) and later.are_no_worse_than(earlier)
       }
     }
+  }
+}
+
+// Fences only ever change at the number of districts that's on show.
+spec fn Lesson.remembers_fences(self, before: Lesson) -> Bool {
+  every count: DistrictCount {
+    count == @plan.district_count or @fences_at(count) == before.fences_at(count)
   }
 }
 
@@ -71,6 +90,7 @@ fn opening_reason(goal: Goal?) -> Reason {
 pub fn Lesson.new(flock: Flock, district_count: DistrictCount, goal: Goal?) -> Lesson {
   claim result.flock() == flock
   claim result.plan.district_count == district_count and result.goal() == goal
+  claim result.left_standing.is_empty()
 
   sample = Sample(district_count)
   plan = copy sample.plans[0]
@@ -84,6 +104,7 @@ pub fn Lesson.reopened(flock: Flock, plan: Plan, goal: Goal?, found: [Plan]) -> 
   require every other in found { other.district_count == plan.district_count }
   claim result.flock() == flock and result.plan == plan and result.goal() == goal
   claim every other in found { is_no_better(other, result.leaders) }
+  claim result.left_standing.is_empty()
 
   sample = Sample(plan.district_count)
   var leaders = Leaders(flock, plan)
@@ -177,18 +198,34 @@ pub fn Lesson.repaint(edit self, flock: Flock) {
   @reason = @reason.while_searching()
 }
 
+// With no goal to follow, the fences that last stood at this number go back up, as held.
 pub fn Lesson.divide_into(edit self, district_count: DistrictCount) {
   claim @flock() == old @flock()
   claim @plan.district_count == district_count and @goal() == old @goal()
   claim if district_count == old @plan.district_count { identical(self, old self) }
   claim @remembers(old self)
+  claim if district_count != old @plan.district_count and old @goal() is none {
+    match (old self).fences_at(district_count) {
+      some(earlier) => @plan == earlier and @reason == :held
+      none => @reason == :sampled(0)
+    }
+  }
 
   if district_count == @plan.district_count { return }
+  is_following = @goal() is not none
   @reason = opening_reason(@goal())
   @shelf.put(@leaders)
+  @left_standing[@plan.district_count] = @plan
   @sample = Sample(district_count)
   @plan = @sample.plans[0]
   @leaders = @shelf.resume(copy @leaders.flock, @plan)
+  if not is_following and @left_standing.get(district_count) is some(earlier) {
+    // The votes may have changed since they stood, so they're judged again.
+    @leaders.consider(earlier)
+    @plan = earlier
+    @reason = :held
+  }
+
   @search = Search(@leaders)
 }
 

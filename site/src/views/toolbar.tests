@@ -1,5 +1,6 @@
 import test_tabs { BrowserTab, css, open_tab, wait }
 import ../page_reading { black_sheep, drawn_pens, drawn_rails, open_settled, settle, text_of }
+import ../rules/fixtures { bands }
 
 with test_tabs
 
@@ -78,4 +79,67 @@ test "held fences come back with the slider, even if no search has had time to e
   slide_to(tab, 9)
   expect text_of(tab, ".members b") == "7 | 2"
   expect_held(tab, fences)
+}
+
+test "fences that come back count today's votes, and the cards know of them at once" {
+  set_time_limit(240s)
+  tab = open_settled()
+  tab.click("Favor white")
+  settle()
+  tab.click("Hold fences")
+  fences = drawn_rails(tab)
+  slide_to(tab, 5)
+  tab.click("Swap colors")
+  settle()
+  tab.type("Districts", "9")
+  expect text_of(tab, "#found-favor_black b") == "9 black seats"
+  settle()
+  expect text_of(tab, ".council b") == "75 | 60 | 9 | 0"
+  expect_held(tab, fences)
+
+  tab.click("Undo")
+  settle()
+  expect text_of(tab, ".council b") == "60 | 75 | 0 | 9"
+  expect_held(tab, fences)
+}
+
+test "fences from the heap come back as held" {
+  set_time_limit(240s)
+  tab = open_settled()
+  tab.click(css(".pile b", text: "6"))
+  settle()
+  fences = drawn_rails(tab)
+  slide_to(tab, 3)
+  slide_to(tab, 9)
+  expect text_of(tab, ".members b") == "6 | 3"
+  expect_held(tab, fences)
+}
+
+test "with a goal picked the fences follow it, and those come back once there's none" {
+  set_time_limit(240s)
+  tab = open_settled()
+  tab.click("Hold fences")
+  slide_to(tab, 5)
+  tab.click("Favor white")
+  settle()
+  fences_at_five = drawn_rails(tab)
+  slide_to(tab, 9)
+  expect text_of(tab, ".members b") == "0 | 9"
+  expect text_of(tab, ".caption p").starts_with("The best plan found for electing white sheep")
+
+  tab.click("Hold fences")
+  slide_to(tab, 5)
+  expect_held(tab, fences_at_five)
+}
+
+test "the address has the fences that came back, and none for another number of districts" {
+  set_time_limit(240s)
+  tab = open_tab("/?districts=3&goal=&fences={bands(3).letters()}")
+  fences = drawn_rails(tab)
+  tab.type("Districts", "4")
+  tab.type("Districts", "3")
+  tab.reload()
+  expect_held(tab, fences)
+  tab.type("Districts", "4")
+  expect text_of(tab, ".caption p") == "Plan 1 from the heap, drawn without looking at any votes."
 }
