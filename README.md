@@ -8,11 +8,6 @@ It's written in Stet, whose pages are experimental. It has only been tried in Ch
     stet prove --thorough             # proves the claims
     stet test --thorough --scripts    # runs the tests, some of them in Chromium
 
-## Open questions for the owner
-
-- **Should a tie elect someone?** With 4, 6, 7, 8, 10 or 11 districts, the search wins seats by arranging ties that its own bellwether settles. On the opening flock, 4 of white's 11 seats come that way. Allowing only 3, 5 or 9 districts would rule ties out.
-- **Is a vote "needed" if the bell would have won without it?** A 7 to 5 win shows 7 needed votes, though 6 would do for the side that has the bellwether. The alternative is to call the seventh surplus.
-
 ## Using it
 
 - **Pick a goal:** favor black, favor white, keep districts compact or make races close. The posts walk to the best plan found for it. *Search longer* tries more plans.
@@ -26,7 +21,8 @@ It's written in Stet, whose pages are experimental. It has only been tried in Ch
 
 - There are 3 to 11 districts. Sheep are neighbors if their six-sided patches share a side.
 - Every district has to elect someone, so a tie goes the way of its *bellwether*, the first sheep in its top row. That favors neither color, though the search makes use of it.
-- A winner needs just over half of a district's votes, and any more are surplus.
+- The class has to see the ties. The bellwether of each tied district wears a bell, in the pasture and the lineup, and the keyboard's description says so. A sentence under the council's seats counts the ties. Like the seats, it waits for the posts to stop walking, and it never moves the pasture.
+- A winner needs an outright majority of a district's votes, and any more are surplus. So in a 7 to 5 win all seven are needed, whichever side has the bellwether. In a tie, all the winner's votes are needed.
 - Compact means the fewest fence rails, and a close race is one within two votes. Between plans that score the same, each goal prefers less fence.
 - "Best found" covers every plan tried on this flock and number of districts, even if the class has been to others in between, and any that came in the address. Tries are counted from when the page opened, and a plan that's tried twice counts twice.
 - The heap comes from merging two districts and splitting them again at random, many times. That leans toward compact shapes, so it isn't an even sample of all possible plans.
