@@ -25,6 +25,11 @@ test "a tie has no surplus" {
   expect Fate.all.map(fate => race.count(:black, fate)) == [0, 0, 10]
 }
 
+test "a 7 to 5 win needs all seven votes, whichever side has the bellwether" (bell: Color) {
+  expect Fate.all.map(fate => Race { black: 7, white: 5, bell }.count(:black, fate)) == [7, 0, 0]
+  expect Fate.all.map(fate => Race { black: 4, white: 8, bell }.count(:white, fate)) == [7, 1, 0]
+}
+
 test "a race is close if it's decided by two votes or fewer" {
   expect Race { black: 9, white: 11, bell: :black }.is_close()
   expect not Race { black: 9, white: 6, bell: :black }.is_close()
