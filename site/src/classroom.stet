@@ -3,6 +3,7 @@ import router
 import extra/undo { History }
 import ./address
 import ./drawing/geometry { Point }
+import ./rules/election { tiebreakers }
 import ./rules/field { Sheep }
 import ./rules/flock { Color, Flock }
 import ./rules/goal { Goal }
@@ -27,6 +28,7 @@ live sample = @lesson.sample
 
 pub live haystack = Haystack(@flock, @sample)
 pub live lines = line_up(@flock, @plan)
+pub live bell_wearers = tiebreakers(@flock, @plan)
 
 pub live pointed_district: District? = if @pointed_line is some(row) {
   @lines.get(row)?.district

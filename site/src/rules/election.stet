@@ -1,5 +1,5 @@
 // Counts a flock's votes inside a plan's fences.
-import ./field { flock_size }
+import ./field { Sheep, flock_size }
 import ./flock { Color, Flock }
 import ./plan { Plan }
 import ./race { Fate, Race }
@@ -42,6 +42,7 @@ pub fn Election.new(flock: Flock, plan: Plan) -> Election {
 }
 
 pub fn Election.seats(self, color: Color) -> Int { @races.count(race => race.winner() == color) }
+pub fn Election.ties(self) -> Int { @races.count(race => race.is_tie()) }
 pub fn Election.close_races(self) -> Int { @races.count(race => race.is_close()) }
 
 pub fn Election.count(self, color: Color, fate: Fate) -> Int {
@@ -50,6 +51,37 @@ pub fn Election.count(self, color: Color, fate: Fate) -> Int {
 
 pub fn Election.wasted(self, color: Color) -> Int {
   @count(color, :surplus) + @count(color, :losing)
+}
+
+// The sheep that settled a tie, and so wear a bell.
+pub fn tiebreakers(flock: Flock, plan: Plan) -> List<Sheep> {
+  // They're the bellwethers of the districts with as many black votes as white, and no others.
+  claim every sheep in 0..flock_size {
+    spec home = plan.homes[sheep]
+    spec black = ballots(flock, plan, home, :black, flock_size)
+    spec white = ballots(flock, plan, home, :white, flock_size)
+    result.has(sheep) == (sheep == plan.bellwethers[home] and black == white)
+  }
+
+  // There's a bell for each tie, and none is worn by a sheep whose side lost.
+  claim result.size == Election(flock, plan).ties()
+  claim every sheep in result {
+    Election(flock, plan).races[plan.homes[sheep]].winner() == flock.colors[sheep]
+  }
+
+  races = Election(flock, plan).races
+  var wearers = List<Sheep>()
+  for district, race in races {
+    invariant every sheep in 0..flock_size {
+      spec home = plan.homes[sheep]
+      wearers.has(sheep)
+        == (home < district and sheep == plan.bellwethers[home] and races[home].is_tie())
+    }
+
+    if race.is_tie() { wearers.push(plan.bellwethers[district]) }
+  }
+
+  wearers
 }
 
 pub proof fn every_district_elects_one(flock: Flock, plan: Plan) {

@@ -19,6 +19,12 @@ test "the bellwether settles a tie, for either color" {
   expect Election(flock.swapped(), bands(4)).seats(:white) == 1
 }
 
+test "only a tied district's bellwether is a tiebreaker" {
+  // The bands have 34, 34, 34 and 33 sheep.
+  expect tiebreakers(black_where(sheep => sheep < 17 or 51 <= sheep < 68), bands(4)) == [0, 34]
+  expect tiebreakers(black_where(sheep => sheep < 18 or sheep >= 119), bands(4)) == []
+}
+
 test "a tie has no surplus" {
   race = Race { black: 10, white: 10, bell: :white }
   expect Fate.all.map(fate => race.count(:white, fate)) == [10, 0, 0]

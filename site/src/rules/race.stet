@@ -21,6 +21,7 @@ pub fn Race.votes(self, color: Color) -> Int {
 
 pub fn Race.lead(self, color: Color) -> Int { @votes(color) - @votes(color.other()) }
 pub fn Race.margin(self) -> Int { @lead(:black).abs() }
+pub fn Race.is_tie(self) -> Bool { @black == @white }
 pub fn Race.is_close(self) -> Bool { @margin() <= close_margin }
 
 pub fn Race.winner(self) -> Color {

@@ -34,9 +34,6 @@ fn places_in(rows: [Line], row_height: F64) -> List<Point> {
 
 pub view Lineup() {
   live places = places_in(classroom.lines, @row_height)
-  live tiebreakers = classroom.lines
-    .filter(line => line.race.margin() == 0)
-    .map(line => classroom.plan.bellwethers[line.district])
 
   <section class="lineup sheet" class.waiting={fences.are_walking}>
     <h2>"The sheep line up by district"</h2>
@@ -53,7 +50,7 @@ pub view Lineup() {
         for sheep, place in @places key sheep {
           <g style.translate="{place.x}px {place.y}px" style.--dawdle="{sheep * 7 % 30 * 10}ms">
             <use class="{classroom.flock.colors[sheep].name}" href="#sheep"/>
-            if @tiebreakers.has(sheep) {
+            if classroom.bell_wearers.has(sheep) {
               <path class="bell" d="M-6 4q2-2 2-6a4 4 0 0 1 8 0q0 4 2 6h-4a2 2 0 0 1-4 0Z"/>
             }
           </g>
@@ -61,7 +58,7 @@ pub view Lineup() {
       </g>
     </svg>
     <Fates/>
-    if not @tiebreakers.is_empty() {
+    if not classroom.bell_wearers.is_empty() {
       <p class="tie">
         <Icon name={icons.bell}/>
         " A tie is settled by the district's bellwether, the first sheep in its top row."

@@ -14,7 +14,7 @@ fn row_for(district: District, race: Race) -> Row {
     district: letter(district),
     black: race.black,
     white: race.white,
-    winner: if race.margin() == 0 { "{winner.title}, by the bell" } else { winner.title },
+    winner: if race.is_tie() { "{winner.title}, by the bell" } else { winner.title },
     surplus: race.count(winner, :surplus),
     losing: race.count(winner.other(), :losing),
   }
