@@ -2,6 +2,7 @@
 import test_tabs { BrowserTab, css, open_tab, wait }
 import ./drawing/geometry { Point, center }
 import ./rules/field { Sheep, all_sheep, neighbors }
+import ./rules/fixtures { bands }
 
 // Long enough for a search to end, and for the posts to walk to its answer.
 pub fn settle() { wait(8s) }
@@ -16,6 +17,14 @@ pub fn open_page() -> BrowserTab {
 pub fn open_settled() -> BrowserTab {
   tab = open_page()
   settle()
+  tab
+}
+
+// Held fences round four bands of 34, 34, 34 and 33 sheep. The flock is white after `first_sheep`.
+pub fn open_in_bands(first_sheep: Str) -> BrowserTab {
+  flock = first_sheep.pad_end(all_sheep.size, fill: 'w')
+  tab = open_tab("/?districts=4&goal=&flock={flock}&fences={bands(4).letters()}")
+  tab.set_frame_rate(30)
   tab
 }
 
@@ -39,6 +48,14 @@ pub fn drawn_rails(tab: BrowserTab) -> Text { attribute_of(tab, ".built .lower",
 
 pub fn black_sheep(tab: BrowserTab) -> List<Sheep> {
   all_sheep.filter(sheep => tab.count(css(".flock > :nth-child({sheep + 1}) .black")) == 1)
+}
+
+// The sheep that each of the pasture's bells is drawn on.
+pub fn belled_sheep(tab: BrowserTab) -> List<Sheep> {
+  List.filled_by(tab.count(css(".pasture .bell")), i => {
+    place = numbers_in(attribute_of(tab, ".bells > :nth-child({i + 1})", "transform"))
+    geometry.sheep_at(Point { x: place[0], y: place[1] }) else panic("a bell is on no sheep")
+  })
 }
 
 pub data Pen { members: List<Sheep>, black: Int, white: Int, is_black_win: Bool }

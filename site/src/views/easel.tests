@@ -1,6 +1,6 @@
 import test_tabs { BrowserTab, css, wait }
 import ../page_reading {
-  black_sheep, drawn_pens, drawn_rails, open_page, open_settled, settle, text_of,
+  belled_sheep, black_sheep, drawn_pens, drawn_rails, open_in_bands, open_page, open_settled, settle, text_of,
 }
 
 with test_tabs
@@ -164,6 +164,24 @@ test "a finger's drag paints from where it landed, and is undone in one step" {
   expect black_sheep(tab) == [9, 10, 11, 12]
   tab.click("Undo")
   expect text_of(tab, ".votes b") == "0 | 135"
+}
+
+test "a click on a bell paints its sheep, and the bell is there just while the district ties" {
+  set_time_limit(120s)
+  tab = open_in_bands("b".repeat(17))
+  (easel, bell) = (tab.bounding_box(css(".easel")), tab.bounding_box(css(".pasture .bell")))
+  (x, y) = (bell.x + bell.width / 2.0, bell.y + bell.height / 2.0)
+  tab.point_at(css(".easel"), x - easel.x, y - easel.y)
+  tab.pointer_down()
+  tab.pointer_up()
+  expect black_sheep(tab) == field.all_sheep[1..17]
+  expect belled_sheep(tab) == [] and text_of(tab, ".members b") == "0 | 4"
+
+  point_at(tab, 17)
+  tab.pointer_down()
+  tab.pointer_up()
+  expect black_sheep(tab) == field.all_sheep[1..18]
+  expect belled_sheep(tab) == [0] and text_of(tab, ".members b") == "0 | 4"
 }
 
 test "the keyboard paints too" {

@@ -25,6 +25,11 @@ pub view Definitions() {
   </svg>
 }
 
+// A bell at the origin, which is 12 wide.
+pub view Bell() {
+  <path class="bell" d="M-6 4q2-2 2-6a4 4 0 0 1 8 0q0 4 2 6h-4a2 2 0 0 1-4 0Z"/>
+}
+
 pub view Sign(district: District, place: Point) {
   <g class="sign" transform="translate({place.x} {place.y})">
     <rect x="-11" y="-11" width="22" height="21" rx="5"/>

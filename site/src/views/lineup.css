@@ -10,7 +10,6 @@
 .winner { fill: var(--ink); font-size: 16px; font-weight: 700; }
 .halfway { stroke: var(--ink); stroke-dasharray: 2 3; }
 .halfway, .voters { pointer-events: none; }
-.bell { fill: #ffd23c; stroke: #5d3a1c; }
 
 /* The two sides face each other. */
 .voters { --size: 0.54; }

@@ -6,7 +6,7 @@ import ../rules/flock { Color }
 import ../rules/lining_up { Line }
 import ../rules/race { Fate }
 import ./fences
-import ./figures { Sign }
+import ./figures { Bell, Sign }
 
 const width = 500.0
 const height = 288.0
@@ -50,9 +50,7 @@ pub view Lineup() {
         for sheep, place in @places key sheep {
           <g style.translate="{place.x}px {place.y}px" style.--dawdle="{sheep * 7 % 30 * 10}ms">
             <use class="{classroom.flock.colors[sheep].name}" href="#sheep"/>
-            if classroom.bell_wearers.has(sheep) {
-              <path class="bell" d="M-6 4q2-2 2-6a4 4 0 0 1 8 0q0 4 2 6h-4a2 2 0 0 1-4 0Z"/>
-            }
+            if classroom.bell_wearers.has(sheep) { <Bell/> }
           </g>
         }
       </g>

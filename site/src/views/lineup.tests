@@ -68,7 +68,7 @@ test "a bell is worn, and explained, only where there's a tie" {
   tab.type("Districts", "11")
   settle()
   ties = drawn_pens(tab).filter(pen => pen.black == pen.white)
-  expect ties.size > 0 and tab.count(css(".bell")) == ties.size and tab.count(css(".tie")) == 1
+  expect ties.size > 0 and tab.count(css(".lineup .bell")) == ties.size and tab.count(css(".tie")) == 1
   expect ties.all(pen => tab.count(css(".voters > :nth-child({pen.members[0] + 1}) .bell")) == 1)
 }
 

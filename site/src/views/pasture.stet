@@ -5,7 +5,7 @@ import ../rules/field { Sheep }
 import ../rules/flock { Color }
 import ../rules/plan { District }
 import ./fences { Fences }
-import ./figures { Sign }
+import ./figures { Bell, Sign }
 
 const sheep_scale = 0.92
 
@@ -34,6 +34,9 @@ pub view Pasture(children: view()) {
           <Sign district={district} place={fence.sign_place(classroom.plan, district)}/>
         }
       </g>
+      <g class="bells">
+        for sheep in classroom.bell_wearers { <WornBell sheep={sheep}/> }
+      </g>
       if classroom.pointed_district is some(district) { <Mist district={district}/> }
       children()
     </Layer>
@@ -45,16 +48,26 @@ view Layer(children: view()) {
   <svg class="layer" viewBox="0 0 {geometry.width} {geometry.height}">children()</svg>
 }
 
+// Each has a stance of its own, so that the flock doesn't look stamped out.
+fn facing(sheep: Sheep) -> F64 {
+  if sheep * sheep % 11 < 4 { -1.0 } else { 1.0 }
+}
+
+fn tilt(sheep: Sheep) -> Int { sheep * 5 % 13 - 6 }
+
 view GrazingSheep(sheep: Sheep, color: Color) {
   live place = geometry.center(sheep)
 
-  // Each has a stance of its own, so that the flock doesn't look stamped out.
-  live facing = if sheep * sheep % 11 < 4 { -1.0 } else { 1.0 }
-  live tilt = sheep * 5 % 13 - 6
-
-  <g transform="translate({@place.x} {@place.y - 3.0}) rotate({@tilt}) scale({@facing * sheep_scale} {sheep_scale})">
+  <g transform="translate({@place.x} {@place.y - 3.0}) rotate({tilt(sheep)}) scale({facing(sheep) * sheep_scale} {sheep_scale})">
     <use key={color} class="sheep {color.name}" href="#sheep"/>
   </g>
+}
+
+// It hangs under the sheep's chin, and is drawn over the fences and signs so that none can hide it.
+view WornBell(sheep: Sheep) {
+  place = geometry.center(sheep)
+
+  <g transform="translate({place.x + 6.0 * facing(sheep)} {place.y + 7.0}) scale(1.7)"><Bell/></g>
 }
 
 // Fades every district but this one.
