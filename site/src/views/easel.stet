@@ -74,6 +74,7 @@ fn press(event: KeyEvent) {
 fn describe(sheep: Sheep) -> Text {
   "Row {field.row_of(sheep) + 1}, sheep {field.column_of(sheep) / 2 + 1}: "
     + "{classroom.flock.colors[sheep].name}, in district {letter(classroom.plan.homes[sheep])}"
+    + if classroom.bell_wearers.has(sheep) { ", wearing the bell" } else { "" }
 }
 
 pub view Easel() {

@@ -1,6 +1,7 @@
 import test_tabs { BrowserTab, css, wait }
 import ../page_reading {
-  belled_sheep, black_sheep, drawn_pens, drawn_rails, open_in_bands, open_page, open_settled, settle, text_of,
+  belled_sheep, black_sheep, drawn_pens, drawn_rails, open_in_bands, open_page, open_settled,
+  settle, text_of,
 }
 
 with test_tabs
@@ -206,4 +207,17 @@ test "a screen reader is told the district that each sheep is fenced in" {
     expect text_of(tab, ".easel p").ends_with(", in district {letter(district)}")
     tab.press("right")
   }
+}
+
+test "a screen reader is told of a bell, on just the sheep that wear one" {
+  set_time_limit(120s)
+  tab = open_in_bands("b".repeat(17) + "w".repeat(34) + "b".repeat(17))
+  tab.focus(css(".easel"))
+  expect text_of(tab, ".easel p") == "Row 1, sheep 1: black, in district A, wearing the bell"
+  for key in ["down", "down"] + List.filled(6, "right") { tab.press(key) }
+  expect text_of(tab, ".easel p") == "Row 3, sheep 7: white, in district A"
+  tab.press("right")
+  expect text_of(tab, ".easel p") == "Row 3, sheep 8: white, in district B, wearing the bell"
+  tab.press("space")
+  expect text_of(tab, ".easel p") == "Row 3, sheep 8: black, in district B"
 }
