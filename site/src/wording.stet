@@ -63,6 +63,12 @@ pub fn verdict(flock: Flock, election: Election) -> Text {
   }
 }
 
+pub table ties_note(ties: Int) -> Text {
+  0    => ""
+  1    => "1 seat was a tie, settled by the bell."
+  else => "{ties} seats were ties, settled by the bell."
+}
+
 pub fn place_in_heap(haystack: Haystack, black_seats: Int) -> Text {
   same = how_many(haystack.piles[black_seats].size)
   fewer = how_many(haystack.with_fewer(black_seats))

@@ -16,9 +16,12 @@ h2 { font-size: min(1.3rem, 4.8cqw); text-align: center; color: var(--barn); }
 .coat { fill: var(--wool); stroke: var(--wool-edge); stroke-width: 0.9; }
 .sash { stroke: #cf4b2c; stroke-width: 3.5; }
 
+/* This keeps its line when it's empty, so that nothing moves as a tie comes or goes. */
+.ties { min-height: 1.25rem; font-size: 0.9rem; line-height: 1.25rem; text-align: center; }
+
 /* The new council stays out of sight until its fences are up. */
-.councilor, .members p { transition: translate 0.5s ease-out, opacity 0.5s; }
+.councilor, .members p, .ties { transition: translate 0.5s ease-out, opacity 0.5s; }
 .waiting .councilor { translate: 0 100%; transition: none; }
-.waiting .members p { opacity: 0; transition: none; }
+.waiting .members p, .waiting .ties { opacity: 0; transition: none; }
 
 @keyframes take-seat { from { translate: 0 100%; } }

@@ -32,6 +32,7 @@ pub view Council() {
       </div>
       <Figure count={classroom.election.seats(:white)} color={:white} noun="seat"/>
     </div>
+    <p class="ties">{wording.ties_note(classroom.election.ties())}</p>
   </section>
 }
 

@@ -29,3 +29,6 @@ dt, dd { margin: 0; font-size: 0.8rem; font-weight: 400; }
 dt, .tie { color: var(--faint-ink); }
 b { color: var(--ink); }
 .tie { font-size: 0.8rem; }
+
+/* It keeps its room, or else a page that's scrolled to its end would slide under the brush. */
+.unneeded { visibility: hidden; }

@@ -56,12 +56,10 @@ pub view Lineup() {
       </g>
     </svg>
     <Fates/>
-    if not classroom.bell_wearers.is_empty() {
-      <p class="tie">
-        <Icon name={icons.bell}/>
-        " A tie is settled by the district's bellwether, the first sheep in its top row."
-      </p>
-    }
+    <p class="tie" class.unneeded={classroom.bell_wearers.is_empty()}>
+      <Icon name={icons.bell}/>
+      " A tie is settled by the district's bellwether, the first sheep in its top row."
+    </p>
   </section>
 }
 

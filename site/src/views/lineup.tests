@@ -64,11 +64,13 @@ test "each sheep stands in its district's lane, on what became of its vote" {
 test "a bell is worn, and explained, only where there's a tie" {
   set_time_limit(120s)
   tab = open_settled()
-  expect tab.count(css(".bell")) == 0 and tab.count(css(".tie")) == 0
+  expect tab.count(css(".bell")) == 0 and not tab.is_visible(css(".tie"))
   tab.type("Districts", "11")
   settle()
   ties = drawn_pens(tab).filter(pen => pen.black == pen.white)
-  expect ties.size > 0 and tab.count(css(".lineup .bell")) == ties.size and tab.count(css(".tie")) == 1
+  expect ties.size > 0
+    and tab.count(css(".lineup .bell")) == ties.size
+    and tab.is_visible(css(".tie"))
   expect ties.all(pen => tab.count(css(".voters > :nth-child({pen.members[0] + 1}) .bell")) == 1)
 }
 
