@@ -44,7 +44,7 @@ It's written in Stet, whose pages are experimental. It has only been tried in Ch
 **With no goal picked, moving the slider away and back gives the same fences.**
 
 - Proved: painting, searching, picking a goal or a sampled plan, holding the fences and changing the number of districts all leave alone the fences that last stood at every other number. With no goal, a move to a number puts up those fences as held, or Plan 1 from the heap if there are none. The rules above and below cover them too, so they change no vote and beat no card.
-- Only tested: that the slider stays on while fences are held, and that the page keeps one lesson until it's closed or reloaded.
+- Only tested: that the slider stays on while fences are held, and that the page's controls don't lose those fences by starting a new lesson.
 
 **A plan is described only as the best found for its goal.**
 
@@ -57,8 +57,13 @@ It's written in Stet, whose pages are experimental. It has only been tried in Ch
 
 **Every district elects one councilor.**
 
-- Proved: the seats add up to the number of districts. A race goes to the color with more votes, and a tie to the bellwether, who is the first sheep in the district's top row. Each race's needed, surplus and losing votes add up to its ballots, and the losing ones are just the loser's.
+- Proved: the seats add up to the number of districts. A race goes to the color with more votes, and a tie to the bellwether, who is the first sheep in the district's top row. Each race's needed, surplus and losing votes add up to its ballots, and the losing ones are just the loser's. The surplus is as many votes as could change sides and leave the winner ahead without the bell.
 - Only tested: each color's totals of seats and wasted votes, and the verdict on the council.
+
+**The pasture, the lineup, the council and the returns agree on the ties.**
+
+- Proved: the sheep that get a bell are the bellwethers of the districts with as many black votes as white, and no others. There are as many of them as the council has ties, and each has its district's winning color.
+- Only tested: that the pasture, the lineup and the keyboard's description put the bell on those sheep, the council's sentence, the returns' "by the bell", and that a tie doesn't move the pasture. That the bell is easy to see was checked by eye.
 
 **The lineup has each sheep once, and the heap has each sampled plan once.**
 
