@@ -12,10 +12,12 @@ It's written in Stet, whose pages are experimental. It has only been tried in Ch
 
 - **Pick a goal:** favor black, favor white, keep districts compact or make races close. The posts walk to the best plan found for it. *Search longer* tries more plans.
 - **Paint the flock** by clicking or dragging, or with the arrow keys and Space. The search then starts again. On a touch screen, one finger paints and two zoom. *Hold fences* keeps them still, to see how one plan treats other votes.
-- **Change the number of districts** with the slider. With a goal picked, the fences follow it. With none, the fences that last stood at that number come back as held, wherever they came from, and count the votes as they are now. A number that hasn't been shown since the page opened gets Plan 1 from the heap. Undo and Redo cover only painting.
+- **Change the number of districts** with the slider. With a goal picked, the fences follow it. With none, the fences that last stood at that number come back as held, wherever they came from, and count the votes as they are now. A number that hasn't been shown since the page opened gets Plan 1 from the heap. Undo and Redo don't cover the slider.
+- **Draw fences** holds the standing fences, and opens a copy in chalk. This *draft* may be uneven, in pieces or unfinished. Pick a district by its button, or by typing its letter in the pasture, and give it sheep as you would paint them. The caption gives the first problem, and *Put up fences* works once there's none. *Clear* takes every letter away, and *Discard* closes the draft. Meanwhile the dimmed results count the standing fences, Undo and Redo cover only the draft, and the other controls are off.
+- **Your plan** keeps the last draft that was put up at each number of districts, and a click puts it up again. It's judged for all four goals, so a pupil who beats the search takes that goal's card.
 - **Read the lineup** to see whose votes were needed, surplus or losing. Point at a line to find its district.
 - **Compare with the heap** of 200 plans that were drawn without looking at the votes. Click a pile to put up one of its plans.
-- **Share the address.** It holds the flock, the standing fences, the goal and the plans on the four cards. The search goes on from those, so fences that follow a goal may move to a better plan. Fences with no goal open as held, even if they came from the heap. It holds the fences for the present number of districts alone, and doesn't hold Undo, or what was found for earlier flocks.
+- **Share the address.** It holds the flock, the standing fences, the goal, the plans on the five cards and any open draft, which overrides the goal. The search goes on from the goals' cards, so fences that follow a goal may move to a better plan. Fences with no goal open as held, even if they came from the heap. It holds the fences and Your plan for the present number of districts alone, and doesn't hold Undo, or what was found for earlier flocks.
 
 ## Choices that the brief left open
 
@@ -25,6 +27,10 @@ It's written in Stet, whose pages are experimental. It has only been tried in Ch
 - A winner needs an outright majority of a district's votes, and any more are surplus. So in a 7 to 5 win all seven are needed, whichever side has the bellwether. In a tie, all the winner's votes are needed.
 - Compact means the fewest fence rails, and a close race is one within two votes. Between plans that score the same, each goal prefers less fence.
 - "Best found" covers every plan tried on this flock and number of districts, even if the class has been to others in between, and any that came in the address. Tries are counted from when the page opened, and a plan that's tried twice counts twice.
+- Your plan counts as standing whenever the same rails stand with no goal picked, even if they came from a goal's card or the heap, and have other letters there.
+- A stroke or a Clear that changes nothing in the draft is no step for Undo. Every draft opens with A picked, even after a reload.
+- The search goes on behind a draft, so the goals' cards may still improve. It never sees the draft.
+- Each sheep in the lineup stands wholly within its stretch. So in a long line, a surplus or losing stretch that's too narrow for its sheep borrows room from the other. The needed stretch is always to scale.
 - The heap comes from merging two districts and splitting them again at random, many times. That leans toward compact shapes, so it isn't an even sample of all possible plans.
 
 ## The rules that it keeps
@@ -54,6 +60,12 @@ It's written in Stet, whose pages are experimental. It has only been tried in Ch
 - Proved: a leader's figures are those of its own fences on the present flock. No plan in the heap, no other goal's leader and no standing fences beat it, in seats, close races or rails, whichever its goal counts.
 - Only tested: that less fence settles a draw, what counts as a close race or a rail, the number of tries, and the words on the page. One test reads the whole page for words such as "best", "possible" and "optimal", and allows only "best found" and "a better one may exist". It would miss a boast in other words.
 - Nothing says that a better plan doesn't exist, and a longer search often finds one.
+
+**A draft changes no result until it's put up. It can be put up exactly when it keeps the rules for districts, and then stands as drawn.**
+
+**Nothing done to a draft, Undo included, changes a vote.**
+
+**Only putting up a draft changes Your plan's fences, and they never beat a card's best found, whatever is painted.**
 
 **Every district elects one councilor.**
 
