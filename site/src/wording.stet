@@ -70,6 +70,15 @@ pub table ties_note(ties: Int) -> Text {
 }
 
 pub fn place_in_heap(haystack: Haystack, black_seats: Int) -> Text {
+  whole_heap = "any of these {haystack.size()} plans"
+  if haystack.with_fewer(black_seats) == haystack.size() {
+    return "These fences give black more seats than {whole_heap}."
+  }
+
+  if haystack.with_more(black_seats) == haystack.size() {
+    return "These fences give black fewer seats than {whole_heap}."
+  }
+
   same = how_many(haystack.piles[black_seats].size)
   fewer = how_many(haystack.with_fewer(black_seats))
   more = how_many(haystack.with_more(black_seats))

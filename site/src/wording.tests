@@ -26,3 +26,14 @@ test "the caption gives the number of plans that were tried, or a plan's place i
   lesson.show_sampled(199)
   expect plan_caption(lesson) == "Plan 200 from the heap, drawn without looking at any votes."
 }
+
+test "an empty pile is beyond the heap only if all the plans are on one side of it" {
+  haystack = Haystack { piles: [[], [0], [], [1, 2], []] }
+  expect List.filled_by(5, seats => place_in_heap(haystack, seats)) == [
+    "These fences give black fewer seats than any of these 3 plans.",
+    "Black gets 1 seat in 1 of these 3 plans, fewer in none and more in 2.",
+    "Black gets 2 seats in none of these 3 plans, fewer in 1 and more in 2.",
+    "Black gets 3 seats in 2 of these 3 plans, fewer in 1 and more in none.",
+    "These fences give black more seats than any of these 3 plans.",
+  ]
+}

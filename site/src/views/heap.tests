@@ -67,3 +67,15 @@ test "Hold fences is off for a plan from the heap, and pressing it does nothing"
   tab.press_in("Hold fences", "enter")
   expect text_of(tab, ".caption p") == caption
 }
+
+test "fences that lie beyond the whole heap get a plainer sentence" {
+  set_time_limit(120s)
+  tab = open_settled()
+  expect text_of(tab, ".place") == "These fences give black more seats than any of these 200 plans."
+  tab.click("Favor white")
+  expect text_of(tab, ".place")
+    == "These fences give black fewer seats than any of these 200 plans."
+  tab.click(css(pile(6)))
+  expect text_of(tab, ".place")
+    == "Black gets 6 seats in 2 of these 200 plans, fewer in 198 and more in none."
+}
