@@ -1,6 +1,7 @@
 import icons { Icon }
 import ../classroom
 import ../drawing/geometry { Point }
+import ../drawing/lanes { lane_width }
 import ../rules/field { flock_size }
 import ../rules/flock { Color }
 import ../rules/lining_up { Line }
@@ -11,21 +12,18 @@ import ./figures { Bell, Sign }
 const width = 500.0
 const height = 288.0
 const lane_left = 54.0
-const lane_width = 416.0
-const sheep_per_rank = 17
+
+// The sheep are drawn smaller if a line is longer than this.
+const longest_roomy_line = 15
 
 live row_height = height / F64(classroom.lines.size)
 
-// A long line zigzags over several ranks, so that its sheep needn't shrink.
 fn places_in(rows: [Line], row_height: F64) -> List<Point> {
   var places = List.filled(flock_size, Point {})
   for row, line in rows {
-    ranks = line.members.size.ceil_div(sheep_per_rank)
-    for slot, sheep in line.members {
-      places[sheep] = Point {
-        x: lane_left + lane_width * (F64(slot) + 0.5) / F64(line.members.size),
-        y: row_height * (F64(row) + F64(slot % ranks + 1) / F64(ranks + 1)) - 1.5,
-      }
+    corner = Point { x: lane_left, y: row_height * F64(row) - 1.5 }
+    for slot, place in lanes.places(line, row_height) {
+      places[line.members[slot]] = corner + place
     }
   }
 
@@ -41,7 +39,7 @@ pub view Lineup() {
       viewBox="0 0 {width} {height}"
       role="img"
       on.pointerleave={classroom.point_at_line(none)}
-      class.crowded={flock_size > sheep_per_rank * classroom.lines.size}
+      class.crowded={flock_size > longest_roomy_line * classroom.lines.size}
       aria-label="The lineup. Its figures are in the returns, below."
     >
       for row, line in classroom.lines key row { <Lane row={row} line={line}/> }
@@ -64,8 +62,6 @@ pub view Lineup() {
 }
 
 view Lane(row: Int, line: Line) {
-  slot = lane_width / F64(line.members.size)
-
   <g
     class="lane"
     transform="translate(0 {(F64(row) + 0.5) * @row_height})"
@@ -73,12 +69,12 @@ view Lane(row: Int, line: Line) {
   >
     <rect class="ground" y={-@row_height / 2.0} width={width} height={@row_height} rx="6"/>
     <Sign district={line.district} place={Point { x: 13.0 }}/>
-    for stretch in line.stretches() {
+    for ground in lanes.grounds(line) key ground.stretch.start {
       <rect
-        class="stretch {stretch.fate.name}"
-        x={lane_left + slot * F64(stretch.start)}
+        class="stretch {ground.stretch.fate.name}"
+        x={lane_left + ground.left}
         y={2.0 - @row_height / 2.0}
-        width={slot * F64(stretch.count)}
+        width={ground.width}
         height={@row_height - 4.0}
         rx="5"
       />

@@ -1,8 +1,9 @@
-import test_tabs { BrowserTab, css }
+import test_tabs { BoundingBox, BrowserTab, css, open_tab }
 import ../page_reading {
   Pen, attribute_of, black_sheep, drawn_pens, numbers_in, open_page, open_settled, settle, text_of,
 }
 import ../rules/plan { letter }
+import ../rules/redraw
 
 with test_tabs
 
@@ -83,4 +84,24 @@ test "pointing at a lane picks out its district in the pasture" {
     == geometry.patches_path(field.all_sheep.filter(sheep => not inside.has(sheep)))
   tab.hover(css("h1"))
   expect tab.count(css(".mist")) == 0
+}
+
+fn is_within(inner: BoundingBox, outer: BoundingBox) -> Bool {
+  outer.x <= inner.x
+    and inner.x + inner.width <= outer.x + outer.width
+    and outer.y <= inner.y
+    and inner.y + inner.height <= outer.y + outer.height
+}
+
+test "no sheep is drawn over the edge of a stretch, even where one vote is surplus or losing" {
+  set_time_limit(240s)
+  count = each(3, 4, 7, 8, 9)
+  plan = redraw.furrows(count)
+  (first, second) = (plan.members(0), plan.members(1))
+  black = first[..first.size / 2 + 2] + second[..1]
+  flock = field.all_sheep.map(sheep => if black.has(sheep) { "b" } else { "w" }).join("")
+  tab = open_tab("/?districts={count}&goal=&flock={flock}&fences={plan.letters()}")
+  stretches = tab.bounding_boxes(css(".stretch"))
+  sheep = tab.bounding_boxes(css(".voters use"))
+  expect sheep.count(box => stretches.any(stretch => is_within(box, stretch))) == flock_size
 }
