@@ -1,11 +1,12 @@
 // The sentences that the page makes from its results.
+import ./rules/draft { Draft }
 import ./rules/election { Election }
 import ./rules/field { flock_size }
 import ./rules/flock { Color, Flock }
 import ./rules/goal { Goal, Outcome }
 import ./rules/haystack { Haystack }
 import ./rules/lesson { Lesson }
-import ./rules/plan { DistrictCount }
+import ./rules/plan { DistrictCount, letter }
 
 pub table goal_title(goal: Goal) -> Str {
   :favor_black => "Favor black"
@@ -33,6 +34,15 @@ pub fn plan_caption(lesson: Lesson) -> Text {
   }
 }
 
+pub fn draft_caption(draft: Draft) -> Text {
+  match draft.first_problem() else return "Ready to put up." {
+    :unplaced(sheep) => "{sheep.with_noun("sheep has", "sheep have")} no district."
+    :wrong_size(district, size) =>
+      "{letter(district)} has {size} sheep, and needs {allowed_sizes(draft.district_count)}."
+    :in_pieces(district, pieces) => "{letter(district)} is in {pieces} pieces."
+  }
+}
+
 pub fn achievement(goal: Goal, outcome: Outcome) -> Text {
   match goal {
     :favor_black => outcome.election.seats(:black).with_noun("black seat", "black seats")
@@ -43,9 +53,12 @@ pub fn achievement(goal: Goal, outcome: Outcome) -> Text {
 }
 
 pub fn district_sizes(count: DistrictCount) -> Text {
+  "{count} districts of {allowed_sizes(count)}"
+}
+
+fn allowed_sizes(count: DistrictCount) -> Text {
   smallest = flock_size / count
-  "{count} districts of {smallest}"
-    + if flock_size % count == 0 { "" } else { " or {smallest + 1}" }
+  if flock_size % count == 0 { "{smallest}" } else { "{smallest} or {smallest + 1}" }
 }
 
 // The flock has an odd number of sheep, so one color always has more votes.

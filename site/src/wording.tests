@@ -37,3 +37,21 @@ test "an empty pile is beyond the heap only if all the plans are on one side of 
     "These fences give black more seats than any of these 3 plans.",
   ]
 }
+
+fn caption_for(count: DistrictCount, letters: Str) -> Text {
+  draft_caption(Draft.from_letters(count, letters) else panic("these letters aren't a draft"))
+}
+
+test "a draft's caption gives its first problem" {
+  stripes = bands(5).letters()
+  expect caption_for(5, stripes) == "Ready to put up."
+  expect caption_for(5, "E" + stripes[1..134] + "_") == "1 sheep has no district."
+  expect caption_for(5, "_".repeat(12) + stripes[12..]) == "12 sheep have no district."
+  expect caption_for(5, stripes.replace("A", "B")) == "A has 0 sheep, and needs 27."
+  expect caption_for(5, stripes[..134] + "A") == "A has 28 sheep, and needs 27."
+  expect caption_for(4, bands(4).letters().replace("CD", "CC"))
+    == "C has 35 sheep, and needs 33 or 34."
+
+  // A's pieces come before the sizes of C and D.
+  expect caption_for(5, "E" + stripes[1..134].replace("CD", "DD") + "A") == "A is in 2 pieces."
+}

@@ -11,6 +11,11 @@ const alphabet = "ABCDEFGHIJK"
 
 pub fn letter(district: District) -> Str { alphabet[district..district + 1] }
 
+// Returns none if none of this many districts has that letter.
+pub fn district_lettered(byte: u8, district_count: DistrictCount) -> District? {
+  try alphabet.bytes[..district_count].find(byte)
+}
+
 // `homes` has each sheep's district. A district's bellwether is its first sheep in reading order,
 // and `steps` has how far each sheep would walk to reach its own without crossing a fence.
 pub type Plan {
