@@ -13,3 +13,7 @@ pub fn bands(count: DistrictCount) -> Plan {
 pub fn black_where(is_black: fn(Int) -> Bool) -> Flock {
   Flock(sheep => if is_black(sheep) { :black } else { :white })
 }
+
+// Nine districts with 86 rails, which is fewer than a first search finds on the opening flock.
+pub const tidy_letters = "AABBBBEEEEEEIIAABBBBEEEEEIIAAABBBBEEEEIIIAAABBBHHHHIIIAAAGGGGHHHHIII"
+  + "AAGGGGGHHHHIICCCGGGGHHHFFFFCCCGGDDDDFFFFCCCCCDDDDDFFFFCCCCDDDDDDFFF"

@@ -1,4 +1,5 @@
 // What the class has in front of it: a flock, the fences that stand, and the search for others.
+import ./draft { Draft }
 import ./election { Election }
 import ./flock { Flock }
 import ./goal { Goal, Outcome }
@@ -27,12 +28,14 @@ pub type Lesson {
   search: Search?,
   shelf: Shelf,
   left_standing: Map<DistrictCount, Plan> = Map(),
+  own_plans: Map<DistrictCount, Plan> = Map(),
 }
   // Plans are only ever compared with others that have the same number of districts.
   claim @leaders.district_count() == @plan.district_count
   claim @sample.district_count() == @plan.district_count
   claim if @search is some(running) { running.is_for(@plan.district_count) }
   claim every count, plan in @left_standing { plan.district_count == count }
+  claim every count, plan in @own_plans { plan.district_count == count }
   // Fences are called the best found only while they lead for that goal, on today's flock.
   claim if @reason is :best_found(goal) { @plan == @leaders.best(goal).plan and @search is none }
   claim if @reason is :awaiting(_) { @search is not none }
@@ -42,6 +45,8 @@ pub type Lesson {
   claim every plan in @sample.plans { is_no_better(plan, @leaders) }
   // Nor do the standing fences beat it, even if they were held while the flock changed.
   claim is_no_better(@plan, @leaders)
+  // Nor does the class's own plan, whether or not it's standing.
+  claim if @own_plans.get(@plan.district_count) is some(own) { is_no_better(own, @leaders) }
 
 spec fn is_no_better(plan: Plan, leaders: Leaders) -> Bool {
   every goal: Goal {
@@ -61,7 +66,7 @@ spec fn Lesson.fences_at(self, district_count: DistrictCount) -> Plan? {
 }
 
 spec fn Lesson.remembers(self, before: Lesson) -> Bool {
-  @remembers_leaders(before) and @remembers_fences(before)
+  @remembers_leaders(before) and @remembers_fences(before) and @own_plans == before.own_plans
 }
 
 // Whatever had been found, for any flock and number of districts, has been kept or bettered.
@@ -82,6 +87,12 @@ spec fn Lesson.remembers_fences(self, before: Lesson) -> Bool {
   }
 }
 
+spec fn Lesson.keeps_other_own_plans(self, before: Lesson) -> Bool {
+  every count: DistrictCount {
+    count == @plan.district_count or @own_plans.get(count) == before.own_plans.get(count)
+  }
+}
+
 // A sampled plan stands until the search has found one for the goal.
 fn opening_reason(goal: Goal?) -> Reason {
   if goal is some(wanted) { :awaiting(wanted) } else { :sampled(0) }
@@ -90,7 +101,7 @@ fn opening_reason(goal: Goal?) -> Reason {
 pub fn Lesson.new(flock: Flock, district_count: DistrictCount, goal: Goal?) -> Lesson {
   claim result.flock() == flock
   claim result.plan.district_count == district_count and result.goal() == goal
-  claim result.left_standing.is_empty()
+  claim result.left_standing.is_empty() and result.own_plans.is_empty()
 
   sample = Sample(district_count)
   plan = copy sample.plans[0]
@@ -104,7 +115,7 @@ pub fn Lesson.reopened(flock: Flock, plan: Plan, goal: Goal?, found: [Plan]) -> 
   require every other in found { other.district_count == plan.district_count }
   claim result.flock() == flock and result.plan == plan and result.goal() == goal
   claim every other in found { is_no_better(other, result.leaders) }
-  claim result.left_standing.is_empty()
+  claim result.left_standing.is_empty() and result.own_plans.is_empty()
 
   sample = Sample(plan.district_count)
   var leaders = Leaders(flock, plan)
@@ -170,8 +181,60 @@ pub fn Lesson.show_sampled(edit self, position: Int) {
   @reason = :sampled(position)
 }
 
-// The sample and the old leaders are judged again on the new votes, and the search goes on from the
-// best of them, and of any that were found for these votes before.
+// The last draft that was put up at this number of districts.
+pub fn Lesson.own_plan(self) -> read Plan? { @own_plans.get(@plan.district_count) }
+
+// It doesn't matter how those fences came to stand, or what their districts are called.
+pub fn Lesson.is_showing_own(self) -> Bool {
+  @goal() is none and @own_plan() is some(own) and own.has_same_fences(@plan)
+}
+
+// Does nothing if the class has no plan of its own here.
+pub fn Lesson.show_own(edit self) {
+  claim @flock() == old @flock() and @leaders == old @leaders
+  claim @remembers(old self)
+  claim match @own_plan() {
+    some(own) => @plan == own and @reason == :held and @is_showing_own()
+    none => identical(self, old self)
+  }
+
+  @plan = copy @own_plan() else return
+  @reason = :held
+}
+
+// Returns false, and does nothing, if the draft breaks a rule for districts.
+pub fn Lesson.put_up(edit self, draft: Draft) -> Bool {
+  require draft.district_count == @plan.district_count
+  claim result == (draft.plan() is not none)
+  claim @flock() == old @flock()
+  claim @remembers_leaders(old self) and @remembers_fences(old self)
+  claim @keeps_other_own_plans(old self)
+  claim if result {
+    draft.shows(@plan) and @own_plan() == @plan and @reason == :held
+  } else {
+    identical(self, old self)
+  }
+
+  drawn = draft.plan() else return false
+  @hold()
+  @keep_as_own(drawn)
+  @show_own()
+  true
+}
+
+// The plan may take a goal's card, so this can't be done while fences stand as the best found.
+pub fn Lesson.keep_as_own(edit self, plan: Plan) {
+  require plan.district_count == @plan.district_count and @reason is not :best_found(_)
+  claim @flock() == old @flock() and @plan == old @plan and @reason == old @reason
+  claim @remembers_leaders(old self) and @remembers_fences(old self)
+  claim @own_plan() == plan and @keeps_other_own_plans(old self)
+
+  @leaders.consider(plan)
+  @own_plans[plan.district_count] = plan
+}
+
+// The sample, the class's own plan and the old leaders are judged again on the new votes. The
+// search goes on from the best of them, and of any that were found for these votes before.
 pub fn Lesson.repaint(edit self, flock: Flock) {
   claim @flock() == flock and @plan == old @plan and @goal() == old @goal()
   claim @remembers(old self)
@@ -192,6 +255,7 @@ pub fn Lesson.repaint(edit self, flock: Flock) {
     leaders.consider(plan)
   }
 
+  if @own_plan() is some(own) { leaders.consider(own) }
   @shelf.put(@leaders)
   @leaders = leaders
   @search = Search(@leaders)
@@ -226,6 +290,7 @@ pub fn Lesson.divide_into(edit self, district_count: DistrictCount) {
     @reason = :held
   }
 
+  if @own_plans.get(district_count) is some(own) { @leaders.consider(own) }
   @search = Search(@leaders)
 }
 
@@ -286,6 +351,7 @@ fn Lesson.sample_one(edit self) {
 // put up all have the same number of districts, and none does better at what a card says.
 pub proof fn no_plan_on_show_beats_a_card(lesson: Lesson, rival: Plan) {
   require rival == lesson.plan
+    or lesson.own_plan() == rival
     or lesson.sample.plans.has(rival)
     or any goal: Goal { rival == lesson.leaders.best(goal).plan }
 

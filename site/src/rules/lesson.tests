@@ -1,5 +1,6 @@
-import ./fixtures { bands }
+import ./fixtures { bands, black_where, tidy_letters }
 import ./patterns { Pattern }
+import ./redraw
 
 fn started() -> Lesson { Lesson(Pattern.two_huddles.flock(1), 5, :favor_black) }
 
@@ -94,7 +95,17 @@ test "the best found is still there when a flock is washed white and brought bac
 
 // With so few flocks and numbers of districts, a session often comes back to one.
 type FewDistricts = Int where 3 <= it <= 4
-type Move = work | paint(Pattern) | divide(FewDistricts) | pick(Goal) | hold | pull
+
+type Move =
+  | work
+  | paint(Pattern)
+  | divide(FewDistricts)
+  | pick(Goal)
+  | hold
+  | pull
+  | draw
+  | pick_own
+
 type Moves = List<Move> where it.size <= 12
 
 fn make(edit lesson: Lesson, move: Move) {
@@ -105,6 +116,8 @@ fn make(edit lesson: Lesson, move: Move) {
     :pick(goal) => lesson.follow(goal)
     :hold => lesson.hold()
     :pull => lesson.show_sampled(lesson.sample.plans.size - 1)
+    :draw => _ = lesson.put_up(Draft(redraw.furrows(lesson.plan.district_count)))
+    :pick_own => lesson.show_own()
   }
 }
 
@@ -140,4 +153,53 @@ test "with no goal, each number of districts has the fences that were last seen 
       expect lesson.plan.letters() == (last_seen.get(count) else Sample(count).plans[0]).letters()
     }
   }
+}
+
+fn drafted(count: DistrictCount, letters: Str) -> Draft {
+  Draft.from_letters(count, letters) else panic("these letters aren't a draft")
+}
+
+test "a draft with a problem isn't put up, and a good one takes any card that it beats" {
+  var lesson = Lesson(Pattern.two_huddles.flock(1), 9, :compact)
+  expect not lesson.put_up(drafted(9, "B" + tidy_letters[1..]))
+  expect lesson.own_plan() is none and lesson.goal() == :compact
+  expect lesson.leaders.best(:compact).rails > 86
+
+  expect lesson.put_up(drafted(9, tidy_letters))
+  expect lesson.plan.letters() == tidy_letters and lesson.is_showing_own()
+  expect lesson.leaders.best(:compact).plan == lesson.plan
+}
+
+test "the class's plan is judged on votes that were painted while other fences stood" {
+  var lesson = Lesson(black_where(_ => false), 5, none)
+  expect lesson.put_up(Draft(bands(5)))
+  while not lesson.sample.is_full() { lesson.work() }
+  lesson.show_sampled(0)
+  lesson.follow(:compact)
+
+  // Black has the barest of majorities in every band.
+  is_away = each(false, true)
+  if is_away { lesson.divide_into(4) }
+  lesson.repaint(black_where(sheep => sheep % 27 < 14))
+  if is_away { lesson.divide_into(5) }
+  expect lesson.own_plan() == bands(5)
+  expect lesson.leaders.best(:favor_black).election.seats(:black) == 5
+}
+
+test "the class's fences are on show whenever they stand with no goal, under any letters" {
+  var lesson = Lesson(Pattern.two_huddles.flock(1), 3, none)
+  sampled = lesson.plan.letters()
+  relettered = sampled.replace("A", "x").replace("C", "A").replace("x", "C")
+  expect not lesson.is_showing_own() and lesson.put_up(drafted(3, relettered))
+  lesson.follow(:compact)
+  expect lesson.plan.letters() == relettered and not lesson.is_showing_own()
+  lesson.hold()
+  expect lesson.is_showing_own()
+  lesson.work()
+  lesson.show_sampled(1)
+  expect not lesson.is_showing_own()
+  lesson.show_sampled(0)
+  expect lesson.plan.letters() == sampled and lesson.is_showing_own()
+  lesson.show_own()
+  expect lesson.plan.letters() == relettered
 }

@@ -109,6 +109,11 @@ pub fn Plan.members(self, district: District) -> List<Sheep> {
 // There's one rail between each two neighbors that are in different districts.
 pub fn Plan.rail_count(self) -> Int { field.borders.count(((a, b)) => @homes[a] != @homes[b]) }
 
+// Whether the two have the same rails, whatever their districts are called.
+pub fn Plan.has_same_fences(self, other: Plan) -> Bool {
+  field.borders.all(((a, b)) => (@homes[a] == @homes[b]) == (other.homes[a] == other.homes[b]))
+}
+
 fn is_balanced(homes: [District], district_count: DistrictCount) -> Bool {
   var sizes = List.filled(district_count, 0)
   for at, home in homes {
