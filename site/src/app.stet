@@ -33,8 +33,8 @@ var listener = shortcuts.Listener()
 
 fn undo_or_redo(event: KeyEvent) {
   match @listener.press(event, commands) else return {
-    :undo => classroom.undo_painting()
-    :redo => classroom.redo_painting()
+    :undo => classroom.undo()
+    :redo => classroom.redo()
   }
 }
 

@@ -1,7 +1,8 @@
-// The page's state. The rules for changing it are in rules/lesson.stet.
+// The page's state, apart from an open draft's. The rules for changing it are in rules/lesson.stet.
 import router
 import extra/undo { History }
 import ./address
+import ./drafting
 import ./drawing/geometry { Point }
 import ./rules/election { tiebreakers }
 import ./rules/field { Sheep }
@@ -16,7 +17,7 @@ import ./rules/plan { District, DistrictCount }
 type Stroke { pointer: Int, color: Color, tip: Point }
 
 pub var lesson = address.read_lesson()
-pub var history = History<Flock>.new()
+var history = History<Flock>.new()
 var stroke: Stroke? = none
 var pointed_line: Int? = none
 
@@ -63,6 +64,12 @@ pub fn hold_fences() { @lesson.hold() }
 pub fn divide_into(count: DistrictCount) { @lesson.divide_into(count) }
 pub fn search_longer() { @lesson.search_longer() }
 
+pub fn open_draft() {
+  end_stroke()
+  @lesson.hold()
+  drafting.open(@plan)
+}
+
 pub fn pull_from_pile(seats: Int) {
   latest = if @lesson.reason is :sampled(position) { position } else { -1 }
   if @haystack.next_in_pile(seats, latest) is some(next) { @lesson.show_sampled(next) }
@@ -104,13 +111,25 @@ pub fn extend_stroke(pointer: Int, tip: Point) {
 
 pub fn end_stroke() { @stroke = none }
 
-pub fn undo_painting() {
+// Undo and Redo belong to the draft while there is one.
+pub live can_undo = if drafting.is_open { drafting.history.can_undo() } else { @history.can_undo() }
+pub live can_redo = if drafting.is_open { drafting.history.can_redo() } else { @history.can_redo() }
+
+pub fn undo() {
+  if drafting.is_open { drafting.undo() } else { undo_painting() }
+}
+
+pub fn redo() {
+  if drafting.is_open { drafting.redo() } else { redo_painting() }
+}
+
+fn undo_painting() {
   end_stroke()
   var restored = copy @flock
   if @history.undo(edit restored) { @lesson.repaint(restored) }
 }
 
-pub fn redo_painting() {
+fn redo_painting() {
   end_stroke()
   var restored = copy @flock
   if @history.redo(edit restored) { @lesson.repaint(restored) }

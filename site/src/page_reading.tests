@@ -28,6 +28,40 @@ pub fn open_in_bands(first_sheep: Str) -> BrowserTab {
   tab
 }
 
+// Held fences round five bands of 27, on the opening flock. They elect 2 black sheep and 3 white.
+pub fn stripes_address() -> Text { "/?districts=5&goal=&fences={bands(5).letters()}" }
+
+pub fn open_at(address: Str) -> BrowserTab {
+  tab = open_tab(address)
+  tab.set_frame_rate(30)
+  tab
+}
+
+// Rows and places are counted from 1, as the page counts them.
+pub fn sheep_in(row: Int, place: Int) -> Sheep {
+  all_sheep.filter(sheep => field.row_of(sheep) == row - 1)[place - 1]
+}
+
+// Moves the keyboard's cursor to a sheep, from wherever it is.
+pub fn walk_to(tab: BrowserTab, row: Int, place: Int) {
+  tab.focus(css(".easel"))
+  for (axis, wanted, back, on) in [(0, row, "up", "down"), (1, place, "left", "right")] {
+    steps = wanted - numbers_in(text_of(tab, ".easel p"))[axis].to_int_clamped(1, 14)
+    for _ in 0..steps.abs() {
+      tab.press(if steps < 0 { back } else { on })
+    }
+  }
+}
+
+// The letter that's drawn on each sheep in a draft, or "_" if there's none.
+pub fn drawn_letters(tab: BrowserTab) -> Text {
+  tab.texts(css(".letters text")).map(it => if it.is_empty() { "_" } else { it }).join("")
+}
+
+pub fn ticked_districts(tab: BrowserTab) -> Text {
+  tab.texts(css(".district:has(.tick) b")).join("").replace(":", "")
+}
+
 pub fn text_of(tab: BrowserTab, selector: Str) -> Text { tab.texts(css(selector)).join(" | ") }
 
 pub fn attribute_of(tab: BrowserTab, selector: Str, name: Str) -> Text {
@@ -42,6 +76,21 @@ pub fn numbers_in(text: Str) -> List<F64> {
   }
 
   spaced.words().list().filter_map(word => word.to_float())
+}
+
+pub fn on_screen(tab: BrowserTab, sheep: Sheep) -> Point {
+  center(sheep) * (tab.bounding_box(css(".easel")).width / geometry.width)
+}
+
+pub fn point_at(tab: BrowserTab, sheep: Sheep) {
+  place = on_screen(tab, sheep)
+  tab.point_at(css(".easel"), place.x, place.y)
+}
+
+pub fn click_on(tab: BrowserTab, sheep: Sheep) {
+  point_at(tab, sheep)
+  tab.pointer_down()
+  tab.pointer_up()
 }
 
 pub fn drawn_rails(tab: BrowserTab) -> Text { attribute_of(tab, ".built .lower", "d") }

@@ -1,4 +1,5 @@
 // Turns a plan into rails, posts and signs.
+import ../rules/draft { Draft }
 import ../rules/field { Sheep, all_sheep, borders, distance_squared, neighbors }
 import ../rules/plan { District, Plan }
 import ./geometry { Point, corners }
@@ -29,10 +30,13 @@ fn open_sides(sheep: Sheep) -> List<Rail> {
   sides(sheep).filter(side => not neighbors[sheep].any(other => side.runs_beside(other)))
 }
 
-pub fn rails(plan: Plan) -> List<Rail> {
+pub fn rails(plan: Plan) -> List<Rail> { rails_dividing(plan.homes) }
+pub fn chalk_lines(draft: Draft) -> List<Rail> { rails_dividing(draft.homes) }
+
+fn rails_dividing<T: Equal>(homes: [T]) -> List<Rail> {
   var standing = List<Rail>()
   for i, (a, b) in borders {
-    if plan.homes[a] != plan.homes[b] { standing.push(border_rails[i]) }
+    if homes[a] != homes[b] { standing.push(border_rails[i]) }
   }
 
   standing

@@ -1,8 +1,9 @@
-// Lets people paint the pasture, with a pointer or from the keyboard.
+// Lets people paint the pasture or draw on a draft, with a pointer or from the keyboard.
 import ../classroom
+import ../drafting
 import ../drawing/geometry { Point }
 import ../rules/field { Sheep, step_from }
-import ../rules/plan { letter }
+import ../rules/plan { District, district_lettered, letter }
 import ./pasture { Pasture }
 
 // How many pixels a finger may slip before it counts as dragging.
@@ -16,12 +17,24 @@ var fingers_down = Set<Int>()
 // A finger that has just landed may be starting a pinch, so it paints only once it lifts or drags.
 var resting_finger: Contact? = none
 
+// A finger that landed on a draft mustn't paint when it lifts, if the draft has closed meanwhile.
+task forget_resting_finger {
+  restart on drafting.is_open
+
+  @resting_finger = none
+}
+
 fn point_of(event: PointerEvent) -> Point {
   Point { x: event.x, y: event.y } * (geometry.width / event.width)
 }
 
 fn paint_from(contact: Contact) {
-  classroom.begin_stroke(contact.pointer, contact.place)
+  if drafting.is_open {
+    drafting.begin_stroke(contact.pointer, contact.place)
+  } else {
+    classroom.begin_stroke(contact.pointer, contact.place)
+  }
+
   @cursor = geometry.sheep_at(contact.place) else @cursor
   @resting_finger = none
 }
@@ -44,6 +57,7 @@ fn move_brush(event: PointerEvent) {
   }
 
   classroom.extend_stroke(event.id, point_of(event))
+  drafting.extend_stroke(event.id, point_of(event))
 }
 
 fn lift_brush(event: PointerEvent) {
@@ -54,7 +68,12 @@ fn lift_brush(event: PointerEvent) {
 fn let_go(event: PointerEvent) {
   @fingers_down.swap_remove(event.id)
   @resting_finger = none
+  end_stroke()
+}
+
+fn end_stroke() {
   classroom.end_stroke()
+  drafting.end_stroke()
 }
 
 fn press(event: KeyEvent) {
@@ -64,31 +83,54 @@ fn press(event: KeyEvent) {
     "ArrowRight" => @cursor = step_from(@cursor, 1, 0)
     "ArrowUp" => @cursor = step_from(@cursor, 0, -1)
     "ArrowDown" => @cursor = step_from(@cursor, 0, 1)
-    " " | "Enter" => if not event.repeat { classroom.flip(@cursor) }
-    else => return
+    " " | "Enter" => if not event.repeat { mark(@cursor) }
+    else => drafting.pick(district_typed(event.key) else return)
   }
 
   event.prevent_default()
 }
 
+fn mark(sheep: Sheep) {
+  if drafting.is_open { drafting.give(sheep) } else { classroom.flip(sheep) }
+}
+
+fn district_typed(key: Str) -> District? {
+  if key.size != 1 { return none }
+  district_lettered(key.upper_ascii()[0], try drafting.draft?.district_count)
+}
+
 fn describe(sheep: Sheep) -> Text {
   "Row {field.row_of(sheep) + 1}, sheep {field.column_of(sheep) / 2 + 1}: "
-    + "{classroom.flock.colors[sheep].name}, in district {letter(classroom.plan.homes[sheep])}"
+    + "{classroom.flock.colors[sheep].name}, in {whereabouts(sheep)}"
+}
+
+fn whereabouts(sheep: Sheep) -> Text {
+  if drafting.draft is some(draft) {
+    return "district {letter(draft.homes[sheep] else return "no district")}"
+  }
+
+  "district {letter(classroom.plan.homes[sheep])}"
     + if classroom.bell_wearers.has(sheep) { ", wearing the bell" } else { "" }
+}
+
+table space_does(is_drafting: Bool) -> Str {
+  false => "paint a sheep"
+  true  => "give a sheep to the picked district. Type a letter to pick one"
 }
 
 pub view Easel() {
   <div
+    id="easel"
     class="easel"
     role="application"
-    aria-label="The pasture. Move with the arrow keys, and press Space to paint a sheep."
+    aria-label="The pasture. Move with the arrow keys, and press Space to {space_does(drafting.is_open)}."
     tabindex="0"
     on.keydown={press(event)}
     on.pointerdown={put_brush_down(event)}
     on.pointermove={move_brush(event)}
     on.pointerup={lift_brush(event)}
     on.pointercancel={let_go(event)}
-    on.blur={classroom.end_stroke()}
+    on.blur={end_stroke()}
   >
     <Pasture><path class="cursor" d={geometry.patches_path([@cursor])}/></Pasture>
     <p class="sr-only" aria-live="polite">{describe(@cursor)}</p>

@@ -1,19 +1,10 @@
 import test_tabs { BrowserTab, css, wait }
 import ../page_reading {
-  belled_sheep, black_sheep, drawn_pens, drawn_rails, open_in_bands, open_page, open_settled,
-  settle, text_of,
+  belled_sheep, black_sheep, drawn_pens, drawn_rails, on_screen, point_at, open_in_bands, open_page,
+  open_settled, settle, text_of,
 }
 
 with test_tabs
-
-fn on_screen(tab: BrowserTab, sheep: Sheep) -> Point {
-  geometry.center(sheep) * (tab.bounding_box(css(".easel")).width / geometry.width)
-}
-
-fn point_at(tab: BrowserTab, sheep: Sheep) {
-  place = on_screen(tab, sheep)
-  tab.point_at(css(".easel"), place.x, place.y)
-}
 
 // Sheep 9 to 13, at the top right, start out white.
 fn begin_stroke(tab: BrowserTab) {

@@ -46,6 +46,12 @@ pub view Fences() {
   <Posts places={fence.outer_posts}/>
 }
 
+// The fence round the pasture, for when there are none inside it.
+pub view OuterFence() {
+  <Rails rails={fence.outer_rails}/>
+  <Posts places={fence.outer_posts}/>
+}
+
 view Rails(rails: List<Rail>) {
   live path = fence.rails_path(rails)
 

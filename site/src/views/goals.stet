@@ -1,6 +1,7 @@
 // The four goals side by side, each with the council that its leading plan would elect.
 import icons { Icon }
 import ../classroom
+import ../drafting
 import ../drawing/fence
 import ../drawing/geometry
 import ../rules/flock { Color }
@@ -55,7 +56,13 @@ pub view PlanCaption() {
   live is_searching = classroom.lesson.is_searching()
 
   <div class="caption">
-    <p role="status">{wording.plan_caption(classroom.lesson)}</p>
+    <p role="status">
+      if drafting.draft is some(draft) {
+        {wording.draft_caption(draft)}
+      } else {
+        {wording.plan_caption(classroom.lesson)}
+      }
+    </p>
     <button class="small" aria-disabled={@is_searching} on.click={classroom.search_longer()}>
       <Icon name={icons.search}/>"Search longer"
     </button>

@@ -1,10 +1,12 @@
 import ../classroom
+import ../drafting
 import ../drawing/fence
 import ../drawing/geometry
 import ../rules/field { Sheep }
 import ../rules/flock { Color }
 import ../rules/plan { District }
-import ./fences { Fences }
+import ./chalk { ChalkGround, ChalkMarks }
+import ./fences { Fences, OuterFence }
 import ./figures { Bell, Sign }
 
 const sheep_scale = 0.92
@@ -12,13 +14,7 @@ const sheep_scale = 0.92
 pub view Pasture(children: view()) {
   <div class="pasture" class.walking={fences.are_walking} aria-hidden="true">
     <Layer>
-      for district, race in classroom.election.races key district {
-        <path
-          class="grass {race.winner().name}"
-          style.--hue-shift={district * 4 % 11 * 6 - 30}
-          d={geometry.patches_path(classroom.plan.members(district))}
-        />
-      }
+      if drafting.draft is some(draft) { <ChalkGround draft={draft}/> } else { <Grass/> }
     </Layer>
     <Layer>
       <g class="flock">
@@ -28,19 +24,38 @@ pub view Pasture(children: view()) {
       </g>
     </Layer>
     <Layer>
-      <Fences/>
-      <g class="signs" transform="translate(0 -22)">
-        for district in 0..classroom.plan.district_count {
-          <Sign district={district} place={fence.sign_place(classroom.plan, district)}/>
-        }
-      </g>
-      <g class="bells">
-        for sheep in classroom.bell_wearers { <WornBell sheep={sheep}/> }
-      </g>
-      if classroom.pointed_district is some(district) { <Mist district={district}/> }
+      if drafting.draft is some(draft) {
+        <OuterFence/>
+        <ChalkMarks draft={draft}/>
+      } else {
+        <StandingPlan/>
+      }
       children()
     </Layer>
   </div>
+}
+
+view Grass() {
+  for district, race in classroom.election.races key district {
+    <path
+      class="grass {race.winner().name}"
+      style.--hue-shift={district * 4 % 11 * 6 - 30}
+      d={geometry.patches_path(classroom.plan.members(district))}
+    />
+  }
+}
+
+view StandingPlan() {
+  <Fences/>
+  <g class="signs" transform="translate(0 -22)">
+    for district in 0..classroom.plan.district_count {
+      <Sign district={district} place={fence.sign_place(classroom.plan, district)}/>
+    }
+  </g>
+  <g class="bells">
+    for sheep in classroom.bell_wearers { <WornBell sheep={sheep}/> }
+  </g>
+  if classroom.pointed_district is some(district) { <Mist district={district}/> }
 }
 
 // The picture is in layers, so that the browser needn't repaint every sheep when a post moves.

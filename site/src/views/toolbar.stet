@@ -1,17 +1,25 @@
 import icons { Icon }
 import ../classroom
+import ../drafting
 import ../rules/patterns { Pattern }
-import ../rules/plan { max_districts, min_districts }
+import ../rules/plan { letter, max_districts, min_districts }
 import ../wording
+import ./draft_controls { DistrictButtons, DraftButtons }
 
 pub view Toolbar() {
   <div class="toolbar">
+    <DraftButtons/>
     <p>
-      <b>"Click or drag over the sheep to paint them."</b>
-      " Black wins the dark grass, and white the pale."
+      if drafting.is_open {
+        <b>"Click or drag to give sheep to {letter(drafting.picked)}."</b>
+      } else {
+        <b>"Click or drag over the sheep to paint them."</b>
+        " Black wins the dark grass, and white the pale."
+      }
     </p>
     <UndoButtons/>
   </div>
+  if drafting.draft is some(draft) { <DistrictButtons draft={draft}/> }
   <div class="toolbar">
     <FlockButtons/>
     <DistrictSlider/>
@@ -19,18 +27,10 @@ pub view Toolbar() {
 }
 
 view UndoButtons() {
-  <button
-    class="small"
-    disabled={not classroom.history.can_undo()}
-    on.click={classroom.undo_painting()}
-  >
+  <button class="small" disabled={not classroom.can_undo} on.click={classroom.undo()}>
     <Icon name={icons.undo_2}/>"Undo"
   </button>
-  <button
-    class="small"
-    disabled={not classroom.history.can_redo()}
-    on.click={classroom.redo_painting()}
-  >
+  <button class="small" disabled={not classroom.can_redo} on.click={classroom.redo()}>
     <Icon name={icons.redo_2}/>"Redo"
   </button>
 }

@@ -1,0 +1,129 @@
+import test_tabs { BrowserTab, css }
+import ./page_reading {
+  attribute_of, belled_sheep, black_sheep, click_on, drawn_letters, drawn_rails, numbers_in,
+  on_screen, open_at, open_in_bands, point_at, sheep_in, stripes_address, text_of, ticked_districts,
+  walk_to,
+}
+import ./rules/fixtures { bands }
+
+with test_tabs
+
+fn draft_the_stripes() -> BrowserTab {
+  tab = open_at(stripes_address())
+  tab.click("Draw fences")
+  tab
+}
+
+fn caption(tab: BrowserTab) -> Text { text_of(tab, ".caption p") }
+
+test "a draft opens as a copy in chalk, in place of the fences and bells" {
+  tab = open_in_bands("b".repeat(17))
+  fences = drawn_rails(tab)
+  tab.click("Draw fences")
+  expect attribute_of(tab, ".chalk", "d") == fences and drawn_letters(tab) == bands(4).letters()
+  expect tab.count(css(".built")) == 0 and belled_sheep(tab) == []
+  expect text_of(tab, ".easel p") == "Row 1, sheep 1: black, in district A"
+  expect text_of(tab, ".district[aria-pressed=true]") == "A: 17 black, 17 white"
+  expect ticked_districts(tab) == "ABCD" and tab.is_focused(css(".easel"))
+
+  tab.click("Clear")
+  expect drawn_letters(tab) == "_".repeat(135) and ticked_districts(tab) == ""
+  expect text_of(tab, ".easel p") == "Row 1, sheep 1: black, in no district"
+  tab.press_in(css(".easel"), "space")
+  expect numbers_in(attribute_of(tab, ".chalk", "d")).size == 2 * 4
+
+  tab.click("Discard")
+  expect drawn_rails(tab) == fences and belled_sheep(tab) == [0] and tab.is_focused("Draw fences")
+}
+
+test "the keyboard picks a district by its letter, and gives it sheep" {
+  set_time_limit(120s)
+  tab = draft_the_stripes()
+  tab.press_in(css(".easel"), each("e", "shift+e"))
+  for other_key in ["f", "ctrl+b", "backspace"] { tab.press(other_key) }
+  tab.press("space")
+  expect text_of(tab, ".easel p") == "Row 1, sheep 1: white, in district E"
+  expect caption(tab) == "A has 26 sheep, and needs 27."
+
+  tab.press("a")
+  walk_to(tab, 10, 1)
+  tab.press("space")
+  expect caption(tab) == "A is in 2 pieces." and ticked_districts(tab) == "BCD"
+}
+
+test "Undo covers the draft's strokes and Clear, and then the painting from before it" {
+  set_time_limit(120s)
+  tab = open_at(stripes_address())
+  click_on(tab, 0)
+  expect text_of(tab, ".votes b") == "61 | 74"
+  tab.click("Draw fences")
+  expect tab.is_disabled("Undo")
+  tab.click("Clear")
+  expect caption(tab) == "135 sheep have no district."
+  point_at(tab, sheep_in(1, 1))
+  tab.pointer_down()
+  for place in [5, 14] { point_at(tab, sheep_in(1, place)) }
+  tab.pointer_up()
+  expect caption(tab) == "121 sheep have no district." and tab.is_visible("A: 6 black, 8 white")
+
+  tab.click("Undo")
+  expect caption(tab) == "135 sheep have no district."
+  tab.click("Undo")
+  expect caption(tab) == "Ready to put up."
+  tab.press("ctrl+z")
+  expect caption(tab) == "Ready to put up." and text_of(tab, ".votes b") == "61 | 74"
+  tab.click("Redo")
+  tab.press("ctrl+shift+z")
+  expect caption(tab) == "121 sheep have no district."
+
+  tab.click("Discard")
+  tab.click("Undo")
+  expect text_of(tab, ".votes b") == "60 | 75"
+}
+
+test "a new draft has none of the last one's steps or its pick, and painting keeps its Redo" {
+  tab = open_at(stripes_address())
+  tab.click("All white")
+  tab.click("Undo")
+  tab.click("Draw fences")
+  tab.press("ctrl+shift+z")
+  expect tab.is_disabled("Redo") and text_of(tab, ".votes b") == "60 | 75"
+  for key in ["b", "space", "c", "space", "ctrl+z"] { tab.press(key) }
+  tab.click("Discard")
+
+  tab.click("Draw fences")
+  expect tab.is_disabled("Undo") and tab.is_disabled("Redo")
+  expect text_of(tab, ".district[aria-pressed=true] b") == "A:"
+  tab.click("Discard")
+  tab.click("Redo")
+  expect text_of(tab, ".votes b") == "0 | 135"
+}
+
+test "a stroke is a step for Undo just if it changes something, wherever it begins" {
+  set_time_limit(120s)
+  tab = draft_the_stripes()
+  tab.press("space")
+  click_on(tab, 0)
+  expect tab.is_disabled("Undo")
+
+  (from, to) = (on_screen(tab, sheep_in(1, 3)), on_screen(tab, sheep_in(3, 2)))
+  tab.finger_down(css(".easel"), from.x, from.y)
+  tab.finger_move(css(".easel"), to.x, to.y)
+  tab.finger_up()
+  expect caption(tab) == "A has 28 sheep, and needs 27." and text_of(tab, ".votes b") == "60 | 75"
+  tab.click("Undo")
+  expect drawn_letters(tab) == bands(5).letters() and tab.is_disabled("Undo")
+}
+
+test "a finger that's down when the draft closes paints nothing, whether resting or dragging" {
+  set_time_limit(120s)
+  tab = draft_the_stripes()
+  ballots = black_sheep(tab)
+  (from, to) = (on_screen(tab, 40), on_screen(tab, 36))
+  tab.finger_down(css(".easel"), from.x, from.y)
+  tab.finger_move(css(".easel"), from.x - each(2.0, 40.0), from.y)
+  tab.press_in("Discard", "enter")
+  tab.finger_move(css(".easel"), to.x, to.y)
+  tab.finger_up()
+  expect black_sheep(tab) == ballots and tab.is_disabled("Undo")
+}
