@@ -54,11 +54,14 @@ h2 { font: 700 1.3rem/1.2 var(--font-heading); }
 h2, p { margin: 0; }
 
 button.small { border: 1px solid var(--line); background: var(--sheet); }
-button.small:hover { border-color: var(--barn); }
+button.small:enabled:hover { border-color: var(--barn); }
 
 hgroup p { font-size: 1rem; line-height: 1.35; color: var(--faint-ink); }
 
 .field, .results { display: grid; grid-template-columns: minmax(0, 1fr); gap: 10px; }
+
+/* These count the standing fences, which a draft hides. */
+.drafting :is(.results, .returns) { opacity: 0.55; }
 
 .sharing { padding-top: 10px; color: var(--faint-ink); }
 

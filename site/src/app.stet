@@ -1,6 +1,7 @@
 import widgets/shortcuts
 import ./address
 import ./classroom
+import ./drafting
 import ./rules/leaders { Leaders }
 import ./rules/lesson { Lesson }
 import ./views/council { Council }
@@ -39,7 +40,7 @@ fn undo_or_redo(event: KeyEvent) {
 }
 
 view Page() {
-  <main class="light" on.keydown={undo_or_redo(event)}>
+  <main class="light" class.drafting={drafting.is_open} on.keydown={undo_or_redo(event)}>
     <figures.Definitions/>
     <div class="field">
       <hgroup>

@@ -37,6 +37,11 @@ pub live pointed_district: District? = if @pointed_line is some(row) {
   none
 }
 
+// The fences are held behind a draft, which has as many districts as they do.
+tested claim if drafting.draft is some(draft) {
+  @lesson.goal() is none and draft.district_count == @plan.district_count
+}
+
 // The search waits for a stroke to end, so that fences never move under the brush.
 task search {
   run while @lesson.is_searching() and @stroke is none
@@ -75,11 +80,16 @@ pub fn pull_from_pile(seats: Int) {
   if @haystack.next_in_pile(seats, latest) is some(next) { @lesson.show_sampled(next) }
 }
 
+fn repaint(next: Flock) {
+  if drafting.is_open { panic("votes can't change while a draft is open") }
+  @lesson.repaint(next)
+}
+
 fn change_flock(next: Flock) {
   end_stroke()
   if next == @flock { return }
   @history.record(@flock)
-  @lesson.repaint(next)
+  repaint(next)
 }
 
 pub fn use_pattern(pattern: Pattern) { change_flock(pattern.flock(Random.below(1_000_000))) }
@@ -105,7 +115,7 @@ pub fn extend_stroke(pointer: Int, tip: Point) {
 
   var painted = copy @flock
   for sheep in geometry.sheep_along(current.tip, tip) { painted.paint(sheep, current.color) }
-  @lesson.repaint(painted)
+  repaint(painted)
   @stroke = Stroke { ..current, tip }
 }
 
@@ -126,11 +136,11 @@ pub fn redo() {
 fn undo_painting() {
   end_stroke()
   var restored = copy @flock
-  if @history.undo(edit restored) { @lesson.repaint(restored) }
+  if @history.undo(edit restored) { repaint(restored) }
 }
 
 fn redo_painting() {
   end_stroke()
   var restored = copy @flock
-  if @history.redo(edit restored) { @lesson.repaint(restored) }
+  if @history.redo(edit restored) { repaint(restored) }
 }

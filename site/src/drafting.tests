@@ -1,8 +1,8 @@
 import test_tabs { BrowserTab, css }
 import ./page_reading {
   attribute_of, belled_sheep, black_sheep, click_on, drawn_letters, drawn_rails, numbers_in,
-  on_screen, open_at, open_in_bands, point_at, sheep_in, stripes_address, text_of, ticked_districts,
-  walk_to,
+  on_screen, open_at, open_settled, settle, open_in_bands, point_at, sheep_in, stripes_address,
+  text_of, ticked_districts, walk_to,
 }
 import ./rules/fixtures { bands }
 
@@ -126,4 +126,31 @@ test "a finger that's down when the draft closes paints nothing, whether resting
   tab.finger_move(css(".easel"), to.x, to.y)
   tab.finger_up()
   expect black_sheep(tab) == ballots and tab.is_disabled("Undo")
+}
+
+const switched_off = [
+  "Favor black", "Favor white", "Keep compact", "Close races", "Search longer", "Districts",
+  "Two huddles", "One huddle", "Two sides", "Scattered", "Swap colors", "All white",
+  "6 black seats: 2 plans",
+]
+
+test "a draft holds the fences, switches off the other controls, and changes no result" {
+  set_time_limit(240s)
+  tab = open_settled()
+  (fences, results) = (drawn_rails(tab), text_of(tab, ".goal, .results, .returns"))
+  tab.click("Draw fences")
+  expect tab.count(css(".goal[aria-pressed=true], .pile:enabled")) == 0
+  expect switched_off.filter(control => tab.is_enabled(control)) == []
+  expect tab.count(css(".drafting .results")) == 1
+
+  for key in ["i", "space", "down", "space"] { tab.press(key) }
+  expect text_of(tab, ".goal, .results, .returns") == results
+  tab.click("Clear")
+  settle()
+  expect text_of(tab, ".goal, .results, .returns") == results
+
+  tab.click("Discard")
+  expect drawn_rails(tab) == fences and caption(tab).starts_with("These fences stay put")
+  expect switched_off.filter(control => tab.is_disabled(control)) == []
+  expect tab.count(css(".drafting")) == 0
 }

@@ -14,7 +14,8 @@
   transition: border-color 0.15s, translate 0.15s;
 }
 
-.goal:hover { border-color: #c9967e; translate: 0 -1px; }
+.goal:disabled { cursor: default; opacity: 0.6; }
+.goal:enabled:hover { border-color: #c9967e; translate: 0 -1px; }
 .goal[aria-pressed="true"] { border-color: var(--barn); box-shadow: 0 3px 0 var(--barn); }
 .goal[aria-pressed="true"] strong { color: var(--barn); }
 

@@ -27,6 +27,7 @@ view GoalCard(goal: Goal) {
     aria-label={wording.goal_title(goal)}
     aria-describedby="found-{goal.name}"
     aria-pressed={classroom.lesson.goal() == goal}
+    disabled={drafting.is_open}
     on.click={classroom.follow(goal)}
   >
     <strong>{wording.goal_title(goal)}</strong>
@@ -63,7 +64,7 @@ pub view PlanCaption() {
         {wording.plan_caption(classroom.lesson)}
       }
     </p>
-    <button class="small" aria-disabled={@is_searching} on.click={classroom.search_longer()}>
+    <button class="small" aria-disabled={@is_searching} disabled={drafting.is_open} on.click={classroom.search_longer()}>
       <Icon name={icons.search}/>"Search longer"
     </button>
     <button

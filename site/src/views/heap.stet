@@ -1,5 +1,6 @@
 // The sampled plans, as piles of hay bales.
 import ../classroom
+import ../drafting
 import ../wording
 
 const width = 500.0
@@ -39,7 +40,7 @@ view Pile(seats: Int, size: Int, is_current: Bool) {
     class="plain pile"
     aria-label="{seats.with_noun("black seat", "black seats")}: {size.with_noun("plan", "plans")}"
     aria-current={if is_current { "true" }}
-    disabled={size == 0}
+    disabled={size == 0 or drafting.is_open}
     on.click={classroom.pull_from_pile(seats)}
   >
     if is_current { <span class="flag">"These fences"</span> }

@@ -37,10 +37,10 @@ view UndoButtons() {
 
 view FlockButtons() {
   for pattern in Pattern.all {
-    <button class="small" on.click={classroom.use_pattern(pattern)}>{pattern.title}</button>
+    <button class="small" disabled={drafting.is_open} on.click={classroom.use_pattern(pattern)}>{pattern.title}</button>
   }
-  <button class="small" on.click={classroom.swap_colors()}>"Swap colors"</button>
-  <button class="small" on.click={classroom.wash_white()}>"All white"</button>
+  <button class="small" disabled={drafting.is_open} on.click={classroom.swap_colors()}>"Swap colors"</button>
+  <button class="small" disabled={drafting.is_open} on.click={classroom.wash_white()}>"All white"</button>
 }
 
 view DistrictSlider() {
@@ -52,6 +52,7 @@ view DistrictSlider() {
       min={min_districts}
       max={max_districts}
       value={classroom.plan.district_count}
+      disabled={drafting.is_open}
       on.input={classroom.divide_into(value)}
     />
   </label>
