@@ -25,6 +25,7 @@ var pointed_line: Int? = none
 pub live flock = @lesson.flock()
 pub live plan = @lesson.plan
 pub live election = @lesson.election()
+pub live own_plan = @lesson.own_plan()
 live sample = @lesson.sample
 
 pub live haystack = Haystack(@flock, @sample)
@@ -65,6 +66,7 @@ task keep_address {
 pub fn point_at_line(row: Int?) { @pointed_line = row }
 
 pub fn follow(goal: Goal) { @lesson.follow(goal) }
+pub fn show_own_plan() { @lesson.show_own() }
 pub fn hold_fences() { @lesson.hold() }
 pub fn divide_into(count: DistrictCount) { @lesson.divide_into(count) }
 pub fn search_longer() { @lesson.search_longer() }
@@ -73,6 +75,10 @@ pub fn open_draft() {
   end_stroke()
   @lesson.hold()
   drafting.open(@plan)
+}
+
+pub fn put_up_draft() {
+  if drafting.draft is some(draft) and @lesson.put_up(draft) { drafting.close() }
 }
 
 pub fn pull_from_pile(seats: Int) {

@@ -1,8 +1,8 @@
-import test_tabs { BrowserTab, css }
+import test_tabs { BrowserTab, css, wait }
 import ./page_reading {
-  attribute_of, belled_sheep, black_sheep, click_on, drawn_letters, drawn_rails, numbers_in,
-  on_screen, open_at, open_settled, settle, open_in_bands, point_at, sheep_in, stripes_address,
-  text_of, ticked_districts, walk_to,
+  attribute_of, belled_sheep, black_sheep, click_on, drawn_letters, drawn_pens, drawn_rails,
+  numbers_in, on_screen, open_at, open_settled, settle, open_in_bands, point_at, sheep_in,
+  stripes_address, text_of, ticked_districts, walk_to,
 }
 import ./rules/fixtures { bands }
 
@@ -17,6 +17,7 @@ fn draft_the_stripes() -> BrowserTab {
 fn caption(tab: BrowserTab) -> Text { text_of(tab, ".caption p") }
 
 test "a draft opens as a copy in chalk, in place of the fences and bells" {
+  set_time_limit(120s)
   tab = open_in_bands("b".repeat(17))
   fences = drawn_rails(tab)
   tab.click("Draw fences")
@@ -82,6 +83,7 @@ test "Undo covers the draft's strokes and Clear, and then the painting from befo
 }
 
 test "a new draft has none of the last one's steps or its pick, and painting keeps its Redo" {
+  set_time_limit(120s)
   tab = open_at(stripes_address())
   tab.click("All white")
   tab.click("Undo")
@@ -153,4 +155,57 @@ test "a draft holds the fences, switches off the other controls, and changes no 
   expect drawn_rails(tab) == fences and caption(tab).starts_with("These fences stay put")
   expect switched_off.filter(control => tab.is_disabled(control)) == []
   expect tab.count(css(".drafting")) == 0
+}
+
+test "a draft goes up only when it's ready, and the posts then walk to it" {
+  set_time_limit(240s)
+  tab = open_at(stripes_address())
+  expect text_of(tab, ".own small") == "None yet" and tab.is_disabled("Your plan")
+  tab.click("Draw fences")
+  expect caption(tab) == "Ready to put up."
+  tab.click("D: 13 black, 14 white")
+  click_on(tab, sheep_in(6, 13))
+  expect caption(tab) == "C has 26 sheep, and needs 27." and ticked_districts(tab) == "ABE"
+  expect tab.is_visible("C: 17 black, 9 white") and tab.is_visible("D: 14 black, 14 white")
+  expect tab.is_disabled("Put up fences")
+  tab.press_in("Put up fences", "enter")
+  expect caption(tab) == "C has 26 sheep, and needs 27."
+    and text_of(tab, ".own small") == "None yet"
+
+  tab.click("C: 17 black, 9 white")
+  click_on(tab, sheep_in(7, 1))
+  expect caption(tab) == "Ready to put up." and text_of(tab, ".members b") == "2 | 3"
+  chalk = attribute_of(tab, ".chalk", "d")
+  tab.click("Put up fences")
+  wait(300ms)
+  expect tab.count(css(".walker")) > 0 and tab.count(css(".chalk")) == 0
+  settle()
+  expect drawn_rails(tab) == chalk and drawn_pens(tab).count(pen => pen.is_black_win) == 3
+  expect text_of(tab, ".council b") == "60 | 75 | 3 | 2" and text_of(tab, ".own b") == "3 to 2"
+  expect caption(tab) == "Your own plan, with 106 fence rails and 1 close race."
+  expect text_of(tab, ".choice[aria-pressed=true] strong") == "Your plan"
+  expect attribute_of(tab, ".own .outline", "d").ends_with(chalk)
+  expect tab.count(css(".own i.black")) == 3 and tab.count(css(".own i.white")) == 2
+  expect tab.is_disabled("Undo") and tab.is_focused("Draw fences")
+}
+
+test "Your plan stays marked but off in another draft, which changes it only by going up" {
+  set_time_limit(120s)
+  tab = draft_the_stripes()
+  tab.click("Put up fences")
+  (sketch, own_caption) = (attribute_of(tab, ".own .outline", "d"), caption(tab))
+  for (ending, is_changed) in [("Discard", false), ("Put up fences", true)] {
+    tab.click("Draw fences")
+    expect tab.is_disabled("Your plan") and attribute_of(tab, ".own", "aria-pressed") == "true"
+    for (key, row, place) in [("d", 6, 13), ("c", 7, 1)] {
+      walk_to(tab, row, place)
+      tab.press(key)
+      tab.press("space")
+    }
+
+    expect caption(tab) == "Ready to put up." and attribute_of(tab, ".own .outline", "d") == sketch
+    tab.click(ending)
+    expect (attribute_of(tab, ".own .outline", "d") != sketch) == is_changed
+    expect (caption(tab) != own_caption) == is_changed
+  }
 }

@@ -24,6 +24,11 @@ table purpose(goal: Goal) -> Str {
 
 // The search proves nothing about plans that it didn't try, so none is ever called the best.
 pub fn plan_caption(lesson: Lesson) -> Text {
+  if lesson.is_showing_own() {
+    own = Outcome(lesson.flock(), lesson.plan)
+    return "Your own plan, with {achievement(:compact, own)} and {achievement(:close_races, own)}."
+  }
+
   tries = lesson.leaders.plans_tried.with_commas()
   match lesson.reason {
     :best_found(goal) =>

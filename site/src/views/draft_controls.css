@@ -1,4 +1,5 @@
 button.small { padding-inline: 7px; }
+button.put-up:not([aria-disabled="true"]) { border-color: var(--barn); background: var(--barn); color: white; }
 
 /* The columns don't follow the words, so no button moves as the counts change. */
 .districts { display: grid; grid-template-columns: repeat(auto-fill, minmax(10.4rem, 1fr)); gap: 4px; }

@@ -16,14 +16,22 @@ fn discard() {
   Window.focus("draw-fences")
 }
 
+fn put_up() {
+  classroom.put_up_draft()
+  if not drafting.is_open { Window.focus("draw-fences") }
+}
+
 // Draw fences keeps its place, so that a double click on it can't land on one of the others.
 pub view DraftButtons() {
   <button id="draw-fences" class="small" disabled={drafting.is_open} on.click={open_draft()}>
     <Icon name={icons.pencil}/>"Draw fences"
   </button>
-  if drafting.is_open {
+  if drafting.draft is some(draft) {
     <button class="small" on.click={drafting.clear()}>"Clear"</button>
     <button class="small" on.click={discard()}>"Discard"</button>
+    <button class="small put-up" aria-disabled={draft.plan() is none} on.click={put_up()}>
+      "Put up fences"
+    </button>
   }
 }
 

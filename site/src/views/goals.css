@@ -1,6 +1,6 @@
-.goals { display: grid; grid-template-columns: repeat(4, minmax(0, 1fr)); gap: 8px; }
+.goals { display: grid; grid-template-columns: repeat(5, minmax(0, 1fr)); gap: 8px; }
 
-.goal {
+.choice {
   display: grid;
   grid-template-columns: minmax(0, 1fr) 84px;
   gap: 3px 7px;
@@ -14,20 +14,20 @@
   transition: border-color 0.15s, translate 0.15s;
 }
 
-.goal:disabled { cursor: default; opacity: 0.6; }
-.goal:enabled:hover { border-color: #c9967e; translate: 0 -1px; }
-.goal[aria-pressed="true"] { border-color: var(--barn); box-shadow: 0 3px 0 var(--barn); }
-.goal[aria-pressed="true"] strong { color: var(--barn); }
+.choice:disabled { cursor: default; opacity: 0.6; }
+.choice:enabled:hover { border-color: #c9967e; translate: 0 -1px; }
+.choice[aria-pressed="true"] { border-color: var(--barn); box-shadow: 0 3px 0 var(--barn); }
+.choice[aria-pressed="true"] strong { color: var(--barn); }
 
 strong { grid-column: 1 / -1; font: 700 1.15rem/1.2 var(--font-heading); }
 svg { grid-row: 2 / 4; width: 100%; height: auto; }
-small { font-size: 0.75rem; line-height: 1.2; color: var(--faint-ink); }
+small { min-height: 2lh; font-size: 0.75rem; line-height: 1.2; color: var(--faint-ink); }
 b { display: block; color: var(--ink); white-space: nowrap; }
 
 .outline { fill: none; stroke: #5d3a1c; stroke-width: 13; stroke-linecap: round; }
-.searching svg { opacity: 0.6; }
+.searching .goal svg { opacity: 0.6; }
 
-.seats { display: flex; gap: 1px; }
+.seats { display: flex; gap: 1px; height: 12px; }
 .seats i {
   flex: 0 1 9px;
   height: 12px;
@@ -41,7 +41,7 @@ b { display: block; color: var(--ink); white-space: nowrap; }
 .caption progress { position: absolute; inset: auto 0 -5px; width: 100%; height: 3px; }
 
 @media (1000px <= width < 1200px) {
-  .goal { column-gap: 4px; padding-inline: 5px; }
+  .choice { column-gap: 4px; padding-inline: 5px; }
 }
 
 @media (width < 660px) {

@@ -1,4 +1,5 @@
-// The four goals side by side, each with the council that its leading plan would elect.
+// The four goals side by side, each with the council that its leading plan would elect, and then
+// the class's own plan.
 import icons { Icon }
 import ../classroom
 import ../drafting
@@ -8,6 +9,8 @@ import ../rules/flock { Color }
 import ../rules/goal { Goal, Outcome }
 import ../wording
 
+const sketch_frame = "16 16 {geometry.width - 32.0} {geometry.height - 32.0}"
+
 pub view Goals() {
   <div
     class="goals"
@@ -16,6 +19,7 @@ pub view Goals() {
     class.searching={classroom.lesson.is_searching()}
   >
     for goal in Goal.all { <GoalCard goal={goal}/> }
+    <OwnCard/>
   </div>
 }
 
@@ -23,7 +27,7 @@ view GoalCard(goal: Goal) {
   live leader = classroom.lesson.leaders.best(goal)
 
   <button
-    class="plain goal"
+    class="plain choice goal"
     aria-label={wording.goal_title(goal)}
     aria-describedby="found-{goal.name}"
     aria-pressed={classroom.lesson.goal() == goal}
@@ -32,17 +36,49 @@ view GoalCard(goal: Goal) {
   >
     <strong>{wording.goal_title(goal)}</strong>
     <Sketch outcome={@leader}/>
-    <span class="seats">
-      for color in Color.all {
-        for _ in 0..@leader.election.seats(color) { <i class="{color.name}"></i> }
-      }
-    </span>
+    <Seats outcome={@leader}/>
     <small id="found-{goal.name}">"Best found: " <b>{wording.achievement(goal, @leader)}</b></small>
   </button>
 }
 
+view OwnCard() {
+  live outcome = classroom.own_plan.map(own => Outcome(classroom.flock, own))
+
+  <button
+    class="plain choice own"
+    aria-label="Your plan"
+    aria-describedby="own-seats"
+    aria-pressed={classroom.lesson.is_showing_own()}
+    disabled={@outcome is none or drafting.is_open}
+    on.click={classroom.show_own_plan()}
+  >
+    <strong>"Your plan"</strong>
+    if @outcome is some(own) {
+      <Sketch outcome={own}/>
+      <Seats outcome={own}/>
+      <small id="own-seats">
+        "Black to white: " <b>"{own.election.seats(:black)} to {own.election.seats(:white)}"</b>
+      </small>
+    } else {
+      <svg viewBox={sketch_frame} aria-hidden="true">
+        <path class="outline" d={fence.rails_path(fence.outer_rails)}/>
+      </svg>
+      <span class="seats"></span>
+      <small id="own-seats">"None yet"</small>
+    }
+  </button>
+}
+
+view Seats(outcome: Outcome) {
+  <span class="seats">
+    for color in Color.all {
+      for _ in 0..outcome.election.seats(color) { <i class="{color.name}"></i> }
+    }
+  </span>
+}
+
 view Sketch(outcome: Outcome) {
-  <svg viewBox="16 16 {geometry.width - 32.0} {geometry.height - 32.0}" aria-hidden="true">
+  <svg viewBox={sketch_frame} aria-hidden="true">
     for district, race in outcome.election.races key district {
       <path
         class="grass {race.winner().name}"
