@@ -1,7 +1,8 @@
-// The page's address holds the flock, the fences, the goal and each goal's leader, so that a class
-// can reload its work or pass it on. Anything in it that can't be read falls back to the opening
-// lesson's.
+// The page's address holds the flock, the fences, the goal, each goal's leader, the class's own
+// plan and any open draft, so that a class can reload its work or pass it on. Anything in it that
+// can't be read falls back to the opening lesson's.
 import router
+import ./rules/draft { Draft }
 import ./rules/flock { Flock }
 import ./rules/goal { Goal }
 import ./rules/lesson { Lesson }
@@ -10,25 +11,37 @@ import ./rules/plan { DistrictCount, Plan }
 
 // This flock opens the lesson because its four goals elect four different councils.
 const opening_seed = 11
+const opening_districts = 9
 
 pub fn read_lesson() -> Lesson {
   flock = Flock.from_letters(parameter("flock")) else Pattern.two_huddles.flock(opening_seed)
-  (count, goal) = (district_count() else 9, Goal.from_name(parameter("goal")))
-  if Plan.from_letters(count, parameter("fences")) is some(plan) {
+  (count, goal) = (district_count() else opening_districts, Goal.from_name(parameter("goal")))
+  var lesson = if Plan.from_letters(count, parameter("fences")) is some(plan) {
     found = parameter("found").split('-').list().filter_map(it => Plan.from_letters(count, it))
     Lesson.reopened(flock, plan, goal, found)
   } else {
     Lesson(flock, count, goal else :favor_black)
   }
+
+  if Plan.from_letters(count, parameter("own")) is some(own) { lesson.keep_as_own(own) }
+  if read_draft() is not none { lesson.hold() }
+  lesson
+}
+
+pub fn read_draft() -> Draft? {
+  Draft.from_letters(district_count() else opening_districts, parameter("draft"))
 }
 
 fn parameter(name: Str) -> Text { router.query(name) else "" }
 
 fn district_count() -> DistrictCount? { DistrictCount.of(try parameter("districts").to_int()) }
 
-pub fn link_to(lesson: Lesson) -> Href {
+pub fn link_to(lesson: Lesson, draft: Draft?) -> Href {
   (count, goal) = (lesson.plan.district_count, lesson.goal()?.name else "")
   (flock, fences) = (lesson.flock().letters(), lesson.plan.letters())
   found = Goal.all.map(it => lesson.leaders.best(it).plan.letters()).join("-")
-  "?districts={count}&goal={goal}&flock={flock}&fences={fences}&found={found}"
+  var link: Href = "?districts={count}&goal={goal}&flock={flock}&fences={fences}&found={found}"
+  if lesson.own_plan() is some(own) { link = "{link}&own={own.letters()}" }
+  if draft is some(open) { link = "{link}&draft={open.letters()}" }
+  link
 }

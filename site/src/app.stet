@@ -23,6 +23,10 @@ claim never uses Leaders.new except [
   toolbar.UndoButtons, undo_or_redo, address.read_lesson, Lesson.divide_into,
 ]
 
+// Only putting up a draft changes the class's own plan, once the address has been read. A lesson's
+// other methods are proved to leave it alone.
+claim never uses Lesson.keep_as_own except [classroom.put_up_draft, address.read_lesson]
+
 type Edit = undo | redo
 
 const commands = [

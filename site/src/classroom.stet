@@ -57,10 +57,10 @@ task search {
 // if Back brings up an older one. The router keeps within a browser's limit on such changes. New
 // leaders wait for the end of their search, since it can find one in every frame.
 task keep_address {
-  restart on @flock, @plan, @lesson.goal(), @lesson.is_searching(), router.url
+  restart on @flock, @plan, @lesson.goal(), @lesson.is_searching(), drafting.draft, router.url
 
-  link = address.link_to(@lesson)
-  if not router.url.contains("{link}") { router.replace(link) }
+  link = address.link_to(@lesson, drafting.draft)
+  if not router.url.cut('#').0.ends_with("{link}") { router.replace(link) }
 }
 
 pub fn point_at_line(row: Int?) { @pointed_line = row }

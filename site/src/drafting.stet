@@ -1,6 +1,7 @@
-// The state of the open draft. It knows nothing of the lesson, so nothing here can change a vote or
-// a result.
+// The state of the open draft. It can't reach the page's lesson, so nothing here can change a vote
+// or a result.
 import extra/undo { History }
+import ./address
 import ./drawing/geometry { Point }
 import ./rules/draft { Draft }
 import ./rules/field { Sheep }
@@ -9,7 +10,7 @@ import ./rules/plan { District, Plan }
 // A stroke is one step for Undo, from when it first changes something.
 type Stroke { pointer: Int, tip: Point, is_recorded: Bool = false }
 
-pub var draft: Draft? = none
+pub var draft: Draft? = address.read_draft()
 pub var picked: District = 0
 pub var history = History<Draft>.new()
 var stroke: Stroke? = none

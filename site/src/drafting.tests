@@ -1,10 +1,11 @@
 import test_tabs { BrowserTab, css, wait }
+import ./drawing/fence
 import ./page_reading {
   attribute_of, belled_sheep, black_sheep, click_on, drawn_letters, drawn_pens, drawn_rails,
   numbers_in, on_screen, open_at, open_settled, settle, open_in_bands, point_at, sheep_in,
   stripes_address, text_of, ticked_districts, walk_to,
 }
-import ./rules/fixtures { bands }
+import ./rules/fixtures { bands, tidy_letters }
 
 with test_tabs
 
@@ -15,6 +16,12 @@ fn draft_the_stripes() -> BrowserTab {
 }
 
 fn caption(tab: BrowserTab) -> Text { text_of(tab, ".caption p") }
+
+fn expect_held_stripes(tab: BrowserTab) {
+  expect drawn_rails(tab) == fence.rails_path(fence.rails(bands(5)))
+  expect caption(tab) == "These fences stay put while you paint. Pick a goal to move them."
+  expect text_of(tab, ".own small") == "None yet" and tab.count(css(".chalk")) == 0
+}
 
 test "a draft opens as a copy in chalk, in place of the fences and bells" {
   set_time_limit(120s)
@@ -37,7 +44,7 @@ test "a draft opens as a copy in chalk, in place of the fences and bells" {
   expect drawn_rails(tab) == fences and belled_sheep(tab) == [0] and tab.is_focused("Draw fences")
 }
 
-test "the keyboard picks a district by its letter, and gives it sheep" {
+test "the keyboard picks a district by its letter, and a reload keeps the draft" {
   set_time_limit(120s)
   tab = draft_the_stripes()
   tab.press_in(css(".easel"), each("e", "shift+e"))
@@ -50,6 +57,14 @@ test "the keyboard picks a district by its letter, and gives it sheep" {
   walk_to(tab, 10, 1)
   tab.press("space")
   expect caption(tab) == "A is in 2 pieces." and ticked_districts(tab) == "BCD"
+
+  letters = drawn_letters(tab)
+  tab.reload()
+  expect drawn_letters(tab) == letters and caption(tab) == "A is in 2 pieces."
+  tab.click("Discard")
+  expect_held_stripes(tab)
+  tab.reload()
+  expect_held_stripes(tab)
 }
 
 test "Undo covers the draft's strokes and Clear, and then the painting from before it" {
@@ -189,6 +204,15 @@ test "a draft goes up only when it's ready, and the posts then walk to it" {
   expect tab.is_disabled("Undo") and tab.is_focused("Draw fences")
 }
 
+// Trades a sheep between the stripes' C and D, which wins black a third seat.
+fn trade_two_sheep(tab: BrowserTab) {
+  for (key, row, place) in [("d", 6, 13), ("c", 7, 1)] {
+    walk_to(tab, row, place)
+    tab.press(key)
+    tab.press("space")
+  }
+}
+
 test "Your plan stays marked but off in another draft, which changes it only by going up" {
   set_time_limit(120s)
   tab = draft_the_stripes()
@@ -197,15 +221,112 @@ test "Your plan stays marked but off in another draft, which changes it only by 
   for (ending, is_changed) in [("Discard", false), ("Put up fences", true)] {
     tab.click("Draw fences")
     expect tab.is_disabled("Your plan") and attribute_of(tab, ".own", "aria-pressed") == "true"
-    for (key, row, place) in [("d", 6, 13), ("c", 7, 1)] {
-      walk_to(tab, row, place)
-      tab.press(key)
-      tab.press("space")
-    }
-
+    trade_two_sheep(tab)
     expect caption(tab) == "Ready to put up." and attribute_of(tab, ".own .outline", "d") == sketch
     tab.click(ending)
     expect (attribute_of(tab, ".own .outline", "d") != sketch) == is_changed
     expect (caption(tab) != own_caption) == is_changed
   }
+}
+
+test "Your plan outlasts a goal, the slider and a reload, and stays put during painting" {
+  set_time_limit(240s)
+  tab = draft_the_stripes()
+  trade_two_sheep(tab)
+  tab.click("Put up fences")
+  settle()
+  fences = drawn_rails(tab)
+  tab.click("Favor white")
+  settle()
+  expect text_of(tab, ".members b") == "0 | 5" and text_of(tab, ".own b") == "3 to 2"
+  expect text_of(tab, ".choice[aria-pressed=true] strong") == "Favor white"
+
+  tab.type("Districts", "9")
+  expect text_of(tab, ".own small") == "None yet" and not tab.address().contains("own")
+  tab.type("Districts", "5")
+  tab.reload()
+  tab.click("Your plan")
+  settle()
+  expect drawn_rails(tab) == fences
+  expect caption(tab) == "Your own plan, with 106 fence rails and 1 close race."
+  expect text_of(tab, ".choice[aria-pressed=true] strong") == "Your plan"
+
+  tab.click("Swap colors")
+  settle()
+  expect drawn_rails(tab) == fences
+  expect text_of(tab, ".members b") == "2 | 3" and text_of(tab, ".own b") == "2 to 3"
+}
+
+test "a draft in the address overrides the goal, and may go up with a tie" {
+  set_time_limit(240s)
+  letters = "A".repeat(34) + "B".repeat(34) + "C".repeat(35) + "D".repeat(31) + "_"
+  tab = open_at("/?districts=4&goal=favor_black&draft={letters}")
+  settle()
+  expect tab.count(css(".goal[aria-pressed=true]")) == 0
+  expect caption(tab) == "1 sheep has no district."
+  walk_to(tab, 10, 13)
+  tab.press("d")
+  tab.press("space")
+  expect caption(tab) == "C has 35 sheep, and needs 33 or 34."
+
+  walk_to(tab, 8, 8)
+  tab.press("space")
+  expect tab.is_visible("C: 17 black, 17 white")
+  tab.click("Put up fences")
+  settle()
+  expect text_of(tab, ".members b") == "1 | 3" and belled_sheep(tab) == [sheep_in(6, 1)]
+  expect not black_sheep(tab).has(sheep_in(6, 1))
+  expect caption(tab) == "Your own plan, with 80 fence rails and 3 close races."
+}
+
+fn compact_card(tab: BrowserTab) -> F64 { numbers_in(text_of(tab, "#found-compact b"))[0] }
+
+test "a draft that beats the search takes the goal's card as it goes up, and keeps its letters" {
+  set_time_limit(240s)
+  tab = open_at("/?districts=9&draft={tidy_letters}")
+  settle()
+  expect compact_card(tab) == 89.0
+  tab.click("Put up fences")
+  expect compact_card(tab) <= 86.0
+  settle()
+  walk_to(tab, 1, 7)
+  expect text_of(tab, ".easel p").ends_with("in district E")
+  expect text_of(tab, ".members b") == "5 | 4"
+  expect caption(tab) == "Your own plan, with 86 fence rails and 0 close races."
+}
+
+test "an own plan in the address is judged for the cards, and leaves the goal alone" {
+  set_time_limit(240s)
+  tab = open_at("/?districts=9&own={tidy_letters}")
+  expect compact_card(tab) <= 86.0
+  settle()
+  expect caption(tab).starts_with("The best plan found for electing black sheep")
+  expect text_of(tab, ".own b") == "5 to 4" and compact_card(tab) <= 86.0
+}
+
+test "a draft or an own plan that can't be one is ignored" {
+  set_time_limit(120s)
+  expect_held_stripes(
+    open_at(
+      stripes_address() + each(
+        "&draft={"A".repeat(134)}",
+        "&draft={"F".repeat(135)}",
+        "&own={"A".repeat(135)}",
+        "&own={bands(5).letters()[..134]}_",
+        "&own={bands(4).letters()}",
+      )
+    )
+  )
+}
+
+test "a draft that's ignored doesn't override the goal" {
+  set_time_limit(120s)
+  tab = open_at("/?goal=compact&draft=AB")
+  expect text_of(tab, ".goal[aria-pressed=true] strong") == "Keep compact"
+}
+
+test "a draft that breaks the rules for districts still opens" {
+  set_time_limit(120s)
+  tab = open_at("{stripes_address()}&draft={"A".repeat(135)}")
+  expect caption(tab) == "A has 135 sheep, and needs 27."
 }

@@ -100,7 +100,12 @@ pub view PlanCaption() {
         {wording.plan_caption(classroom.lesson)}
       }
     </p>
-    <button class="small" aria-disabled={@is_searching} disabled={drafting.is_open} on.click={classroom.search_longer()}>
+    <button
+      class="small"
+      aria-disabled={@is_searching}
+      disabled={drafting.is_open}
+      on.click={classroom.search_longer()}
+    >
       <Icon name={icons.search}/>"Search longer"
     </button>
     <button

@@ -37,10 +37,16 @@ view UndoButtons() {
 
 view FlockButtons() {
   for pattern in Pattern.all {
-    <button class="small" disabled={drafting.is_open} on.click={classroom.use_pattern(pattern)}>{pattern.title}</button>
+    <button class="small" disabled={drafting.is_open} on.click={classroom.use_pattern(pattern)}>
+      {pattern.title}
+    </button>
   }
-  <button class="small" disabled={drafting.is_open} on.click={classroom.swap_colors()}>"Swap colors"</button>
-  <button class="small" disabled={drafting.is_open} on.click={classroom.wash_white()}>"All white"</button>
+  <button class="small" disabled={drafting.is_open} on.click={classroom.swap_colors()}>
+    "Swap colors"
+  </button>
+  <button class="small" disabled={drafting.is_open} on.click={classroom.wash_white()}>
+    "All white"
+  </button>
 }
 
 view DistrictSlider() {
