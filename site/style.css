@@ -75,6 +75,26 @@ hgroup p { font-size: 1rem; line-height: 1.35; color: var(--faint-ink); }
   background: var(--sheet);
 }
 
+/* The cards stand beside the pasture, and the page widens only as far as the window's height allows,
+   so that the pasture and its controls are all in view. */
+@media (width >= 1260px) {
+  main {
+    grid-template-columns: minmax(0, 64fr) minmax(0, 36fr);
+    column-gap: 18px;
+    max-width: max(1366px, 178vh);
+    padding: 12px 20px 40px;
+  }
+
+  .field { grid-template-columns: minmax(11rem, 1fr) minmax(0, 4.1fr); grid-template-rows: auto auto 1fr; gap: 8px 10px; }
+  .field > * { grid-column: 1 / -1; }
+  .field > .goals { grid-area: 2 / 1 / span 2; }
+  .field > :is(.caption, .easel) { grid-column: 2; align-self: start; }
+
+  hgroup { display: flex; gap: 20px; align-items: center; }
+  h1 { flex: none; font-size: clamp(1.7rem, min(2.2vw, 4vh), 2.6rem); }
+  hgroup p { margin: 0; font-size: 0.85rem; }
+}
+
 @media (width < 1000px) {
   main { grid-template-columns: minmax(0, 1fr); max-width: 720px; padding: 14px 12px 32px; }
   hgroup p { font-size: 0.9rem; }

@@ -1,4 +1,4 @@
-import test_tabs { css, open_tab, wait }
+import test_tabs { BrowserTab, css, open_tab, wait }
 import ./page_reading { black_sheep, drawn_pens, open_page, open_settled, settle, text_of }
 
 with test_tabs
@@ -51,4 +51,36 @@ test "the page fits a phone" {
   tab.type("Districts", "11")
   tab.click(css(".returns summary"))
   expect not tab.overflows_horizontally(css("html"))
+  tab.click("Draw fences")
+  expect not tab.overflows_horizontally(css("html"))
+}
+
+// The heading is among them, so the page can't have scrolled.
+fn expect_all_in_view(tab: BrowserTab, width: Int, height: Int) {
+  parts = css("h1, .choice, .caption, .pasture, .toolbar, .district, .members")
+  for box in tab.bounding_boxes(parts) {
+    expect 0.0 <= box.x and box.x + box.width <= F64(width)
+    expect 0.0 <= box.y and box.y + box.height <= F64(height)
+  }
+}
+
+test "the pasture and its controls fit a laptop or a projector, and a draft doesn't move it" {
+  set_time_limit(240s)
+  tab = open_tab("/?districts=11&goal=close_races")
+  tab.set_frame_rate(30)
+  settle()
+  var widths = List<F64>()
+  for (width, height) in [(1366, 768), (1920, 1080)] {
+    tab.resize(width, height)
+    expect_all_in_view(tab, width, height)
+    pasture = tab.bounding_box(css(".pasture"))
+    widths.push(pasture.width)
+    tab.click("Draw fences")
+    expect_all_in_view(tab, width, height)
+    expect tab.bounding_box(css(".pasture")) == pasture
+    tab.click("Put up fences")
+    expect tab.bounding_box(css(".pasture")) == pasture
+  }
+
+  expect widths[1] >= 1.25 * widths[0]
 }

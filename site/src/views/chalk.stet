@@ -1,10 +1,12 @@
 // A draft, as the pasture shows it. Its grass says nothing of who would win.
+import ../classroom
 import ../drafting
 import ../drawing/fence
 import ../drawing/geometry
 import ../rules/draft { Draft }
 import ../rules/field
 import ../rules/plan { letter }
+import ./pasture { facing }
 
 pub view ChalkGround(draft: Draft) {
   <path class="bare" d={geometry.patches_path(field.all_sheep)}/>
@@ -26,7 +28,11 @@ pub view ChalkMarks(draft: Draft) {
   <g class="letters">
     for sheep, home in draft.homes key sheep {
       place = geometry.center(sheep)
-      <text x={place.x} y={place.y + 27.0}>
+      <text
+        class="{classroom.flock.colors[sheep].name}"
+        x={place.x - 6.0 * facing(sheep)}
+        y={place.y + 3.0}
+      >
         if home is some(district) { {letter(district)} }
       </text>
     }

@@ -1,4 +1,4 @@
-.goals { display: grid; grid-template-columns: repeat(5, minmax(0, 1fr)); gap: 8px; }
+.goals { display: grid; grid-template-columns: repeat(3, minmax(0, 1fr)); gap: 8px; }
 
 .choice {
   display: grid;
@@ -40,8 +40,9 @@ b { display: block; color: var(--ink); white-space: nowrap; }
 .caption p { flex: 1; line-height: 1.3; }
 .caption progress { position: absolute; inset: auto 0 -5px; width: 100%; height: 3px; }
 
-@media (1000px <= width < 1200px) {
-  .choice { column-gap: 4px; padding-inline: 5px; }
+@media (width >= 1260px) {
+  .goals { grid-template-columns: minmax(0, 1fr); grid-auto-rows: 1fr; }
+  .choice { align-content: center; }
 }
 
 @media (width < 660px) {

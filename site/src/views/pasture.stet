@@ -64,7 +64,7 @@ view Layer(children: view()) {
 }
 
 // Each has a stance of its own, so that the flock doesn't look stamped out.
-fn facing(sheep: Sheep) -> F64 {
+pub fn facing(sheep: Sheep) -> F64 {
   if sheep * sheep % 11 < 4 { -1.0 } else { 1.0 }
 }
 

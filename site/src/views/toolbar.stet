@@ -17,7 +17,7 @@ pub view Toolbar() {
         " Black wins the dark grass, and white the pale."
       }
     </p>
-    <UndoButtons/>
+    <div class="pair"><UndoButtons/></div>
   </div>
   if drafting.draft is some(draft) { <DistrictButtons draft={draft}/> }
   <div class="toolbar">
