@@ -21,6 +21,10 @@ pub spec fn Draft.shows(self, plan: Plan) -> Bool {
     and every sheep in 0..flock_size { @homes[sheep] == plan.homes[sheep] }
 }
 
+pub spec fn Draft.keeps_the_rules(self) -> Bool {
+  not @homes.has(none) and plan.keeps_the_rules(@district_count, @homes.filter_map(home => home))
+}
+
 pub fn Draft.new(plan: Plan) -> Draft {
   claim result.shows(plan)
 
@@ -44,11 +48,18 @@ pub fn Draft.clear(edit self) {
 
 // Returns none if the draft breaks a rule for districts.
 pub fn Draft.plan(self) -> Plan? {
+  claim (result is not none) == @keeps_the_rules()
   claim if result is some(plan) { @shows(plan) }
 
   var homes = List<District>()
   for home in @homes { homes.push(try home) }
-  Plan.checked(@district_count, homes)
+  prove homes == @homes.filter_map(home => home)
+  checked = Plan.checked(@district_count, homes)
+  if checked is some(good) {
+    proof plan.every_plan_keeps_the_rules(good)
+  }
+
+  checked
 }
 
 pub fn Draft.members(self, district: District) -> List<Sheep> {

@@ -32,6 +32,10 @@ fn find_neighbors(sheep: Sheep) -> List<Sheep> {
   all_sheep.filter(other => are_neighbors(sheep, other))
 }
 
+pub proof fn neighbors_are_listed(sheep: Sheep) {
+  claim every other in 0..flock_size { neighbors[sheep].has(other) == are_neighbors(sheep, other) }
+}
+
 // The square of the distance between two sheep, in columns. It's 4 for neighbors.
 pub fn distance_squared(a: Sheep, b: Sheep) -> Int {
   (column_of(a) - column_of(b)).pow(2) + 3 * (row_of(a) - row_of(b)).pow(2)

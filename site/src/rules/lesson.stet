@@ -205,7 +205,7 @@ pub fn Lesson.show_own(edit self) {
 // Returns false, and does nothing, if the draft breaks a rule for districts.
 pub fn Lesson.put_up(edit self, draft: Draft) -> Bool {
   require draft.district_count == @plan.district_count
-  claim result == (draft.plan() is not none)
+  claim result == draft.keeps_the_rules()
   claim @flock() == old @flock()
   claim @remembers_leaders(old self) and @remembers_fences(old self)
   claim @keeps_other_own_plans(old self)

@@ -54,11 +54,38 @@ fn is_step_closer(homes: [District], steps: [Size], sheep: Sheep, next: Sheep) -
   are_neighbors(sheep, next) and homes[next] == homes[sheep] and steps[next] < steps[sheep]
 }
 
+// The rules for districts, for any way of sharing out the sheep. A district is in one piece if no
+// rumor can spread as far as it will go, and reach only part of it.
+pub spec fn keeps_the_rules(district_count: DistrictCount, homes: [District]) -> Bool {
+  homes.size == flock_size
+    and homes.all(home => home < district_count)
+    and are_even(homes, district_count)
+    and every has_heard: List<Bool> {
+      if has_spread(homes, has_heard) { splits_no_district(homes, has_heard) }
+    }
+}
+
+spec fn are_even(homes: [District], district_count: DistrictCount) -> Bool {
+  every a in 0..district_count {
+    every b in 0..district_count { headcount(homes, a) <= headcount(homes, b) + 1 }
+  }
+}
+
+spec fn splits_no_district(homes: [District], has_heard: [Bool]) -> Bool {
+  every a in 0..flock_size {
+    every b in 0..flock_size {
+      if homes[a] == homes[b] { has_heard[a] == has_heard[b] }
+    }
+  }
+}
+
 // This is the only way to make a plan. It returns none if the districts would break a rule.
 pub fn Plan.checked(district_count: DistrictCount, take homes: List<District>) -> Plan? {
   claim if result is some(plan) {
     plan.homes == old homes and plan.district_count == district_count
   }
+
+  claim if keeps_the_rules(district_count, old homes) { result is not none }
 
   if homes.size != flock_size or homes.any(home => home >= district_count) { return none }
   if not is_balanced(homes, district_count) { return none }
@@ -67,6 +94,8 @@ pub fn Plan.checked(district_count: DistrictCount, take homes: List<District>) -
   for district in 0..district_count { bellwethers.push(try homes.find(district)) }
 
   Routes { steps, next } = take find_routes(homes, bellwethers)
+  spec has_route: List<Bool> = next.map(it => it is not none)
+  prove has_spread(homes, has_route)
   for sheep in 0..flock_size {
     if sheep == bellwethers[homes[sheep]] { continue }
     if not is_step_closer(homes, steps, sheep, try next[sheep]) { return none }
@@ -115,30 +144,95 @@ pub fn Plan.has_same_fences(self, other: Plan) -> Bool {
 }
 
 fn is_balanced(homes: [District], district_count: DistrictCount) -> Bool {
+  proved require homes.size == flock_size and homes.all(home => home < district_count)
+  claim result == are_even(homes, district_count)
+  claim if result {
+    every district in 0..district_count { homes.has(district) }
+  }
+
   var sizes = List.filled(district_count, 0)
   for at, home in homes {
     invariant every district, size in sizes { size == headcount(homes[..at], district) }
+    invariant sizes.sum() == at
 
     sizes[home] += 1
   }
 
+  proof even_sizes_are_near_the_mean(sizes)
   smallest = flock_size / district_count
   sizes.all(size => smallest <= size <= smallest + 1)
+}
+
+proof fn even_sizes_are_near_the_mean(sizes: [Int]) {
+  require min_districts <= sizes.size <= max_districts and sizes.sum() == flock_size
+
+  spec smallest = flock_size / sizes.size
+  spec is_even = every a in sizes {
+    every b in sizes { a <= b + 1 }
+  }
+
+  claim if is_even {
+    every size in sizes { smallest <= size <= smallest + 1 }
+  }
 }
 
 // For each sheep, the next one on its way to its bellwether, or none if it's cut off.
 type Routes { steps: List<Size>, next: List<Sheep?> }
 
+// Every route that has been found starts with a step closer, apart from a bellwether's own.
+spec fn leads_home(homes: [District], bellwethers: [Sheep], steps: [Size], next: [Sheep?]) -> Bool {
+  bellwethers.all(sheep => next[sheep] is not none) and every sheep in 0..flock_size {
+    if next[sheep] is some(closer) and not bellwethers.has(sheep) {
+      next[closer] is not none and is_step_closer(homes, steps, sheep, closer)
+    }
+  }
+}
+
+// Whether all the sheep's neighbors in its district have a route.
+spec fn has_passed_on(homes: [District], next: [Sheep?], sheep: Sheep) -> Bool {
+  every other in 0..flock_size {
+    if are_neighbors(sheep, other) and homes[other] == homes[sheep] { next[other] is not none }
+  }
+}
+
 fn find_routes(homes: [District], bellwethers: [Sheep]) -> Routes {
+  proved require homes.size == flock_size
+  proved require every district, sheep in bellwethers { homes[sheep] == district }
+  claim result.steps.size == flock_size and result.next.size == flock_size
+  claim leads_home(homes, bellwethers, result.steps, result.next)
+  claim every sheep in 0..flock_size {
+    if result.next[sheep] is not none { has_passed_on(homes, result.next, sheep) }
+  }
+
   var steps: List<Size> = List.filled(flock_size, 0)
   var next: List<Sheep?> = List.filled(flock_size, none)
-  for sheep in bellwethers { next[sheep] = sheep }
+  for at, sheep in bellwethers {
+    invariant every other in 0..flock_size {
+      (next[other] is not none) == bellwethers[..at].has(other)
+    }
+
+    next[sheep] = sheep
+  }
 
   var reached: List<Sheep> = copy bellwethers, done = 0
   while done < reached.size {
+    invariant leads_home(homes, bellwethers, steps, next)
+    invariant every it in 0..flock_size { (next[it] is not none) == reached.has(it) }
+    invariant 0 <= done <= reached.size
+    invariant every it in reached[..done] { has_passed_on(homes, next, it) }
+
     sheep = reached[done]
     done += 1
-    for other in neighbors[sheep] {
+    proof field.neighbors_are_listed(sheep)
+    for at, other in neighbors[sheep] {
+      invariant leads_home(homes, bellwethers, steps, next)
+      invariant every it in 0..flock_size { (next[it] is not none) == reached.has(it) }
+      invariant 1 <= done <= reached.size and reached[done - 1] == sheep
+      invariant every it in reached[..done - 1] { has_passed_on(homes, next, it) }
+      invariant every it in neighbors[sheep][..at] {
+        homes[it] != homes[sheep] or next[it] is not none
+      }
+
       if homes[other] != homes[sheep] or next[other] is not none { continue }
       steps[other] = steps[sheep] + 1
       next[other] = sheep
@@ -157,17 +251,17 @@ pub proof fn bellwether_leads_its_top_row(plan: Plan, sheep: Sheep) {
 }
 
 // A rumor passes between any two neighbors that have no fence between them.
-spec fn has_spread(plan: Plan, has_heard: [Bool]) -> Bool {
+spec fn has_spread(homes: [District], has_heard: [Bool]) -> Bool {
   has_heard.size == flock_size and every a in 0..flock_size {
     every b in 0..flock_size {
-      if are_neighbors(a, b) and plan.homes[a] == plan.homes[b] { has_heard[a] == has_heard[b] }
+      if are_neighbors(a, b) and homes[a] == homes[b] { has_heard[a] == has_heard[b] }
     }
   }
 }
 
 // If one sheep has heard such a rumor, then so has its whole district.
 pub proof fn districts_are_connected(plan: Plan, has_heard: [Bool], a: Sheep, b: Sheep) {
-  require has_spread(plan, has_heard) and plan.homes[a] == plan.homes[b]
+  require has_spread(plan.homes, has_heard) and plan.homes[a] == plan.homes[b]
   claim has_heard[a] == has_heard[b]
 
   // Each agrees with the bellwether that they share.
@@ -176,11 +270,28 @@ pub proof fn districts_are_connected(plan: Plan, has_heard: [Bool], a: Sheep, b:
 }
 
 proof fn agrees_with_bellwether(plan: Plan, has_heard: [Bool], sheep: Sheep) {
-  require has_spread(plan, has_heard)
+  require has_spread(plan.homes, has_heard)
   claim has_heard[sheep] == has_heard[plan.bellwethers[plan.homes[sheep]]]
   decreases plan.steps[sheep]
 
   closer = range_list(0, flock_size)
     .first_where(next => is_step_closer(plan.homes, plan.steps, sheep, next))
   if closer is some(next) { agrees_with_bellwether(plan, has_heard, next) }
+}
+
+// A plan can be made of just those districts that keep the rules.
+pub proof fn every_plan_keeps_the_rules(plan: Plan) {
+  claim keeps_the_rules(plan.district_count, plan.homes)
+
+  prove every has_heard: List<Bool> {
+    if has_spread(plan.homes, has_heard) { splits_no_district(plan.homes, has_heard) }
+  } by {
+    if has_spread(plan.homes, has_heard) {
+      prove every sheep in 0..flock_size {
+        has_heard[sheep] == has_heard[plan.bellwethers[plan.homes[sheep]]]
+      } by {
+        agrees_with_bellwether(plan, has_heard, sheep)
+      }
+    }
+  }
 }
