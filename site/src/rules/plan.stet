@@ -153,7 +153,6 @@ fn is_balanced(homes: [District], district_count: DistrictCount) -> Bool {
   var sizes = List.filled(district_count, 0)
   for at, home in homes {
     invariant every district, size in sizes { size == headcount(homes[..at], district) }
-    invariant sizes.sum() == at
 
     sizes[home] += 1
   }
@@ -216,9 +215,8 @@ fn find_routes(homes: [District], bellwethers: [Sheep]) -> Routes {
 
   var reached: List<Sheep> = copy bellwethers, done = 0
   while done < reached.size {
-    invariant leads_home(homes, bellwethers, steps, next)
+    // Each sheep with a route gets a turn, at which it passes one on to all that it can.
     invariant every it in 0..flock_size { (next[it] is not none) == reached.has(it) }
-    invariant 0 <= done <= reached.size
     invariant every it in reached[..done] { has_passed_on(homes, next, it) }
 
     sheep = reached[done]
@@ -226,9 +224,6 @@ fn find_routes(homes: [District], bellwethers: [Sheep]) -> Routes {
     proof field.neighbors_are_listed(sheep)
     for at, other in neighbors[sheep] {
       invariant leads_home(homes, bellwethers, steps, next)
-      invariant every it in 0..flock_size { (next[it] is not none) == reached.has(it) }
-      invariant 1 <= done <= reached.size and reached[done - 1] == sheep
-      invariant every it in reached[..done - 1] { has_passed_on(homes, next, it) }
       invariant every it in neighbors[sheep][..at] {
         homes[it] != homes[sheep] or next[it] is not none
       }
@@ -279,7 +274,7 @@ proof fn agrees_with_bellwether(plan: Plan, has_heard: [Bool], sheep: Sheep) {
   if closer is some(next) { agrees_with_bellwether(plan, has_heard, next) }
 }
 
-// A plan can be made of just those districts that keep the rules.
+// So `Plan.checked` lets through nothing that breaks a rule.
 pub proof fn every_plan_keeps_the_rules(plan: Plan) {
   claim keeps_the_rules(plan.district_count, plan.homes)
 
