@@ -1,11 +1,19 @@
 import test_tabs { BrowserTab, css, wait }
-import ./page_reading { black_sheep, open_page, settle }
+import ./page_reading { attribute_of, black_sheep, open_page, settle }
 import ./wording
 
 with test_tabs
 
 // Every control for the fences, and the passing of time.
-type Fencing = pick(Goal) | search_longer | hold | divide(DistrictCount) | pull_from_heap | pause
+type Fencing =
+  | pick(Goal)
+  | search_longer
+  | hold
+  | divide(DistrictCount)
+  | pull_from_heap
+  | pause
+  | draw
+  | pick_own
 
 fn perform(tab: BrowserTab, step: Fencing) {
   match step {
@@ -15,6 +23,12 @@ fn perform(tab: BrowserTab, step: Fencing) {
     :divide(count) => tab.type("Districts", "{count}")
     :pull_from_heap => tab.click(css(".pile b", text: tab.texts(css(".pile:enabled b"))[0]))
     :pause => settle()
+    :draw => {
+      for control in ["Draw fences", "Clear", "Undo", "Redo", "Undo", "Put up fences"] {
+        tab.click(control)
+      }
+    }
+    :pick_own => tab.click("Your plan")
   }
 }
 
@@ -50,6 +64,25 @@ test "no control for the fences changes a vote, or what Undo and Redo bring back
 test "nor does one that's used in the middle of a search" {
   set_time_limit(120s)
   expect_votes_to_survive([:pick(:close_races), :hold, :pull_from_heap, :divide(11)])
+}
+
+test "nor does drawing fences, or going back to them" {
+  set_time_limit(120s)
+  expect_votes_to_survive([:draw, :pick(:compact), :divide(4), :draw, :divide(9), :pick_own])
+}
+
+test "Your plan's fences survive every way of painting, and every control for other fences" {
+  set_time_limit(240s)
+  tab = open_page()
+  perform(tab, :draw)
+  sketch = attribute_of(tab, ".own .outline", "d")
+  for control in ["Scattered", "All white", "Undo", "Redo", "Swap colors"] { tab.click(control) }
+  tab.press_in(css(".easel"), "space")
+  steps: List<Fencing> = [
+    :pick(:compact), :pause, :search_longer, :hold, :pull_from_heap, :divide(4), :draw, :divide(9),
+  ]
+  for step in steps { perform(tab, step) }
+  expect attribute_of(tab, ".own .outline", "d") == sketch
 }
 
 test "going back to earlier fences doesn't bring back the votes that they had" {

@@ -142,7 +142,7 @@ test "nothing on the page calls a plan more than the best found for its goal" {
     )
   }
 
-  for control in ["Hold fences", css(".pile b", text: "4")] {
+  for control in ["Hold fences", css(".pile b", text: "4"), "Draw fences", "Put up fences"] {
     tab.click(control)
     expect_only_boasts(tab, cards)
   }
