@@ -17,7 +17,7 @@ It's written in Stet, whose pages are experimental. It has only been tried in Ch
 - **Your plan** keeps the last draft that was put up at each number of districts, and a click puts it up again. It's judged for all four goals, so a pupil who beats the search takes that goal's card.
 - **Read the lineup** to see whose votes were needed, surplus or losing. Point at a line to find its district.
 - **Compare with the heap** of 200 plans that were drawn without looking at the votes. Click a pile to put up one of its plans.
-- **Share the address.** It holds the flock, the standing fences, the goal, the plans on the five cards and any open draft, which overrides the goal. The search goes on from the goals' cards, so fences that follow a goal may move to a better plan. Fences with no goal open as held, even if they came from the heap. It holds the fences and Your plan for the present number of districts alone, and doesn't hold Undo, or what was found for earlier flocks.
+- **Share the address.** It holds the flock, the standing fences, the goal, the plans on the five cards and any open draft, which overrides the goal. The search goes on from the goals' cards, so fences that follow a goal may move to a better plan. Fences with no goal open as held, even if they came from the heap. It holds the fences and Your plan for the present number of districts alone, and doesn't hold Undo, or what was found for earlier flocks. A `draft` or `own` with the wrong length or letters is ignored, and so is an `own` that breaks the rules for districts.
 
 ## Choices that the brief left open
 
@@ -37,19 +37,19 @@ It's written in Stet, whose pages are experimental. It has only been tried in Ch
 
 **Every sheep belongs to exactly one connected district, and sizes differ by at most one.**
 
-- Checked each time that a plan is made. It's proved that any plan that passes keeps the rule, and that there's no way to make one that doesn't.
-- Proved: the standing fences, every goal's leader and every plan in the heap have the number of districts that the lesson was asked for.
-- Only tested: that the check lets good plans through, that sheep count as neighbors just when their patches share a side (for every pair), that the slider and the address ask for the right number, and that the rails are drawn where the plan says and nowhere else.
+- Checked each time that a plan is made. It's proved that a plan passes just when it keeps the rule, and that there's no way to make one that doesn't.
+- Proved: the standing fences, every goal's leader, Your plan and every plan in the heap have the number of districts that the lesson was asked for.
+- Only tested: that sheep count as neighbors just when their patches share a side (for every pair), that the slider and the address ask for the right number, and that the rails are drawn where the plan says and nowhere else.
 
 **Changing fences never changes a vote.**
 
-- Proved: searching, picking a goal or a sampled plan, holding the fences and changing the number of districts all leave every sheep's color alone. Each district's tally counts just its own sheep, and the tallies add up to the flock's votes under any plan.
+- Proved: searching, picking a goal, a sampled plan or Your plan, putting up a draft, holding the fences and changing the number of districts all leave every sheep's color alone. Each district's tally counts just its own sheep, and the tallies add up to the flock's votes under any plan.
 - Checked by the compiler, for the whole page: only the brush, the pasture's keys, the buttons for whole flocks, Undo, Redo and reading the address can give a lesson other votes. Any other control or task that repaints a lesson, or makes a new one, won't compile. That relies on leaders.stet, which alone can write a lesson's flock, doing so only in `Leaders.new`.
 - Only tested: that no control for the fences reads the address again, brings back an earlier lesson or disturbs Undo, and that the painting controls paint just the sheep that they should.
 
 **With no goal picked, moving the slider away and back gives the same fences.**
 
-- Proved: painting, searching, picking a goal or a sampled plan, holding the fences and changing the number of districts all leave alone the fences that last stood at every other number. With no goal, a move to a number puts up those fences as held, or Plan 1 from the heap if there are none. The rules above and below cover them too, so they change no vote and beat no card.
+- Proved: painting, searching, picking a goal, a sampled plan or Your plan, putting up a draft, holding the fences and changing the number of districts all leave alone the fences that last stood at every other number. With no goal, a move to a number puts up those fences as held, or Plan 1 from the heap if there are none. The rules above and below cover them too, so they change no vote and beat no card.
 - Only tested: that the slider stays on while fences are held, and that the page's controls don't lose those fences by starting a new lesson.
 
 **A plan is described only as the best found for its goal.**
@@ -63,9 +63,21 @@ It's written in Stet, whose pages are experimental. It has only been tried in Ch
 
 **A draft changes no result until it's put up. It can be put up exactly when it keeps the rules for districts, and then stands as drawn.**
 
+- Proved: a lesson puts up a draft just when every sheep has a district, each district is in one piece and sizes differ by at most one. Then every sheep stands in the district that it was given, under the same letter. A draft that's refused leaves the lesson as it was. A new draft is a copy of its plan, and giving a sheep away changes no other.
+- Only tested: that the results on the page ignore an open draft, which is kept apart from the lesson, and that the fences stay held and the other controls off meanwhile. So are the chalk, the buttons' counts and which sheep a stroke crosses. The caption's first problem and the ticks are compared with a slow count, on generated drafts.
+
 **Nothing done to a draft, Undo included, changes a vote.**
 
+- Checked by the compiler: Draw fences, the districts' buttons, Clear, Discard and Put up fences can't give a lesson other votes.
+- The brush, the pasture's keys, Undo and Redo serve for painting too. For those it's checked on every call, since the one function that repaints the page's lesson panics if a draft is open.
+- Only tested: that those go to the draft, that a stroke which outlasts its draft paints nothing, and that painting's Undo and Redo are as they were afterward.
+
 **Only putting up a draft changes Your plan's fences, and they never beat a card's best found, whatever is painted.**
+
+- Proved: a draft that's put up becomes Your plan at its number of districts, and at no other. Painting, searching, holding, changing the number of districts and picking a goal, a sampled plan or Your plan leave it alone at every number.
+- Checked by the compiler: only Put up fences and reading the address can set it.
+- Proved: on the present flock, Your plan beats no goal's leader in seats, close races or rails, whichever that goal counts, and whether or not it's standing. Picking it puts it up with no goal.
+- Only tested: that no control loses it by starting a new lesson or bringing back an earlier one, carrying it through the address, its card and caption, and when the card is marked.
 
 **Every district elects one councilor.**
 
@@ -80,14 +92,14 @@ It's written in Stet, whose pages are experimental. It has only been tried in Ch
 **The lineup has each sheep once, and the heap has each sampled plan once.**
 
 - Proved: each district has one line, with its own race and its own sheep, black before white. Each sampled plan is in the pile for the seats that black wins under it, and in no other.
-- Only tested: the order of the lines, the stretch that each sheep stands on, going round a pile's plans, and the sentence under the heap.
+- Only tested: the order of the lines, that each sheep stands wholly within its own stretch (for every race that a plan can have), going round a pile's plans, and the sentence under the heap.
 
-The proofs stop at the values that the page draws from, and say nothing of a call that panics or never ends. So the drawing is only tested, as are the search's skill and that it ends, the walking posts, Undo and the address. The page tests hold the election again from the drawn sheep and rails, and compare the page's figures with that.
+The proofs stop at the values that the page draws from, and say nothing of a call that panics or never ends. So the drawing is only tested, as are the search's skill and that it ends, the walking posts, Undo, the address and that the page fits 1366x768 and 1920x1080 windows. The page tests hold the election again from the drawn sheep and rails, and compare the page's figures with that.
 
 ## The code
 
-- site/src/rules has the plans, the count and the search, with their claims. Start at plan.stet and lesson.stet.
-- site/src/drawing works out where patches, rails and walking posts go.
-- site/src/classroom.stet has the page's state, and site/src/views draws it. site/src/app.stet lists the controls that may change a vote.
+- site/src/rules has the plans, the drafts, the count and the search, with their claims. Start at plan.stet and lesson.stet.
+- site/src/drawing works out where patches, rails, walking posts and the lineup's sheep go.
+- site/src/classroom.stet has the page's state, site/src/drafting.stet has an open draft's, and site/src/views draws them. site/src/app.stet lists the controls that may change a vote or Your plan.
 
-It uses Stet's look, icons, extra/data_table, extra/undo and widgets/shortcuts. It leaves widgets/tabs, since no goal is selected while fences are held or come from the heap. It leaves extra/zoomable, since dragging has to paint, and widgets/tooltips, since the explanations should be in view on a projector or a touch screen.
+It uses Stet's look, icons, extra/data_table, extra/undo and widgets/shortcuts. It leaves widgets/tabs, since no goal is selected while fences are held or come from the heap. It leaves widgets/list_keys, since a district is picked by one letter and the arrows move over the pasture. It leaves extra/zoomable, since dragging has to paint, and widgets/tooltips, since the explanations should be in view on a projector or a touch screen.
