@@ -15,9 +15,10 @@ It's written in Stet, whose pages are experimental. It has only been tried in Ch
 - **Change the number of districts** with the slider. With a goal picked, the fences follow it. With none, the fences that last stood at that number come back as held, wherever they came from, and count the votes as they are now. A number that hasn't been shown since the page opened gets Plan 1 from the heap. Undo and Redo don't cover the slider.
 - **Draw fences** holds the standing fences, and opens a copy in chalk. This *draft* may be uneven, in pieces or unfinished. Pick a district by its button, or by typing its letter in the pasture, and give it sheep as you would paint them. The caption gives the first problem, and *Put up fences* works once there's none. *Clear* takes every letter away, and *Discard* closes the draft. Meanwhile the dimmed results count the standing fences, Undo and Redo cover only the draft, and the other controls are off.
 - **Your plan** keeps the last draft that was put up at each number of districts, and a click puts it up again. It's judged for all four goals, so a pupil who beats the search takes that goal's card.
+- **Previous fences** puts up the fences that stood before the present ones, with their letters, and a second press flips back. A goal's plan comes back with its goal picked, a plan from the heap with its number, Your plan with its card marked, and any other as held. Whatever leaves the same rails standing leaves the previous fences alone. The button is off in a draft, and while there are none. The slider and a reload forget them, and Undo and Redo don't cover the button.
 - **Read the lineup** to see whose votes were needed, surplus or losing. Point at a line to find its district.
 - **Compare with the heap** of 200 plans that were drawn without looking at the votes. Click a pile to put up one of its plans.
-- **Share the address.** It holds the flock, the standing fences, the goal, the plans on the five cards and any open draft, which overrides the goal. The search goes on from the goals' cards, so fences that follow a goal may move to a better plan. Fences with no goal open as held, even if they came from the heap. It holds the fences and Your plan for the present number of districts alone, and doesn't hold Undo, or what was found for earlier flocks. A `draft` or `own` with the wrong length or letters is ignored, and so is an `own` that breaks the rules for districts.
+- **Share the address.** It holds the flock, the standing fences, the goal, the plans on the five cards and any open draft, which overrides the goal. The search goes on from the goals' cards, so fences that follow a goal may move to a better plan. Fences with no goal open as held, even if they came from the heap. It holds the fences and Your plan for the present number of districts alone, and doesn't hold Undo, the previous fences, or what was found for earlier flocks. A `draft` or `own` with the wrong length or letters is ignored, and so is an `own` that breaks the rules for districts.
 
 ## Choices that the brief left open
 
@@ -28,6 +29,10 @@ It's written in Stet, whose pages are experimental. It has only been tried in Ch
 - Compact means the fewest fence rails, and a close race is one within two votes. Between plans that score the same, each goal prefers less fence.
 - "Best found" covers every plan tried on this flock and number of districts, even if the class has been to others in between, and any that came in the address. Tries are counted from when the page opened, and a plan that's tried twice counts twice.
 - Your plan counts as standing whenever the same rails stand with no goal picked, even if they came from a goal's card or the heap, and have other letters there.
+- A goal's plan comes back with its goal only while it still leads for that goal. If painting, a search or a draft has given the card to another plan, it comes back as held, since it's no longer the best found.
+- A search never moves fences that Previous fences has put up. If a goal's plan comes back during one, its goal is picked, and when the search ends the plan is either the best found or held. Painting, the slider, or picking a goal has the fences follow the goal again.
+- Fences that are waiting for a search come back as what they were before it. So once the first search on a fresh page, or after the slider, has moved the fences to a goal's plan, the previous ones are Plan 1 from the heap.
+- The previous fences are judged again whenever the votes change, so they never beat a card. That counts as a try only if they take one.
 - A stroke or a Clear that changes nothing in the draft is no step for Undo. Every draft opens with A picked, even after a reload.
 - The search goes on behind a draft, so the goals' cards may still improve. It never sees the draft.
 - Each sheep in the lineup stands wholly within its stretch. So in a long line, a surplus or losing stretch that's too narrow for its sheep borrows room from the other. The needed stretch is always to scale.
@@ -78,6 +83,8 @@ It's written in Stet, whose pages are experimental. It has only been tried in Ch
 - Checked by the compiler: only Put up fences and reading the address can set it.
 - Proved: on the present flock, Your plan beats no goal's leader in seats, close races or rails, whichever that goal counts, and whether or not it's standing. Picking it puts it up with no goal.
 - Only tested: that no control loses it by starting a new lesson or bringing back an earlier one, carrying it through the address, its card and caption, and when the card is marked.
+
+**Previous fences puts up exactly the rails that stood before, and two presses give back the rails that it started with. It changes neither the flock nor Your plan.**
 
 **Every district elects one councilor.**
 
