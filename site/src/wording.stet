@@ -33,7 +33,7 @@ pub fn plan_caption(lesson: Lesson) -> Text {
   match lesson.reason {
     :best_found(goal) =>
       "The best plan found for {purpose(goal)}, in {tries} tries. A better one may exist."
-    :awaiting(goal) => "Searching for a plan for {purpose(goal)}…"
+    :awaiting(goal) | :defending(goal) => "Searching for a plan for {purpose(goal)}…"
     :sampled(position) => "Plan {position + 1} from the heap, drawn without looking at any votes."
     :held => "These fences stay put while you paint. Pick a goal to move them."
   }

@@ -38,6 +38,11 @@ pub spec fn Leaders.are_no_worse_than(self, others: Leaders) -> Bool {
   every goal: Goal { not goal.prefers(others.best(goal), @best(goal)) }
 }
 
+pub fn Leaders.are_beaten_by(self, plan: Plan) -> Bool {
+  outcome = Outcome(@flock, plan)
+  Goal.all.any(goal => goal.prefers(outcome, @best(goal)))
+}
+
 pub fn Leaders.consider(edit self, plan: Plan) -> ignorable Outcome {
   proved require plan.district_count == @district_count()
   claim @district_count() == old @district_count()

@@ -13,18 +13,38 @@ import ./shelf { Shelf }
 const steps_per_slice = 60
 const samples_per_slice = 5
 
-// Why the standing fences are there, which is all that the page may say about them.
-pub type Reason = best_found(Goal) | awaiting(Goal) | sampled(position: Int) | held
+// Why the standing fences are there, which is all that the page may say about them. When a search
+// ends, it moves fences that are awaiting it. Those that are defending a goal's card were brought
+// back during it, and stay even if they're beaten.
+pub type Reason =
+  | best_found(Goal)
+  | awaiting(Goal)
+  | defending(Goal)
+  | sampled(position: Int)
+  | held
+
+fn Reason.goal(self) -> Goal? {
+  match self {
+    :best_found(goal) | :awaiting(goal) | :defending(goal) => goal
+    :sampled(_) | :held => none
+  }
+}
 
 fn Reason.while_searching(self) -> Reason {
-  if self is :best_found(goal) { :awaiting(goal) } else { self }
+  if @goal() is some(goal) { :awaiting(goal) } else { self }
 }
+
+// Fences that have come down, and what they stood as.
+type Previous { plan: Plan, origin: Reason }
 
 pub type Lesson {
   pub readonly leaders: Leaders,
   pub readonly plan: Plan,
   pub readonly reason: Reason,
   pub readonly sample: Sample,
+  // What the standing fences stood as before they began to wait for a search.
+  origin: Reason,
+  previous: Previous? = none,
   search: Search?,
   shelf: Shelf,
   left_standing: Map<DistrictCount, Plan> = Map(),
@@ -38,7 +58,7 @@ pub type Lesson {
   claim every count, plan in @own_plans { plan.district_count == count }
   // Fences are called the best found only while they lead for that goal, on today's flock.
   claim if @reason is :best_found(goal) { @plan == @leaders.best(goal).plan and @search is none }
-  claim if @reason is :awaiting(_) { @search is not none }
+  claim if @reason is :awaiting(_) | :defending(_) { @search is not none }
   claim if @reason is :sampled(position) { @sample.plans.get(position) == @plan }
   claim @search is not none or @sample.is_full()
   // Nobody can pull a plan from the heap that beats the best found.
@@ -107,7 +127,15 @@ pub fn Lesson.new(flock: Flock, district_count: DistrictCount, goal: Goal?) -> L
   plan = copy sample.plans[0]
   leaders = Leaders(flock, plan)
   reason = opening_reason(goal)
-  Lesson { search: Search(leaders), leaders, plan, sample, reason, shelf: Shelf() }
+  Lesson {
+    search: Search(leaders),
+    leaders,
+    plan,
+    sample,
+    reason,
+    origin: :sampled(0),
+    shelf: Shelf(),
+  }
 }
 
 // Opens on `plan`, which is held if there's no goal. The search goes on from the plans found.
@@ -128,7 +156,7 @@ pub fn Lesson.reopened(flock: Flock, plan: Plan, goal: Goal?, found: [Plan]) -> 
   }
 
   reason: Reason = if goal is some(wanted) { :awaiting(wanted) } else { :held }
-  Lesson { search: Search(leaders), leaders, plan, sample, reason, shelf: Shelf() }
+  Lesson { search: Search(leaders), leaders, plan, sample, reason, origin: reason, shelf: Shelf() }
 }
 
 pub fn Lesson.flock(self) -> read Flock { @leaders.flock }
@@ -136,12 +164,30 @@ pub fn Lesson.election(self) -> Election { Election(@flock(), @plan) }
 pub fn Lesson.is_searching(self) -> Bool { @search is not none }
 pub fn Lesson.progress(self) -> F64 { @search?.progress() else 1.0 }
 
-// The goal that the fences follow, if any.
-pub fn Lesson.goal(self) -> Goal? {
-  match @reason {
-    :best_found(goal) | :awaiting(goal) => goal
-    :sampled(_) | :held => none
-  }
+// The goal that's picked, if any.
+pub fn Lesson.goal(self) -> Goal? { @reason.goal() }
+
+// Puts up a plan. The fences that it takes down become the previous ones, if any rail moves.
+fn Lesson.stand(edit self, take plan: Plan, reason: Reason) {
+  if not plan.has_same_fences(@plan) { @previous = Previous { plan: @plan, origin: @origin } }
+  @plan = plan
+  @reason = reason
+  @origin = reason
+}
+
+pub fn Lesson.has_previous(self) -> Bool { @previous is not none }
+
+// Does nothing if there are no previous fences.
+pub fn Lesson.show_previous(edit self) {
+  Previous { plan, origin } = copy @previous else return
+  reason = if origin.goal() is some(goal) { @reason_under(goal, plan) } else { origin }
+  @stand(plan, reason)
+}
+
+// What a goal's plan stands as when it comes back. It may have lost the goal's card meanwhile.
+fn Lesson.reason_under(self, goal: Goal, plan: Plan) -> Reason {
+  if plan != @leaders.best(goal).plan { return :held }
+  if @is_searching() { :defending(goal) } else { :best_found(goal) }
 }
 
 // Moves the fences to this goal's leader, or has them move when the search is over.
@@ -158,8 +204,7 @@ pub fn Lesson.follow(edit self, goal: Goal) {
   if @is_searching() {
     @reason = :awaiting(goal)
   } else {
-    @plan = @leaders.best(goal).plan
-    @reason = :best_found(goal)
+    @stand(@leaders.best(goal).plan, :best_found(goal))
   }
 }
 
@@ -169,7 +214,7 @@ pub fn Lesson.hold(edit self) {
   claim if old @goal() is none { identical(self, old self) } else { @reason == :held }
   claim @remembers(old self)
 
-  if @goal() is not none { @reason = :held }
+  if @goal() is not none { @stand(@plan, :held) }
 }
 
 pub fn Lesson.show_sampled(edit self, position: Int) {
@@ -177,8 +222,7 @@ pub fn Lesson.show_sampled(edit self, position: Int) {
   claim @reason == :sampled(position)
   claim @remembers(old self)
 
-  @plan = @sample.plans[position]
-  @reason = :sampled(position)
+  @stand(@sample.plans[position], :sampled(position))
 }
 
 // The last draft that was put up at this number of districts.
@@ -198,8 +242,7 @@ pub fn Lesson.show_own(edit self) {
     none => identical(self, old self)
   }
 
-  @plan = copy @own_plan() else return
-  @reason = :held
+  if @own_plan() is some(own) { @stand(own, :held) }
 }
 
 // Returns false, and does nothing, if the draft breaks a rule for districts.
@@ -256,6 +299,12 @@ pub fn Lesson.repaint(edit self, flock: Flock) {
   }
 
   if @own_plan() is some(own) { leaders.consider(own) }
+
+  // The count of tries seeds the search, so fences that take no card are left out of it.
+  if @previous is some(previous) and leaders.are_beaten_by(previous.plan) {
+    leaders.consider(previous.plan)
+  }
+
   @shelf.put(@leaders)
   @leaders = leaders
   @search = Search(@leaders)
@@ -278,6 +327,8 @@ pub fn Lesson.divide_into(edit self, district_count: DistrictCount) {
   if district_count == @plan.district_count { return }
   is_following = @goal() is not none
   @reason = opening_reason(@goal())
+  @origin = :sampled(0)
+  @previous = none
   @shelf.put(@leaders)
   @left_standing[@plan.district_count] = @plan
   @sample = Sample(district_count)
@@ -288,6 +339,7 @@ pub fn Lesson.divide_into(edit self, district_count: DistrictCount) {
     @leaders.consider(earlier)
     @plan = earlier
     @reason = :held
+    @origin = :held
   }
 
   if @own_plans.get(district_count) is some(own) { @leaders.consider(own) }
@@ -308,8 +360,14 @@ pub fn Lesson.search_longer(edit self) {
 // Does the next slice of work, which is to fill the sample and then to search.
 pub fn Lesson.work(edit self) {
   claim @flock() == old @flock()
-  claim @plan.district_count == old @plan.district_count and @goal() == old @goal()
-  claim if old @goal() is none { @plan == old @plan }
+  claim @plan.district_count == old @plan.district_count
+  claim if old @reason is :defending(goal) and not @is_searching() {
+    @reason == if @plan == @leaders.best(goal).plan { :best_found(goal) } else { :held }
+  } else {
+    @goal() == old @goal()
+  }
+
+  claim if old @reason is not :awaiting(_) { @plan == old @plan }
   claim @remembers(old self)
 
   // Searching never makes a leader worse.
@@ -334,8 +392,9 @@ pub fn Lesson.work(edit self) {
   if not search.is_finished() {
     @search = search
   } else if @reason is :awaiting(goal) {
-    @plan = @leaders.best(goal).plan
-    @reason = :best_found(goal)
+    @stand(@leaders.best(goal).plan, :best_found(goal))
+  } else if @reason is :defending(goal) {
+    @stand(@plan, @reason_under(goal, @plan))
   }
 }
 

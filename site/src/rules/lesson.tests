@@ -1,3 +1,4 @@
+import ../drawing/fence
 import ./fixtures { bands, black_where, tidy_letters }
 import ./patterns { Pattern }
 import ./redraw
@@ -105,6 +106,7 @@ type Move =
   | pull
   | draw
   | pick_own
+  | flip
 
 type Moves = List<Move> where it.size <= 12
 
@@ -118,6 +120,7 @@ fn make(edit lesson: Lesson, move: Move) {
     :pull => lesson.show_sampled(lesson.sample.plans.size - 1)
     :draw => _ = lesson.put_up(Draft(redraw.furrows(lesson.plan.district_count)))
     :pick_own => lesson.show_own()
+    :flip => lesson.show_previous()
   }
 }
 
@@ -202,4 +205,85 @@ test "the class's fences are on show whenever they stand with no goal, under any
   expect lesson.plan.letters() == sampled and lesson.is_showing_own()
   lesson.show_own()
   expect lesson.plan.letters() == relettered
+}
+
+test "the previous fences are the last other rails that were seen since the districts changed" (
+  moves: Moves,
+) {
+  set_time_limit(240s)
+  var lesson = Lesson(Pattern.two_huddles.flock(1), 3, :favor_black)
+  var seen: List<Plan> = [copy lesson.plan]
+  for move in moves + [:draw, :work, :pull, :flip] {
+    if move is :divide(count) and count != lesson.plan.district_count { seen.clear() }
+    make(edit lesson, move)
+    seen.push(lesson.plan)
+
+    earlier = seen.last_where(plan => fence.rails(plan) != fence.rails(lesson.plan))
+    expect lesson.has_previous() == (earlier is not none)
+    var flipped = copy lesson
+    flipped.show_previous()
+    expect flipped.plan.letters() == (earlier else lesson.plan).letters()
+    flipped.show_previous()
+    expect flipped.plan.letters() == lesson.plan.letters()
+  }
+}
+
+test "fences that were waiting for a search come back as what they were before it" {
+  set_time_limit(120s)
+  var lesson = started()
+  finish(edit lesson)
+  lesson.show_previous()
+  expect lesson.reason == :sampled(0) and lesson.plan == started().plan
+
+  was = each(Reason.sampled(7), :held, :best_found(:favor_white))
+  lesson.show_sampled(7)
+  if was != :sampled(7) { lesson.follow(:favor_white) }
+  if was == :held { lesson.hold() }
+  plan = copy lesson.plan
+  lesson.search_longer()
+  lesson.follow(:favor_black)
+  lesson.show_sampled(9)
+  lesson.show_previous()
+  expect lesson.plan == plan
+  expect lesson.reason == if was is :best_found(goal) { :defending(goal) } else { was }
+}
+
+test "a goal's plan comes back as held while other votes give its card to another" {
+  var lesson = started()
+  finish(edit lesson)
+  (flock, plan) = (copy lesson.flock(), copy lesson.plan)
+  lesson.show_sampled(0)
+  lesson.repaint(flock.swapped())
+  is_undone = each(false, true)
+  if is_undone { lesson.repaint(flock) }
+  lesson.show_previous()
+  expect lesson.plan == plan
+  expect lesson.reason == if is_undone { :defending(:favor_black) } else { :held }
+}
+
+test "a goal's plan that comes back during a search stays, and keeps its goal unless it's beaten" {
+  set_time_limit(120s)
+  (goal, is_beaten) = each((Goal.compact, false), (Goal.favor_black, true))
+  var lesson = Lesson(Pattern.two_huddles.flock(11), 9, goal)
+  finish(edit lesson)
+  plan = copy lesson.plan
+  lesson.show_sampled(3)
+  lesson.search_longer()
+  lesson.show_previous()
+  expect lesson.goal() == goal
+  finish(edit lesson)
+  expect lesson.plan == plan and (lesson.leaders.best(goal).plan != plan) == is_beaten
+  expect lesson.reason == if is_beaten { :held } else { :best_found(goal) }
+  lesson.show_previous()
+  expect lesson.reason == :sampled(3)
+}
+
+test "the previous fences are judged on votes that were painted while they were down" {
+  var lesson = Lesson.reopened(black_where(_ => false), bands(5), none, [])
+  while not lesson.sample.is_full() { lesson.work() }
+  lesson.show_sampled(0)
+
+  // Black has the barest of majorities in every band.
+  lesson.repaint(black_where(sheep => sheep % 27 < 14))
+  expect lesson.leaders.best(:favor_black).election.seats(:black) == 5
 }
