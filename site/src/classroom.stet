@@ -67,6 +67,7 @@ pub fn point_at_line(row: Int?) { @pointed_line = row }
 
 pub fn follow(goal: Goal) { @lesson.follow(goal) }
 pub fn show_own_plan() { @lesson.show_own() }
+pub fn show_previous_fences() { @lesson.show_previous() }
 pub fn hold_fences() { @lesson.hold() }
 pub fn divide_into(count: DistrictCount) { @lesson.divide_into(count) }
 pub fn search_longer() { @lesson.search_longer() }

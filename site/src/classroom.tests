@@ -14,6 +14,7 @@ type Fencing =
   | pause
   | draw
   | pick_own
+  | flip_back
 
 fn perform(tab: BrowserTab, step: Fencing) {
   match step {
@@ -29,6 +30,7 @@ fn perform(tab: BrowserTab, step: Fencing) {
       }
     }
     :pick_own => tab.click("Your plan")
+    :flip_back => tab.click("Previous fences")
   }
 }
 
@@ -63,7 +65,7 @@ test "no control for the fences changes a vote, or what Undo and Redo bring back
 
 test "nor does one that's used in the middle of a search" {
   set_time_limit(120s)
-  expect_votes_to_survive([:pick(:close_races), :hold, :pull_from_heap, :divide(11)])
+  expect_votes_to_survive([:pick(:close_races), :hold, :pull_from_heap, :flip_back, :divide(11)])
 }
 
 test "nor does drawing fences, or going back to them" {
@@ -79,7 +81,8 @@ test "Your plan's fences survive every way of painting, and every control for ot
   for control in ["Scattered", "All white", "Undo", "Redo", "Swap colors"] { tab.click(control) }
   tab.press_in(css(".easel"), "space")
   steps: List<Fencing> = [
-    :pick(:compact), :pause, :search_longer, :hold, :pull_from_heap, :divide(4), :draw, :divide(9),
+    :pick(:compact), :pause, :search_longer, :hold, :pull_from_heap, :flip_back, :divide(4), :draw,
+    :divide(9),
   ]
   for step in steps { perform(tab, step) }
   expect attribute_of(tab, ".own .outline", "d") == sketch

@@ -3,7 +3,7 @@ import ./drawing/fence
 import ./page_reading {
   attribute_of, belled_sheep, black_sheep, click_on, drawn_letters, drawn_pens, drawn_rails,
   numbers_in, on_screen, open_at, open_settled, settle, open_in_bands, point_at, sheep_in,
-  stripes_address, text_of, ticked_districts, walk_to,
+  stripes_address, text_of, ticked_districts, trade_two_sheep, walk_to,
 }
 import ./rules/fixtures { bands, tidy_letters }
 
@@ -148,7 +148,7 @@ test "a finger that's down when the draft closes paints nothing, whether resting
 const switched_off = [
   "Favor black", "Favor white", "Keep compact", "Close races", "Search longer", "Districts",
   "Two huddles", "One huddle", "Two sides", "Scattered", "Swap colors", "All white",
-  "6 black seats: 2 plans",
+  "6 black seats: 2 plans", "Previous fences",
 ]
 
 test "a draft holds the fences, switches off the other controls, and changes no result" {
@@ -202,15 +202,6 @@ test "a draft goes up only when it's ready, and the posts then walk to it" {
   expect attribute_of(tab, ".own .outline", "d").ends_with(chalk)
   expect tab.count(css(".own i.black")) == 3 and tab.count(css(".own i.white")) == 2
   expect tab.is_disabled("Undo") and tab.is_focused("Draw fences")
-}
-
-// Trades a sheep between the stripes' C and D, which wins black a third seat.
-fn trade_two_sheep(tab: BrowserTab) {
-  for (key, row, place) in [("d", 6, 13), ("c", 7, 1)] {
-    walk_to(tab, row, place)
-    tab.press(key)
-    tab.press("space")
-  }
 }
 
 test "Your plan stays marked but off in another draft, which changes it only by going up" {

@@ -53,6 +53,15 @@ pub fn walk_to(tab: BrowserTab, row: Int, place: Int) {
   }
 }
 
+// Trades a sheep between the stripes' C and D, which wins black a third seat.
+pub fn trade_two_sheep(tab: BrowserTab) {
+  for (key, row, place) in [("d", 6, 13), ("c", 7, 1)] {
+    walk_to(tab, row, place)
+    tab.press(key)
+    tab.press("space")
+  }
+}
+
 // The letter that's drawn on each sheep in a draft, or "_" if there's none.
 pub fn drawn_letters(tab: BrowserTab) -> Text {
   tab.texts(css(".letters text")).map(it => if it.is_empty() { "_" } else { it }).join("")

@@ -1,7 +1,7 @@
 .toolbar { display: flex; flex-wrap: wrap; gap: 6px; align-items: center; }
 .pair { display: flex; gap: 6px; }
 button.small { padding-inline: 7px; }
-p { flex: 1 1 15rem; line-height: 1.3; color: var(--faint-ink); }
+p { flex: 1 1 13rem; line-height: 1.3; color: var(--faint-ink); }
 b { color: var(--ink); }
 
 label { display: flex; gap: 8px; align-items: center; margin-inline-start: auto; font-weight: 700; }

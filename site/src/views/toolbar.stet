@@ -8,6 +8,7 @@ import ./draft_controls { DistrictButtons, DraftButtons }
 
 pub view Toolbar() {
   <div class="toolbar">
+    <PreviousButton/>
     <DraftButtons/>
     <p>
       if drafting.is_open {
@@ -24,6 +25,17 @@ pub view Toolbar() {
     <FlockButtons/>
     <DistrictSlider/>
   </div>
+}
+
+// It comes first, so that nothing can move it between two presses.
+view PreviousButton() {
+  <button
+    class="small"
+    disabled={not classroom.lesson.has_previous() or drafting.is_open}
+    on.click={classroom.show_previous_fences()}
+  >
+    <Icon name={icons.arrow_left_right}/>"Previous fences"
+  </button>
 }
 
 view UndoButtons() {
