@@ -67,6 +67,18 @@ pub type Lesson {
   claim is_no_better(@plan, @leaders)
   // Nor does the class's own plan, whether or not it's standing.
   claim if @own_plans.get(@plan.district_count) is some(own) { is_no_better(own, @leaders) }
+  // Nor do the previous fences, which are always other rails round as many districts.
+  claim if @previous is some(previous) { is_no_better(previous.plan, @leaders) }
+  claim if @previous is some(previous) {
+    previous.plan.district_count == @plan.district_count
+      and not previous.plan.has_same_fences(@plan)
+  }
+  // A plan's number in the heap stays true while it waits for a search, and after it comes down.
+  claim @reason is :awaiting(_) or @origin == @reason
+  claim if @origin is :sampled(position) { @sample.plans.get(position) == @plan }
+  claim if @previous is some(previous) and previous.origin is :sampled(position) {
+    @sample.plans.get(position) == previous.plan
+  }
 
 spec fn is_no_better(plan: Plan, leaders: Leaders) -> Bool {
   every goal: Goal {
@@ -113,6 +125,13 @@ spec fn Lesson.keeps_other_own_plans(self, before: Lesson) -> Bool {
   }
 }
 
+// The previous fences change just when a rail does, and are then the ones that came down.
+spec fn Lesson.keeps_track(self, before: Lesson) -> Bool {
+  taken_down = Previous { plan: before.plan, origin: before.origin }
+  @previous == (if @plan.has_same_fences(before.plan) { before.previous } else { some(taken_down) })
+    and if @reason is :awaiting(_) { @origin == before.origin }
+}
+
 // A sampled plan stands until the search has found one for the goal.
 fn opening_reason(goal: Goal?) -> Reason {
   if goal is some(wanted) { :awaiting(wanted) } else { :sampled(0) }
@@ -122,6 +141,7 @@ pub fn Lesson.new(flock: Flock, district_count: DistrictCount, goal: Goal?) -> L
   claim result.flock() == flock
   claim result.plan.district_count == district_count and result.goal() == goal
   claim result.left_standing.is_empty() and result.own_plans.is_empty()
+  claim not result.has_previous()
 
   sample = Sample(district_count)
   plan = copy sample.plans[0]
@@ -144,6 +164,7 @@ pub fn Lesson.reopened(flock: Flock, plan: Plan, goal: Goal?, found: [Plan]) -> 
   claim result.flock() == flock and result.plan == plan and result.goal() == goal
   claim every other in found { is_no_better(other, result.leaders) }
   claim result.left_standing.is_empty() and result.own_plans.is_empty()
+  claim not result.has_previous()
 
   sample = Sample(plan.district_count)
   var leaders = Leaders(flock, plan)
@@ -169,6 +190,14 @@ pub fn Lesson.goal(self) -> Goal? { @reason.goal() }
 
 // Puts up a plan. The fences that it takes down become the previous ones, if any rail moves.
 fn Lesson.stand(edit self, take plan: Plan, reason: Reason) {
+  proved require plan.district_count == @plan.district_count and is_no_better(plan, @leaders)
+  proved require match reason {
+    :best_found(goal) => plan == @leaders.best(goal).plan and not @is_searching()
+    :awaiting(_) | :defending(_) => @is_searching()
+    :sampled(position) => @sample.plans.get(position) == plan
+    :held => true
+  }
+
   if not plan.has_same_fences(@plan) { @previous = Previous { plan: @plan, origin: @origin } }
   @plan = plan
   @reason = reason
@@ -179,6 +208,22 @@ pub fn Lesson.has_previous(self) -> Bool { @previous is not none }
 
 // Does nothing if there are no previous fences.
 pub fn Lesson.show_previous(edit self) {
+  claim @flock() == old @flock() and @leaders == old @leaders
+  claim @remembers(old self)
+  claim @keeps_track(old self)
+  claim @reason is not :awaiting(_) or not old @has_previous()
+  claim match old @previous {
+    some(previous) => @plan == previous.plan and match previous.origin.goal() {
+      some(goal) => if @plan == @leaders.best(goal).plan {
+        @goal() == goal
+      } else {
+        @reason == :held
+      }
+      none => @reason == previous.origin
+    }
+    none => identical(self, old self)
+  }
+
   Previous { plan, origin } = copy @previous else return
   reason = if origin.goal() is some(goal) { @reason_under(goal, plan) } else { origin }
   @stand(plan, reason)
@@ -195,6 +240,7 @@ pub fn Lesson.follow(edit self, goal: Goal) {
   claim @flock() == old @flock() and @leaders == old @leaders
   claim @goal() == goal
   claim @remembers(old self)
+  claim @keeps_track(old self)
   claim if old @is_searching() {
     @reason == :awaiting(goal) and @plan == old @plan
   } else {
@@ -213,6 +259,7 @@ pub fn Lesson.hold(edit self) {
   claim @flock() == old @flock() and @leaders == old @leaders and @plan == old @plan
   claim if old @goal() is none { identical(self, old self) } else { @reason == :held }
   claim @remembers(old self)
+  claim @keeps_track(old self)
 
   if @goal() is not none { @stand(@plan, :held) }
 }
@@ -221,6 +268,7 @@ pub fn Lesson.show_sampled(edit self, position: Int) {
   claim @flock() == old @flock() and @leaders == old @leaders
   claim @reason == :sampled(position)
   claim @remembers(old self)
+  claim @keeps_track(old self)
 
   @stand(@sample.plans[position], :sampled(position))
 }
@@ -237,6 +285,7 @@ pub fn Lesson.is_showing_own(self) -> Bool {
 pub fn Lesson.show_own(edit self) {
   claim @flock() == old @flock() and @leaders == old @leaders
   claim @remembers(old self)
+  claim @keeps_track(old self)
   claim match @own_plan() {
     some(own) => @plan == own and @reason == :held and @is_showing_own()
     none => identical(self, old self)
@@ -252,6 +301,12 @@ pub fn Lesson.put_up(edit self, draft: Draft) -> Bool {
   claim @flock() == old @flock()
   claim @remembers_leaders(old self) and @remembers_fences(old self)
   claim @keeps_other_own_plans(old self)
+  claim if @plan.has_same_fences(old @plan) {
+    @previous == old @previous
+  } else {
+    @previous is some(previous) and previous.plan == old @plan
+  }
+
   claim if result {
     draft.shows(@plan) and @own_plan() == @plan and @reason == :held
   } else {
@@ -271,6 +326,7 @@ pub fn Lesson.keep_as_own(edit self, plan: Plan) {
   claim @flock() == old @flock() and @plan == old @plan and @reason == old @reason
   claim @remembers_leaders(old self) and @remembers_fences(old self)
   claim @own_plan() == plan and @keeps_other_own_plans(old self)
+  claim @keeps_track(old self)
 
   @leaders.consider(plan)
   @own_plans[plan.district_count] = plan
@@ -281,6 +337,7 @@ pub fn Lesson.keep_as_own(edit self, plan: Plan) {
 pub fn Lesson.repaint(edit self, flock: Flock) {
   claim @flock() == flock and @plan == old @plan and @goal() == old @goal()
   claim @remembers(old self)
+  claim @keeps_track(old self)
 
   if flock == @flock() { return }
   var leaders = @shelf.resume(flock, @plan)
@@ -317,6 +374,7 @@ pub fn Lesson.divide_into(edit self, district_count: DistrictCount) {
   claim @plan.district_count == district_count and @goal() == old @goal()
   claim if district_count == old @plan.district_count { identical(self, old self) }
   claim @remembers(old self)
+  claim if district_count != old @plan.district_count { not @has_previous() }
   claim if district_count != old @plan.district_count and old @goal() is none {
     match (old self).fences_at(district_count) {
       some(earlier) => @plan == earlier and @reason == :held
@@ -351,6 +409,7 @@ pub fn Lesson.search_longer(edit self) {
   claim @is_searching()
   claim if old @is_searching() { identical(self, old self) }
   claim @remembers(old self)
+  claim @keeps_track(old self)
 
   if @is_searching() { return }
   @search = Search(@leaders)
@@ -369,6 +428,7 @@ pub fn Lesson.work(edit self) {
 
   claim if old @reason is not :awaiting(_) { @plan == old @plan }
   claim @remembers(old self)
+  claim @keeps_track(old self)
 
   // Searching never makes a leader worse.
   claim every goal: Goal {
@@ -389,12 +449,16 @@ pub fn Lesson.work(edit self) {
 
   var search = @search.take() else return
   search.advance(edit @leaders, steps_per_slice)
-  if not search.is_finished() {
-    @search = search
-  } else if @reason is :awaiting(goal) {
-    @stand(@leaders.best(goal).plan, :best_found(goal))
-  } else if @reason is :defending(goal) {
-    @stand(@plan, @reason_under(goal, @plan))
+  is_over = search.is_finished()
+  @search = search
+  if not is_over { return }
+
+  // A goal's fences end the search as the best found, unless they're defending and were beaten.
+  if @reason is :awaiting(goal) { @stand(@leaders.best(goal).plan, :defending(goal)) }
+  @search = none
+  if @reason is :defending(goal) {
+    @reason = if @plan == @leaders.best(goal).plan { :best_found(goal) } else { :held }
+    @origin = @reason
   }
 }
 
@@ -406,11 +470,29 @@ fn Lesson.sample_one(edit self) {
   if not @sample.is_full() { @leaders.consider(@sample.grow()) }
 }
 
+spec fn Lesson.after_press(self) -> Lesson {
+  var lesson = self
+  lesson.show_previous()
+  lesson
+}
+
+// Flipping never loses a plan. No search can move the fences in between, since they await none.
+pub proof fn two_presses_flip_back(start: Lesson) {
+  require start.has_previous()
+
+  spec once = start.after_press()
+  spec twice = once.after_press()
+  claim not once.plan.has_same_fences(start.plan) and once.reason is not :awaiting(_)
+  claim twice.plan == start.plan and twice.after_press().plan == once.plan
+  claim twice.flock() == start.flock() and twice.own_plan() == start.own_plan()
+}
+
 // What "best found" promises, without using the goals' own ranking. The plans that the class can
 // put up all have the same number of districts, and none does better at what a card says.
 pub proof fn no_plan_on_show_beats_a_card(lesson: Lesson, rival: Plan) {
   require rival == lesson.plan
     or lesson.own_plan() == rival
+    or (lesson.previous is some(previous) and previous.plan == rival)
     or lesson.sample.plans.has(rival)
     or any goal: Goal { rival == lesson.leaders.best(goal).plan }
 
