@@ -426,7 +426,12 @@ pub fn Lesson.work(edit self) {
     @goal() == old @goal()
   }
 
-  claim if old @reason is not :awaiting(_) { @plan == old @plan }
+  claim if old @reason is :awaiting(goal) {
+    @reason == if @is_searching() { :awaiting(goal) } else { :best_found(goal) }
+  } else {
+    @plan == old @plan
+  }
+
   claim @remembers(old self)
   claim @keeps_track(old self)
 

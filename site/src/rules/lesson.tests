@@ -248,6 +248,19 @@ test "fences that were waiting for a search come back as what they were before i
   expect lesson.reason == if was is :best_found(goal) { :defending(goal) } else { was }
 }
 
+test "the fences that a link or the slider opens on come back as what they were" {
+  set_time_limit(120s)
+  var lesson = Lesson.reopened(black_where(sheep => sheep % 27 < 14), bands(5), :favor_black, [])
+  lesson.show_sampled(0)
+  lesson.show_previous()
+  expect lesson.plan == bands(5) and lesson.goal() == :favor_black
+
+  lesson.divide_into(4)
+  finish(edit lesson)
+  lesson.show_previous()
+  expect lesson.plan == Sample(4).plans[0] and lesson.reason == :sampled(0)
+}
+
 test "a goal's plan comes back as held while other votes give its card to another" {
   var lesson = started()
   finish(edit lesson)
