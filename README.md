@@ -43,18 +43,18 @@ It's written in Stet, whose pages are experimental. It has only been tried in Ch
 **Every sheep belongs to exactly one connected district, and sizes differ by at most one.**
 
 - Checked each time that a plan is made. It's proved that a plan passes just when it keeps the rule, and that there's no way to make one that doesn't.
-- Proved: the standing fences, every goal's leader, Your plan and every plan in the heap have the number of districts that the lesson was asked for.
+- Proved: the standing and previous fences, every goal's leader, Your plan and every plan in the heap have the number of districts that the lesson was asked for.
 - Only tested: that sheep count as neighbors just when their patches share a side (for every pair), that the slider and the address ask for the right number, and that the rails are drawn where the plan says and nowhere else.
 
 **Changing fences never changes a vote.**
 
-- Proved: searching, picking a goal, a sampled plan or Your plan, putting up a draft, holding the fences and changing the number of districts all leave every sheep's color alone. Each district's tally counts just its own sheep, and the tallies add up to the flock's votes under any plan.
+- Proved: searching, picking a goal, a sampled plan, Your plan or the previous fences, putting up a draft, holding the fences and changing the number of districts all leave every sheep's color alone. Each district's tally counts just its own sheep, and the tallies add up to the flock's votes under any plan.
 - Checked by the compiler, for the whole page: only the brush, the pasture's keys, the buttons for whole flocks, Undo, Redo and reading the address can give a lesson other votes. Any other control or task that repaints a lesson, or makes a new one, won't compile. That relies on leaders.stet, which alone can write a lesson's flock, doing so only in `Leaders.new`.
 - Only tested: that no control for the fences reads the address again, brings back an earlier lesson or disturbs Undo, and that the painting controls paint just the sheep that they should.
 
 **With no goal picked, moving the slider away and back gives the same fences.**
 
-- Proved: painting, searching, picking a goal, a sampled plan or Your plan, putting up a draft, holding the fences and changing the number of districts all leave alone the fences that last stood at every other number. With no goal, a move to a number puts up those fences as held, or Plan 1 from the heap if there are none. The rules above and below cover them too, so they change no vote and beat no card.
+- Proved: painting, searching, picking a goal, a sampled plan, Your plan or the previous fences, putting up a draft, holding the fences and changing the number of districts all leave alone the fences that last stood at every other number. With no goal, a move to a number puts up those fences as held, or Plan 1 from the heap if there are none. The rules above and below cover them too, so they change no vote and beat no card.
 - Only tested: that the slider stays on while fences are held, and that the page's controls don't lose those fences by starting a new lesson.
 
 **A plan is described only as the best found for its goal.**
@@ -62,7 +62,7 @@ It's written in Stet, whose pages are experimental. It has only been tried in Ch
 - Proved: the standing fences are marked as the best found only while they lead for that goal on the present flock. Picking a goal puts up that goal's leader, at once or when the search ends.
 - Proved: every plan that the search finds is judged for all four goals, and searching never makes a leader worse.
 - Proved: coming back to an earlier flock or number of districts brings back leaders that are at least as good as those that it had. A reopened lesson's leaders are at least as good as the plans that it's given. Carrying those through the address is only tested.
-- Proved: a leader's figures are those of its own fences on the present flock. No plan in the heap, no other goal's leader and no standing fences beat it, in seats, close races or rails, whichever its goal counts.
+- Proved: a leader's figures are those of its own fences on the present flock. No plan in the heap, no other goal's leader and no standing or previous fences beat it, in seats, close races or rails, whichever its goal counts.
 - Only tested: that less fence settles a draw, what counts as a close race or a rail, the number of tries, and the words on the page. One test reads the whole page for words such as "best", "possible" and "optimal", and allows only "best found" and "a better one may exist". It would miss a boast in other words.
 - Nothing says that a better plan doesn't exist, and a longer search often finds one.
 
@@ -79,12 +79,17 @@ It's written in Stet, whose pages are experimental. It has only been tried in Ch
 
 **Only putting up a draft changes Your plan's fences, and they never beat a card's best found, whatever is painted.**
 
-- Proved: a draft that's put up becomes Your plan at its number of districts, and at no other. Painting, searching, holding, changing the number of districts and picking a goal, a sampled plan or Your plan leave it alone at every number.
+- Proved: a draft that's put up becomes Your plan at its number of districts, and at no other. Painting, searching, holding, changing the number of districts and picking a goal, a sampled plan, Your plan or the previous fences leave it alone at every number.
 - Checked by the compiler: only Put up fences and reading the address can set it.
 - Proved: on the present flock, Your plan beats no goal's leader in seats, close races or rails, whichever that goal counts, and whether or not it's standing. Picking it puts it up with no goal.
 - Only tested: that no control loses it by starting a new lesson or bringing back an earlier one, carrying it through the address, its card and caption, and when the card is marked.
 
 **Previous fences puts up exactly the rails that stood before, and two presses give back the rails that it started with. It changes neither the flock nor Your plan.**
+
+- Proved: whenever a goal, a search, a sampled plan, Your plan, a draft or the button moves a rail, the plan that came down becomes the previous one. When they move none, and on painting or holding, the previous plan stays. A new lesson has none, and nor does one whose number of districts has just changed.
+- Proved: a press puts up that plan, with its letters, and a second gives back the first. No search moves them in between. A press changes no vote, no goal's leader and Your plan at no number of districts.
+- Proved: a goal's plan comes back with that goal just if it still leads for it, and otherwise as held. A plan from the heap comes back with its own number, and held fences as held.
+- Only tested: telling whether two plans have the same rails, which is compared with the drawn rails on generated sessions. So are the captions and marked cards, when the button is off, that Undo leaves it alone, and what the fences that the page or the slider opens on come back as.
 
 **Every district elects one councilor.**
 
