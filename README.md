@@ -30,7 +30,7 @@ It's written in Stet, whose pages are experimental. It has only been tried in Ch
 - "Best found" covers every plan tried on this flock and number of districts, even if the class has been to others in between, and any that came in the address. Tries are counted from when the page opened, and a plan that's tried twice counts twice.
 - Your plan counts as standing whenever the same rails stand with no goal picked, even if they came from a goal's card or the heap, and have other letters there.
 - A goal's plan comes back with its goal only while it still leads for that goal. If painting, a search or a draft has given the card to another plan, it comes back as held, since it's no longer the best found.
-- A search never moves fences that Previous fences has put up. If a goal's plan comes back during one, its goal is picked, and when the search ends the plan is either the best found or held. Painting, the slider, or picking a goal has the fences follow the goal again.
+- A search that's already running never moves fences that Previous fences puts up. If a goal's plan comes back during one, its goal is picked, and when the search ends the plan is either the best found or held. While a goal is picked, painting, the slider, Search longer or picking a goal has the fences follow it again.
 - Fences that are waiting for a search come back as what they were before it. So once the first search on a fresh page, or after the slider, has moved the fences to a goal's plan, the previous ones are Plan 1 from the heap.
 - The previous fences are judged again whenever the votes change, so they never beat a card. That counts as a try only if they take one.
 - A stroke or a Clear that changes nothing in the draft is no step for Undo. Every draft opens with A picked, even after a reload.
@@ -40,73 +40,84 @@ It's written in Stet, whose pages are experimental. It has only been tried in Ch
 
 ## The rules that it keeps
 
+The proofs are about the *lesson*, which is the value that holds the flock, the fences, the cards and the heap. A *fence move* is searching, holding the fences, changing the number of districts, putting up a draft, or picking a goal, a pile, Your plan or Previous fences.
+
+These gaps apply to every rule below:
+
+- The drawing, the words on the page, the walking posts, Undo and the address are only tested. The page tests hold the election again from the drawn sheep and rails, and compare the page's figures with that.
+- It's only tested that each control asks the lesson for the right thing, and that none starts a new lesson or brings back an earlier one.
+- The proofs say nothing of a call that panics or never ends. That the search ends, and how well it does, are only tested. So is that the page fits 1366x768 and 1920x1080 windows.
+
 **Every sheep belongs to exactly one connected district, and sizes differ by at most one.**
 
 - Checked each time that a plan is made. It's proved that a plan passes just when it keeps the rule, and that there's no way to make one that doesn't.
-- Proved: the standing and previous fences, every goal's leader, Your plan and every plan in the heap have the number of districts that the lesson was asked for.
-- Only tested: that sheep count as neighbors just when their patches share a side (for every pair), that the slider and the address ask for the right number, and that the rails are drawn where the plan says and nowhere else.
+- Proved: the standing and previous fences, the cards' plans and the heap's all have the number of districts that was asked for.
+- Only tested: that sheep count as neighbors just when their patches share a side (for every pair).
 
 **Changing fences never changes a vote.**
 
-- Proved: searching, picking a goal, a sampled plan, Your plan or the previous fences, putting up a draft, holding the fences and changing the number of districts all leave every sheep's color alone. Each district's tally counts just its own sheep, and the tallies add up to the flock's votes under any plan.
-- Checked by the compiler, for the whole page: only the brush, the pasture's keys, the buttons for whole flocks, Undo, Redo and reading the address can give a lesson other votes. Any other control or task that repaints a lesson, or makes a new one, won't compile. That relies on leaders.stet, which alone can write a lesson's flock, doing so only in `Leaders.new`.
-- Only tested: that no control for the fences reads the address again, brings back an earlier lesson or disturbs Undo, and that the painting controls paint just the sheep that they should.
+- Proved: no fence move changes a sheep's color. Each district's tally counts just its own sheep, and the tallies add up to the flock's votes under any plan.
+- Checked by the compiler: only the brush, the pasture's keys, the buttons for whole flocks, Undo, Redo and reading the address can change a vote. Any other control that tries won't compile. That relies on leaders.stet writing the flock only in `Leaders.new`.
+- Only tested: that the painting controls paint just the sheep that they should.
 
 **With no goal picked, moving the slider away and back gives the same fences.**
 
-- Proved: painting, searching, picking a goal, a sampled plan, Your plan or the previous fences, putting up a draft, holding the fences and changing the number of districts all leave alone the fences that last stood at every other number. With no goal, a move to a number puts up those fences as held, or Plan 1 from the heap if there are none. The rules above and below cover them too, so they change no vote and beat no card.
-- Only tested: that the slider stays on while fences are held, and that the page's controls don't lose those fences by starting a new lesson.
+- Proved: with no goal, a move to a number puts up the fences that last stood there, as held, or Plan 1 from the heap if there are none. Neither painting nor a fence move changes the fences that are kept for other numbers.
+- Only tested: that the slider stays on while fences are held.
 
 **A plan is described only as the best found for its goal.**
 
-- Proved: the standing fences are marked as the best found only while they lead for that goal on the present flock. Picking a goal puts up that goal's leader, at once or when the search ends.
-- Proved: every plan that the search finds is judged for all four goals, and searching never makes a leader worse.
-- Proved: coming back to an earlier flock or number of districts brings back leaders that are at least as good as those that it had. A reopened lesson's leaders are at least as good as the plans that it's given. Carrying those through the address is only tested.
-- Proved: a leader's figures are those of its own fences on the present flock. No plan in the heap, no other goal's leader and no standing or previous fences beat it, in seats, close races or rails, whichever its goal counts.
-- Only tested: that less fence settles a draw, what counts as a close race or a rail, the number of tries, and the words on the page. One test reads the whole page for words such as "best", "possible" and "optimal", and allows only "best found" and "a better one may exist". It would miss a boast in other words.
+- Proved: the standing fences count as the best found only while they're the plan on that goal's card, for the present flock.
+- Proved: picking a goal puts up its card's plan, at once or when the running search ends. That the fences go on following the goal after painting, the slider or Search longer is only tested.
+- Proved: a card's figures are those of its own fences on the present flock. No plan in the heap or on another card beats it at what its goal counts, which is seats, close races or rails. Nor do the standing or previous fences.
+- Proved: every plan that the search finds is judged for all four goals, and searching never makes a card worse.
+- Proved: coming back to an earlier flock or number of districts gives cards that are at least as good as before. So does reopening a lesson from its cards' plans. They needn't be the same plans, since one that's just as good can take a card.
+- Only tested: that less fence settles a draw, what counts as a close race or a rail, and the number of tries. One test reads the whole page for words such as "best", "possible" and "optimal", and allows only "best found" and "a better one may exist". It would miss a boast in other words.
 - Nothing says that a better plan doesn't exist, and a longer search often finds one.
 
 **A draft changes no result until it's put up. It can be put up exactly when it keeps the rules for districts, and then stands as drawn.**
 
-- Proved: a lesson puts up a draft just when every sheep has a district, each district is in one piece and sizes differ by at most one. Then every sheep stands in the district that it was given, under the same letter. A draft that's refused leaves the lesson as it was. A new draft is a copy of its plan, and giving a sheep away changes no other.
-- Only tested: that the results on the page ignore an open draft, which is kept apart from the lesson, and that the fences stay held and the other controls off meanwhile. So are the chalk, the buttons' counts and which sheep a stroke crosses. The caption's first problem and the ticks are compared with a slow count, on generated drafts.
+- Proved: a draft goes up just when every sheep has a district, each district is in one piece and sizes differ by at most one. Then every sheep stands in the district that it was given, under the same letter. A draft that's refused changes nothing.
+- Proved: a new draft is a copy of the standing fences, and giving a sheep away changes no other.
+- Only tested: that the results ignore an open draft, and that the fences stay held and the other controls off meanwhile. So are the buttons' counts and which sheep a stroke crosses. The caption's first problem and the ticks are compared with a slow count, on generated drafts.
 
 **Nothing done to a draft, Undo included, changes a vote.**
 
-- Checked by the compiler: Draw fences, the districts' buttons, Clear, Discard and Put up fences can't give a lesson other votes.
-- The brush, the pasture's keys, Undo and Redo serve for painting too. For those it's checked on every call, since the one function that repaints the page's lesson panics if a draft is open.
+- Checked by the compiler: Draw fences, the districts' buttons, Clear, Discard and Put up fences can't change a vote.
+- Checked on every call: the brush, the pasture's keys, Undo and Redo, which serve for painting too. They panic if they try to paint while a draft is open.
 - Only tested: that those go to the draft, that a stroke which outlasts its draft paints nothing, and that painting's Undo and Redo are as they were afterward.
 
 **Only putting up a draft changes Your plan's fences, and they never beat a card's best found, whatever is painted.**
 
-- Proved: a draft that's put up becomes Your plan at its number of districts, and at no other. Painting, searching, holding, changing the number of districts and picking a goal, a sampled plan, Your plan or the previous fences leave it alone at every number.
+- Proved: a draft that's put up becomes Your plan at its number of districts, and at no other. Painting and the other fence moves never change Your plan.
 - Checked by the compiler: only Put up fences and reading the address can set it.
-- Proved: on the present flock, Your plan beats no goal's leader in seats, close races or rails, whichever that goal counts, and whether or not it's standing. Picking it puts it up with no goal.
-- Only tested: that no control loses it by starting a new lesson or bringing back an earlier one, carrying it through the address, its card and caption, and when the card is marked.
+- Proved: on the present flock, Your plan beats no card at what its goal counts, whether or not it's standing. Picking it puts it up with no goal.
+- Only tested: its card's figures, and when the card is marked.
 
 **Previous fences puts up exactly the rails that stood before, and two presses give back the rails that it started with. It changes neither the flock nor Your plan.**
 
-- Proved: whenever a goal, a search, a sampled plan, Your plan, a draft or the button moves a rail, the plan that came down becomes the previous one. When they move none, and on painting or holding, the previous plan stays. A new lesson has none, and nor does one whose number of districts has just changed.
-- Proved: a press puts up that plan, with its letters, and a second gives back the first. No search moves them in between. A press changes no vote, no goal's leader and Your plan at no number of districts.
-- Proved: a goal's plan comes back with that goal just if it still leads for it, and otherwise as held. A plan from the heap comes back with its own number, and held fences as held.
-- Only tested: telling whether two plans have the same rails, which is compared with the drawn rails on generated sessions. So are the captions and marked cards, when the button is off, that Undo leaves it alone, and what the fences that the page or the slider opens on come back as.
+- Proved: there are no previous fences at first, or just after the number of districts changes. When any other fence move changes a rail, the fences that came down become the previous ones. Painting, and a move that changes no rail, leave them alone.
+- Proved: a press puts up that plan, with its letters, and a second press straight after it gives back the first. A press leaves the votes, the cards and Your plan as they were.
+- Only tested: that a search which is running between the two presses doesn't move the fences.
+- Proved: a goal's plan comes back with that goal just if it still has the goal's card, and otherwise as held. A plan from the heap comes back with its number, and held fences as held.
+- That last proof leaves out fences that a draft replaced. A goal's plan then comes back as held, since Draw fences held it. That a plan from the heap keeps its number then was only tried by hand.
+- Only tested: telling whether two plans have the same rails, which is compared with the drawn rails on generated sessions. So are when the button is off, and what the fences that the page or the slider opens on come back as.
 
 **Every district elects one councilor.**
 
-- Proved: the seats add up to the number of districts. A race goes to the color with more votes, and a tie to the bellwether, who is the first sheep in the district's top row. Each race's needed, surplus and losing votes add up to its ballots, and the losing ones are just the loser's. The surplus is as many votes as could change sides and leave the winner ahead without the bell.
+- Proved: the seats add up to the number of districts. A race goes to the color with more votes, and a tie to the bellwether, who is the first sheep in the district's top row.
+- Proved: each race's needed, surplus and losing votes add up to its ballots, and the losing ones are just the loser's. The surplus is as many votes as could change sides and leave the winner ahead without the bell.
 - Only tested: each color's totals of seats and wasted votes, and the verdict on the council.
 
 **The pasture, the lineup, the council and the returns agree on the ties.**
 
 - Proved: the sheep that get a bell are the bellwethers of the districts with as many black votes as white, and no others. There are as many of them as the council has ties, and each has its district's winning color.
-- Only tested: that the pasture, the lineup and the keyboard's description put the bell on those sheep, the council's sentence, the returns' "by the bell", and that a tie doesn't move the pasture. That the bell is easy to see was checked by eye.
+- Only tested: that all four, and the keyboard's description, show those ties, and that a tie doesn't move the pasture. That the bell is easy to see was checked by eye.
 
 **The lineup has each sheep once, and the heap has each sampled plan once.**
 
 - Proved: each district has one line, with its own race and its own sheep, black before white. Each sampled plan is in the pile for the seats that black wins under it, and in no other.
-- Only tested: the order of the lines, that each sheep stands wholly within its own stretch (for every race that a plan can have), going round a pile's plans, and the sentence under the heap.
-
-The proofs stop at the values that the page draws from, and say nothing of a call that panics or never ends. So the drawing is only tested, as are the search's skill and that it ends, the walking posts, Undo, the address and that the page fits 1366x768 and 1920x1080 windows. The page tests hold the election again from the drawn sheep and rails, and compare the page's figures with that.
+- Only tested: the order of the lines, that each sheep stands wholly within its own stretch (for every race that a plan can have), and going round a pile's plans.
 
 ## The code
 
