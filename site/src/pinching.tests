@@ -1,0 +1,86 @@
+import test_tabs { BrowserTab, css, open_blank_tab }
+import ./drawing/geometry { Point }
+import ./page_reading { on_screen, settle, sheep_in, stripes_address, text_of }
+
+with test_tabs
+
+fn open_on_touch_screen(address: Str, width: Int, height: Int) -> BrowserTab {
+  tab = open_blank_tab()
+  tab.add_touch_screen()
+  tab.resize(width, height)
+  tab.visit(address)
+  tab.set_frame_rate(30)
+  tab
+}
+
+// A finger is on an element, at a place that's measured from the element's top left corner.
+type Finger { number: Int, selector: Text, place: Point }
+
+fn on_sheep(tab: BrowserTab, row: Int, place: Int) -> Finger {
+  Finger { number: 1, selector: ".easel", place: on_screen(tab, sheep_in(row, place)) }
+}
+
+// A second finger, which is this far from the first, and on another element.
+fn Finger.beside(self, tab: BrowserTab, gap: Point, selector: Str) -> Finger {
+  (own, other) = (tab.bounding_box(css(@selector)), tab.bounding_box(css(selector)))
+  place = @place + gap + Point { x: own.x - other.x, y: own.y - other.y }
+  Finger { number: 2, selector, place }
+}
+
+fn Finger.land(self, tab: BrowserTab) {
+  tab.finger_down(css(@selector), @place.x, @place.y, finger: @number)
+}
+
+fn Finger.slide(self, tab: BrowserTab, by: Point) {
+  tab.finger_move(css(@selector), @place.x + by.x, @place.y + by.y, finger: @number)
+}
+
+fn Finger.lift(self, tab: BrowserTab) { tab.finger_up(finger: @number) }
+
+// The first finger lands first and moves by `spread`, and the second moves the opposite way.
+fn pinch(tab: BrowserTab, first: Finger, second: Finger, spread: Point) {
+  first.land(tab)
+  second.land(tab)
+  first.slide(tab, spread)
+  second.slide(tab, spread * -1.0)
+  first.lift(tab)
+  second.lift(tab)
+}
+
+test "a pinch from a sheep to the caption changes no vote, and a tap afterward does" {
+  set_time_limit(120s)
+  tab = open_on_touch_screen("/", 390, 800)
+  settle()
+  tab.click("Hold fences")
+  finger = on_sheep(tab, 1, 3)
+  pinch(tab, finger, finger.beside(tab, Point { y: -100.0 }, ".caption"), Point { y: 60.0 })
+  expect text_of(tab, ".council b") == "60 | 75 | 7 | 2" and tab.is_disabled("Undo")
+
+  finger.land(tab)
+  finger.lift(tab)
+  expect text_of(tab, ".votes b") == "59 | 76"
+}
+
+test "a pinch from a sheep to the results changes no vote, whichever finger lands first" {
+  set_time_limit(120s)
+  tab = open_on_touch_screen("/", 1024, 768)
+  settle()
+  left = on_sheep(tab, 5, 13)
+  right = left.beside(tab, Point { x: 160.0 }, ".results")
+  if each(true, false) {
+    pinch(tab, left, right, Point { x: -60.0 })
+  } else {
+    pinch(tab, right, left, Point { x: 60.0 })
+  }
+
+  expect text_of(tab, ".votes b") == "60 | 75"
+}
+
+test "a pinch from a draft to the caption gives no sheep away" {
+  set_time_limit(120s)
+  tab = open_on_touch_screen(stripes_address(), 390, 800)
+  tab.click("Draw fences")
+  other = Finger { number: 2, selector: ".caption p", place: Point { x: 60.0, y: 10.0 } }
+  pinch(tab, on_sheep(tab, 3, 3), other, Point { y: 60.0 })
+  expect text_of(tab, ".caption p") == "Ready to put up." and tab.is_disabled("Undo")
+}
