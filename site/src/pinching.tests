@@ -1,6 +1,6 @@
 import test_tabs { BrowserTab, css, open_blank_tab }
 import ./drawing/geometry { Point }
-import ./page_reading { on_screen, settle, sheep_in, stripes_address, text_of }
+import ./page_reading { drawn_letters, on_screen, settle, sheep_in, stripes_address, text_of }
 
 with test_tabs
 
@@ -83,4 +83,42 @@ test "a pinch from a draft to the caption gives no sheep away" {
   other = Finger { number: 2, selector: ".caption p", place: Point { x: 60.0, y: 10.0 } }
   pinch(tab, on_sheep(tab, 3, 3), other, Point { y: 60.0 })
   expect text_of(tab, ".caption p") == "Ready to put up." and tab.is_disabled("Undo")
+}
+
+// Each kind of place for another finger. A button that's off gets no clicks, and the margin is
+// outside all that the page draws.
+const elsewhere = [".easel", ".caption p", ".council", ".own:disabled", "html"]
+
+fn marks(tab: BrowserTab) -> (Text, Text) { (text_of(tab, ".votes b"), drawn_letters(tab)) }
+
+type Opening = other_lands_first | finger_rests | finger_drags
+
+test "a finger paints only until another lands, wherever that is and whichever lifts first" {
+  set_time_limit(480s)
+  tab = open_on_touch_screen(stripes_address(), 900, 1400)
+  tab.set_frame_rate(4)
+  tab.click("All white")
+  if each(false, true) { tab.click("Draw fences") }
+  (finger, blank) = (on_sheep(tab, 5, 3), marks(tab))
+  stride = on_screen(tab, 1) - on_screen(tab, 0)
+  for selector in elsewhere {
+    other = Finger { number: 2, selector, place: Point { x: 30.0, y: 12.0 } }
+    for opening in Opening.all {
+      for (slide, other_lifts_first) in [(1.0, false), (1.0, true), (150.0, false), (150.0, true)] {
+        if opening == :other_lands_first { other.land(tab) }
+        finger.land(tab)
+        if opening == :finger_drags { finger.slide(tab, stride) }
+        painted = marks(tab)
+        expect (painted != blank) == (opening == :finger_drags)
+
+        if opening != :other_lands_first { other.land(tab) }
+        if other_lifts_first { other.lift(tab) }
+        finger.slide(tab, Point { x: slide })
+        finger.lift(tab)
+        if not other_lifts_first { other.lift(tab) }
+        expect marks(tab) == painted
+        if painted != blank { tab.click("Undo") }
+      }
+    }
+  }
 }
