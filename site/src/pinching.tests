@@ -85,9 +85,9 @@ test "a pinch from a draft to the caption gives no sheep away" {
   expect text_of(tab, ".caption p") == "Ready to put up." and tab.is_disabled("Undo")
 }
 
-// Each kind of place for another finger. A button that's off gets no clicks, and the margin is
-// outside all that the page draws.
-const elsewhere = [".easel", ".caption p", ".council", ".own:disabled", "html"]
+// Each kind of place for another finger. The toolbar begins with a button that's off, and the
+// margin is outside all that the page draws.
+const elsewhere = [".easel", ".caption p", ".council", ".easel + .toolbar", "html"]
 
 fn marks(tab: BrowserTab) -> (Text, Text) { (text_of(tab, ".votes b"), drawn_letters(tab)) }
 

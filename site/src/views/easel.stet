@@ -1,4 +1,5 @@
 // Lets people paint the pasture or draw on a draft, with a pointer or from the keyboard.
+import browser
 import ../classroom
 import ../drafting
 import ../drawing/geometry { Point }
@@ -12,7 +13,6 @@ const tap_slack = 10.0
 type Contact { pointer: Int, place: Point }
 
 var cursor: Sheep = 0
-var fingers_down = Set<Int>()
 
 // A finger that has just landed may be starting a pinch, so it paints only once it lifts or drags.
 var resting_finger: Contact? = none
@@ -22,6 +22,12 @@ task forget_resting_finger {
   restart on drafting.is_open
 
   @resting_finger = none
+}
+
+// Two fingers are a pinch, wherever on the page they are. A touch is heard just after its pointer
+// goes down, so this stops the finger that has landed as well as any that was painting.
+fn watch_for_pinches() {
+  document.on_touchstart(event => if event.touches.size > 1 { let_go() })
 }
 
 fn point_of(event: PointerEvent) -> Point {
@@ -42,12 +48,7 @@ fn paint_from(contact: Contact) {
 fn put_brush_down(event: PointerEvent) {
   if event.button != 0 { return }
   contact = Contact { pointer: event.id, place: point_of(event) }
-  if event.touch {
-    @fingers_down.add(event.id)
-    @resting_finger = if @fingers_down.size == 1 { contact } else { none }
-  } else {
-    paint_from(contact)
-  }
+  if event.touch { @resting_finger = contact } else { paint_from(contact) }
 }
 
 fn move_brush(event: PointerEvent) {
@@ -62,11 +63,10 @@ fn move_brush(event: PointerEvent) {
 
 fn lift_brush(event: PointerEvent) {
   if @resting_finger is some(finger) and finger.pointer == event.id { paint_from(finger) }
-  let_go(event)
+  let_go()
 }
 
-fn let_go(event: PointerEvent) {
-  @fingers_down.swap_remove(event.id)
+fn let_go() {
   @resting_finger = none
   end_stroke()
 }
@@ -125,11 +125,12 @@ pub view Easel() {
     role="application"
     aria-label="The pasture. Move with the arrow keys, and press Space to {space_does(drafting.is_open)}."
     tabindex="0"
+    on.mount={watch_for_pinches()}
     on.keydown={press(event)}
     on.pointerdown={put_brush_down(event)}
     on.pointermove={move_brush(event)}
     on.pointerup={lift_brush(event)}
-    on.pointercancel={let_go(event)}
+    on.pointercancel={let_go()}
     on.blur={end_stroke()}
   >
     <Pasture><path class="cursor" d={geometry.patches_path([@cursor])}/></Pasture>
