@@ -5,9 +5,18 @@ import sys
 sys.dont_write_bytecode = True
 from chromium import open_tab
 
+FONTS = [12, 16, 20, 24, 32]
+
+# These are on both sides of each width at which the layout changes.
+WIDTHS = [320, 390, 659, 660, 999, 1000, 1259, 1260, 1366, 1920]
+
 
 def set_font(tab, pixels):
     tab.call("Page.setFontSizes", fontSizes={"standard": pixels})
+
+
+def press(tab, button):
+    tab.each("button", f"(it.ariaLabel ?? it.textContent).startsWith({button!r}) && it.click()")
 
 
 def black_sheep(tab):
@@ -16,6 +25,7 @@ def black_sheep(tab):
 
 
 def middle_of(tab, sheep):
+    tab.wait_until("!document.querySelector('.flock').getAnimations({subtree: true}).length")
     box = tab.boxes(".flock .sheep")[sheep]
     return box["x"] + box["width"] / 2, box["y"] + box["height"] / 2
 
@@ -41,5 +51,55 @@ def a_click_that_slips_paints_one_sheep(tab):
         assert tab.each(".votes b", "it.textContent") == ["59", "76"]
 
 
+def pasture_places(tab):
+    places = {}
+    for font in FONTS:
+        set_font(tab, font)
+        for width in WIDTHS:
+            tab.resize(width, 768)
+            tab.run("scrollTo(0, 0)")
+            places[font, width] = tab.boxes(".pasture")
+    return places
+
+
+def no_caption_moves_the_pasture(tab):
+    tab.visit("/?districts=3")
+    tab.settle()
+    usual = pasture_places(tab)
+    for button, caption in [
+        ("Favor white", "The best plan found for electing white sheep"),
+        ("Keep compact", "The best plan found for using the least fence"),
+        ("Close races", "The best plan found for races"),
+        ("Search longer", "Searching"),
+        ("Hold fences", "These fences stay put"),
+        ("1 black seat:", "Plan "),
+        ("Draw fences", "Ready to put up"),
+        ("Put up fences", "Your own plan"),
+    ]:
+        press(tab, button)
+        assert tab.each(".caption p", "it.textContent")[0].startswith(caption), caption
+        moved = [layout for layout, place in pasture_places(tab).items() if place != usual[layout]]
+        assert not moved, f"{caption!r} moves the pasture at these fonts and widths: {moved}"
+
+
+def a_drag_paints_just_its_row_when_scrolled_to_the_end(tab):
+    # The first of four bands is tied until it's painted, and then the results have less to say.
+    fences = "A" * 34 + "B" * 34 + "C" * 34 + "D" * 33
+    tab.visit(f"/?districts=4&goal=&flock={'w' * 17 + 'b' * 17 + 'w' * 101}&fences={fences}")
+    tab.settle()
+    for font in FONTS:
+        set_font(tab, font)
+        for width in [390, 1000, 1366]:
+            tab.resize(width, 768)
+            beneath = tab.boxes("main")[0]["bottom"] - tab.boxes(".pasture")[0]["top"]
+            tab.resize(width, round(beneath))
+            tab.run("scrollTo(0, 1e6)")
+            painted = stroke(tab, middle_of(tab, 17), middle_of(tab, 20))
+            assert painted == {17, 18, 19, 20}, f"at {font, width}, a drag painted {painted}"
+            press(tab, "Undo")
+
+
 with open_tab() as tab:
     a_click_that_slips_paints_one_sheep(tab)
+    no_caption_moves_the_pasture(tab)
+    a_drag_paints_just_its_row_when_scrolled_to_the_end(tab)

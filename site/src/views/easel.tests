@@ -1,7 +1,7 @@
 import test_tabs { BrowserTab, css, wait }
 import ../page_reading {
-  belled_sheep, black_sheep, drawn_pens, drawn_rails, on_screen, point_at, open_in_bands, open_page,
-  open_settled, settle, text_of,
+  belled_sheep, black_sheep, drawn_letters, drawn_pens, drawn_rails, open_at, sheep_in,
+  stripes_address, on_screen, point_at, open_in_bands, open_page, open_settled, settle, text_of,
 }
 
 with test_tabs
@@ -73,6 +73,36 @@ test "a stroke that's interrupted doesn't hold up the search" {
   settle()
   expect text_of(tab, ".votes b") == "61 | 74"
   expect text_of(tab, ".caption p").starts_with("The best plan found")
+}
+
+test "a click that slips over any side of its patch marks just the sheep that was pressed" {
+  set_time_limit(120s)
+  tab = open_at(stripes_address())
+  tab.click("All white")
+  is_draft = each(false, true)
+  if is_draft {
+    for control in ["Draw fences", "Clear"] { tab.click(control) }
+  }
+
+  pressed = sheep_in(5, 7)
+  for neighbor in field.neighbors[pressed] {
+    (middle, beyond) = (on_screen(tab, pressed), on_screen(tab, neighbor))
+    (edge, pixel) = ((middle + beyond) / 2.0, (beyond - middle) / middle.distance_to(beyond))
+    (from, to) = (edge - pixel * 1.5, edge + pixel * 1.5)
+    tab.point_at(css(".easel"), from.x, from.y)
+    tab.pointer_down()
+    tab.point_at(css(".easel"), to.x, to.y)
+    tab.pointer_up()
+    letters = drawn_letters(tab)
+    marked = if is_draft {
+      field.all_sheep.filter(it => letters[it] == 'A')
+    } else {
+      black_sheep(tab)
+    }
+
+    expect marked == [pressed]
+    tab.click("Undo")
+  }
 }
 
 test "a right click paints nothing" {
