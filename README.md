@@ -34,6 +34,7 @@ It's written in Stet, whose pages are experimental. It has only been tried in Ch
 - Fences that are waiting for a search come back as what they were before it. So once the first search on a fresh page, or after the slider, has moved the fences to a goal's plan, the previous ones are Plan 1 from the heap.
 - The previous fences are judged again whenever the votes change, so they never beat a card. That counts as a try only if they take one.
 - A finger paints nothing once another is down anywhere on the page, whichever landed first, and has to lift before it paints again. A stroke that had begun keeps what it had painted. That goes for a draft too.
+- A press is a click until the mouse has moved more than 4 pixels, or a finger 10, and marks only the sheep that was pressed. At any font size, the caption keeps room for its longest words, and the pasture stays still under the brush.
 - A stroke or a Clear that changes nothing in the draft is no step for Undo. Every draft opens with A picked, even after a reload.
 - The search goes on behind a draft, so the goals' cards may still improve. It never sees the draft.
 - Each sheep in the lineup stands wholly within its stretch. So in a long line, a surplus or losing stretch that's too narrow for its sheep borrows room from the other. The needed stretch is always to scale.

@@ -13,6 +13,7 @@ WIDTHS = [320, 390, 659, 660, 999, 1000, 1259, 1260, 1366, 1920]
 
 def set_font(tab, pixels):
     tab.call("Page.setFontSizes", fontSizes={"standard": pixels})
+    tab.wait_until(f"getComputedStyle(document.documentElement).fontSize == '{pixels}px'")
 
 
 def press(tab, button):
@@ -52,18 +53,21 @@ def a_click_that_slips_paints_one_sheep(tab):
 
 
 def pasture_places(tab):
+    """The root's font stands in for the browser's, which is too slow to change so often."""
     places = {}
-    for font in FONTS:
-        set_font(tab, font)
-        for width in WIDTHS:
-            tab.resize(width, 768)
-            tab.run("scrollTo(0, 0)")
-            places[font, width] = tab.boxes(".pasture")
+    for width in WIDTHS:
+        tab.resize(width, 768)
+        boxes = tab.run(f"""{FONTS}.map(font => {{
+          document.documentElement.style.fontSize = font + 'px'
+          scrollTo(0, 0)
+          return document.querySelector('.pasture').getBoundingClientRect().toJSON()
+        }})""")
+        places.update({(font, width): box for font, box in zip(FONTS, boxes)})
     return places
 
 
 def no_caption_moves_the_pasture(tab):
-    tab.visit("/?districts=3")
+    tab.visit(f"/?districts=3&own={'A' * 45 + 'B' * 45 + 'C' * 45}")
     tab.settle()
     usual = pasture_places(tab)
     for button, caption in [

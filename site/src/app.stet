@@ -44,7 +44,12 @@ fn undo_or_redo(event: KeyEvent) {
 }
 
 view Page() {
-  <main class="light" class.drafting={drafting.is_open} on.keydown={undo_or_redo(event)}>
+  <main
+    class="light"
+    class.drafting={drafting.is_open}
+    style.min-height="{easel.least_page_height else 0.0}px"
+    on.keydown={undo_or_redo(event)}
+  >
     <figures.Definitions/>
     <div class="field">
       <hgroup>

@@ -29,15 +29,20 @@ pub fn plan_caption(lesson: Lesson) -> Text {
     return "Your own plan, with {achievement(:compact, own)} and {achievement(:close_races, own)}."
   }
 
-  tries = lesson.leaders.plans_tried.with_commas()
   match lesson.reason {
-    :best_found(goal) =>
-      "The best plan found for {purpose(goal)}, in {tries} tries. A better one may exist."
+    :best_found(goal) => best_found_caption(goal, lesson.leaders.plans_tried)
     :awaiting(goal) | :defending(goal) => "Searching for a plan for {purpose(goal)}…"
     :sampled(position) => "Plan {position + 1} from the heap, drawn without looking at any votes."
     :held => "These fences stay put while you paint. Pick a goal to move them."
   }
 }
+
+fn best_found_caption(goal: Goal, tries: Int) -> Text {
+  "The best plan found for {purpose(goal)}, in {tries.with_commas()} tries. A better one may exist."
+}
+
+// No caption takes more lines than the tallest of these.
+pub const longest_captions = Goal.all.map(goal => best_found_caption(goal, 8_888_888))
 
 pub fn draft_caption(draft: Draft) -> Text {
   match draft.first_problem() else return "Ready to put up." {

@@ -1,5 +1,6 @@
 // Lets people paint the pasture or draw on a draft, with a pointer or from the keyboard.
 import browser
+import page
 import ../classroom
 import ../drafting
 import ../drawing/geometry { Point }
@@ -7,21 +8,25 @@ import ../rules/field { Sheep, step_from }
 import ../rules/plan { District, district_lettered, letter }
 import ./pasture { Pasture }
 
-// How many pixels a finger may slip before it counts as dragging.
+// How many pixels a finger or a mouse may slip before it counts as dragging.
 const tap_slack = 10.0
-
-type Contact { pointer: Int, place: Point }
+const click_slack = 4.0
 
 var cursor: Sheep = 0
 
-// A finger that has just landed may be starting a pinch, so it paints only once it lifts or drags.
-var resting_finger: Contact? = none
+// The press of a pointer that hasn't been dragged yet. A finger may be starting a pinch, so it
+// paints only once it lifts or drags.
+var resting: PointerEvent? = none
+
+// The page mustn't get shorter under the brush. If it's scrolled to its end, the pasture would
+// slide.
+pub var least_page_height: F64? = none
 
 // A finger that landed on a draft mustn't paint when it lifts, if the draft has closed meanwhile.
-task forget_resting_finger {
+task forget_resting_pointer {
   restart on drafting.is_open
 
-  @resting_finger = none
+  @resting = none
 }
 
 // Two fingers are a pinch, wherever on the page they are. A touch is heard just after its pointer
@@ -34,27 +39,30 @@ fn point_of(event: PointerEvent) -> Point {
   Point { x: event.x, y: event.y } * (geometry.width / event.width)
 }
 
-fn paint_from(contact: Contact) {
+fn paint_from(down: PointerEvent) {
+  place = point_of(down)
   if drafting.is_open {
-    drafting.begin_stroke(contact.pointer, contact.place)
+    drafting.begin_stroke(down.id, place)
   } else {
-    classroom.begin_stroke(contact.pointer, contact.place)
+    classroom.begin_stroke(down.id, place)
   }
 
-  @cursor = geometry.sheep_at(contact.place) else @cursor
-  @resting_finger = none
+  @cursor = geometry.sheep_at(place) else @cursor
 }
 
 fn put_brush_down(event: PointerEvent) {
   if event.button != 0 { return }
-  contact = Contact { pointer: event.id, place: point_of(event) }
-  if event.touch { @resting_finger = contact } else { paint_from(contact) }
+  @resting = event
+  @least_page_height = page.rect("main")?.height
+  if not event.touch { paint_from(event) }
 }
 
 fn move_brush(event: PointerEvent) {
-  if @resting_finger is some(finger) and finger.pointer == event.id {
-    pixels = finger.place.distance_to(point_of(event)) * event.width / geometry.width
-    if pixels > tap_slack { paint_from(finger) }
+  if @resting is some(down) and down.id == event.id {
+    pixels = (event.client_x - down.client_x).hypot(event.client_y - down.client_y)
+    if pixels <= if down.touch { tap_slack } else { click_slack } { return }
+    if down.touch { paint_from(down) }
+    @resting = none
   }
 
   classroom.extend_stroke(event.id, point_of(event))
@@ -62,12 +70,13 @@ fn move_brush(event: PointerEvent) {
 }
 
 fn lift_brush(event: PointerEvent) {
-  if @resting_finger is some(finger) and finger.pointer == event.id { paint_from(finger) }
+  if @resting is some(down) and down.id == event.id and down.touch { paint_from(down) }
   let_go()
 }
 
 fn let_go() {
-  @resting_finger = none
+  @resting = none
+  @least_page_height = none
   end_stroke()
 }
 

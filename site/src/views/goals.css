@@ -36,9 +36,14 @@ b { display: block; color: var(--ink); white-space: nowrap; }
   background: var(--wool);
 }
 
-.caption { position: relative; display: flex; gap: 8px; align-items: center; min-height: 2.4rem; }
-.caption p { flex: 1; line-height: 1.3; }
+.caption { position: relative; display: flex; flex-wrap: wrap; gap: 8px; align-items: center; min-height: 2.4rem; }
 .caption progress { position: absolute; inset: auto 0 -5px; width: 100%; height: 3px; }
+
+/* The longest captions lie unseen under the one that shows, and there's room for the longest word.
+   So no change of caption moves the pasture. */
+.words { display: grid; flex: 1 8rem; align-items: center; line-height: 1.3; }
+.words > * { grid-area: 1 / 1; }
+.room::before { content: attr(data-words); visibility: hidden; }
 
 @media (width >= 1260px) {
   .goals { grid-template-columns: minmax(0, 1fr); grid-auto-rows: 1fr; }
@@ -47,6 +52,5 @@ b { display: block; color: var(--ink); white-space: nowrap; }
 
 @media (width < 660px) {
   .goals { grid-template-columns: repeat(2, minmax(0, 1fr)); }
-  .caption { flex-wrap: wrap; }
-  .caption p { flex-basis: 100%; min-height: 2lh; }
+  .words { flex-basis: 100%; align-items: start; min-height: 2lh; }
 }

@@ -93,13 +93,16 @@ pub view PlanCaption() {
   live is_searching = classroom.lesson.is_searching()
 
   <div class="caption">
-    <p role="status">
-      if drafting.draft is some(draft) {
-        {wording.draft_caption(draft)}
-      } else {
-        {wording.plan_caption(classroom.lesson)}
-      }
-    </p>
+    <div class="words">
+      <p role="status">
+        if drafting.draft is some(draft) {
+          {wording.draft_caption(draft)}
+        } else {
+          {wording.plan_caption(classroom.lesson)}
+        }
+      </p>
+      for longest in wording.longest_captions { <span class="room" data-words={longest}></span> }
+    </div>
     <button
       class="small"
       aria-disabled={@is_searching}
