@@ -38,6 +38,7 @@ It's written in Stet, whose pages are experimental. It has only been tried in Ch
 - A stroke or a Clear that changes nothing in the draft is no step for Undo. Every draft opens with A picked, even after a reload.
 - The search goes on behind a draft, so the goals' cards may still improve. It never sees the draft.
 - Each sheep in the lineup stands wholly within its stretch. So in a long line, a surplus or losing stretch that's too narrow for its sheep borrows room from the other. The needed stretch is always to scale.
+- The page keeps its usual colors in dark mode, high contrast and print. Chromium's forced dark mode darkens it anyway on a device that prefers light, but the sheep, the seats, the bar of ballots and the lineup keep theirs.
 - The heap comes from merging two districts and splitting them again at random, many times. That leans toward compact shapes, so it isn't an even sample of all possible plans.
 
 ## The rules that it keeps

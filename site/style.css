@@ -14,7 +14,15 @@
   --barn: #a63d26;
 }
 
-html, body, main { background: var(--paper); color: var(--ink); }
+/* Black and white are the votes, so no dark mode, high contrast or printer may change a color. */
+html, body, main {
+  background: var(--paper);
+  color: var(--ink);
+  color-scheme: only light;
+  forced-color-adjust: none;
+  -webkit-print-color-adjust: exact;
+  print-color-adjust: exact;
+}
 
 .black {
   --wool: #2b2930;
@@ -35,6 +43,11 @@ html, body, main { background: var(--paper); color: var(--ink); }
   --grass-lightness: 89%;
   --grass-hue: 128;
 }
+
+/* On a device that prefers light, Chromium's forced dark mode ignores `only light`. It recolors
+   backgrounds, borders and small pictures, but leaves border images and large pictures alone. So
+   the votes, the seats, the ground behind them and the lineup's key are drawn in those. */
+.black, .white { --wool-image: linear-gradient(var(--wool) 0 0) fill 0; }
 
 /* Dark grass is a black win and pale grass a white one. The hue only tells districts apart. */
 .grass { fill: oklch(var(--grass-lightness) 0.09 calc(var(--grass-hue) + var(--hue-shift, 0))); }

@@ -5,14 +5,24 @@ h2 { font-size: min(1.3rem, 4.8cqw); text-align: center; color: var(--barn); }
 .tally p { font-size: 0.75rem; line-height: 1.1; text-align: center; color: var(--faint-ink); }
 .tally b { display: block; font: 700 1.5rem/1 var(--font-heading); color: var(--ink); }
 
-.ballots { position: relative; height: 16px; border: 1px solid var(--wool-edge); background: var(--wool); }
+.ballots {
+  position: relative;
+  height: 14px;
+  margin: 1px;
+  box-shadow: 0 0 0 1px var(--wool-edge);
+  background: var(--wool);
+  border-image: var(--wool-image);
+}
+
 .ballots div { height: 100%; background: var(--wool); transition: width 0.2s; }
 
 /* This marks half of the votes. */
 .ballots::after { content: ""; position: absolute; inset: -5px calc(50% - 1px); background: var(--barn); }
 
 .bench { display: flex; height: 48px; overflow: hidden; border-bottom: 6px solid #96602c; }
-.councilor { flex: 1; align-self: end; min-width: 0; max-height: 42px; animation: take-seat 0.5s ease-out; }
+.bench > svg { flex: 1; align-self: end; min-width: 0; }
+.wall { fill: var(--sheet); }
+.councilor { transform-box: fill-box; animation: take-seat 0.5s ease-out; }
 .coat { fill: var(--wool); stroke: var(--wool-edge); stroke-width: 0.9; }
 .sash { stroke: #cf4b2c; stroke-width: 3.5; }
 

@@ -28,13 +28,17 @@ b { display: block; color: var(--ink); white-space: nowrap; }
 .searching .goal svg { opacity: 0.6; }
 
 .seats { display: flex; gap: 1px; height: 12px; }
+.seats:has(i) { border-image: linear-gradient(var(--sheet) 0 0) fill 0 / 0 / 2px; }
 .seats i {
   flex: 0 1 9px;
   height: 12px;
+  overflow: hidden;
   border: 1px solid var(--wool-edge);
   border-radius: 5px 5px 1px 1px;
   background: var(--wool);
 }
+
+.seats i::before { content: ""; display: block; height: 100%; border-image: var(--wool-image); }
 
 .caption { position: relative; display: flex; flex-wrap: wrap; gap: 8px; align-items: center; min-height: 2.4rem; }
 .caption progress { position: absolute; inset: auto 0 -5px; width: 100%; height: 3px; }

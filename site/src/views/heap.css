@@ -22,6 +22,8 @@
   opacity: 1;
 }
 
+/* In high contrast, the look would give a pile the system's colors, and hide its count. */
+.pile { border: 0; background: none; color: inherit; }
 .pile:enabled:hover { background: var(--paper); }
 .pile:disabled { cursor: default; }
 .pile svg { flex: none; width: 100%; height: auto; overflow: visible; }

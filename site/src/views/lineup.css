@@ -4,7 +4,7 @@
 
 .lineup > svg { width: 100%; will-change: transform; }
 .stretch { fill: var(--fate); stroke: var(--sheet); stroke-width: 1.5; }
-.ground { fill: transparent; }
+.ground { fill: var(--sheet); }
 .lane:hover .ground { fill: var(--line); }
 .count { fill: var(--faint-ink); font-size: 13px; text-anchor: middle; }
 .winner { fill: var(--ink); font-size: 16px; font-weight: 700; }
@@ -24,7 +24,7 @@
 .waiting .lane { opacity: 0; transition: none; }
 
 .fates { display: grid; grid-template-columns: repeat(auto-fit, minmax(8.8rem, 1fr)); gap: 6px; margin: 0; line-height: 1.3; }
-.fates div { padding-inline-start: 6px; border-inline-start: 8px solid var(--fate); }
+.fates div { padding-inline-start: 6px; border-inline-start: 8px solid; border-image: linear-gradient(var(--fate) 0 0) 1; }
 dt, dd { margin: 0; font-size: 0.8rem; font-weight: 400; }
 dt, .tie { color: var(--faint-ink); }
 b { color: var(--ink); }
