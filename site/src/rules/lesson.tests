@@ -142,6 +142,24 @@ test "no card is ever worse than one that was shown for the same ballots and dis
   }
 }
 
+test "no card is worse, on today's votes, than the plan that it last had at this number" (
+  moves: Moves,
+) {
+  set_time_limit(240s)
+  var lesson = Lesson(Pattern.two_huddles.flock(1), 3, :favor_black)
+  var last_seen = Map<DistrictCount, Leaders>()
+  tour: List<Move> = [:work, :divide(4), :work, :paint(:scattered), :divide(3), :divide(4)]
+  for move in moves + tour {
+    last_seen[lesson.plan.district_count] = lesson.leaders
+    make(edit lesson, move)
+    earlier = last_seen.get(lesson.plan.district_count) else continue
+    for goal in Goal.all {
+      (had, has) = (Outcome(lesson.flock(), earlier.best(goal).plan), lesson.leaders.best(goal))
+      expect not goal.prefers(had, has)
+    }
+  }
+}
+
 test "with no goal, each number of districts has the fences that were last seen there" (
   moves: Moves,
 ) {
