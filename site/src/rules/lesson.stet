@@ -340,14 +340,9 @@ pub fn Lesson.repaint(edit self, flock: Flock) {
   claim @keeps_track(old self)
 
   if flock == @flock() { return }
+  @shelf.put(@leaders)
   var leaders = @shelf.resume(flock, @plan)
   spec resumed = leaders
-  for goal in Goal.all {
-    invariant leaders.are_no_worse_than(resumed)
-
-    leaders.consider(@leaders.best(goal).plan)
-  }
-
   for done, plan in @sample.plans {
     invariant leaders.are_no_worse_than(resumed)
     invariant every judged in @sample.plans[..done] { is_no_better(judged, leaders) }
@@ -362,7 +357,6 @@ pub fn Lesson.repaint(edit self, flock: Flock) {
     leaders.consider(previous.plan)
   }
 
-  @shelf.put(@leaders)
   @leaders = leaders
   @search = Search(@leaders)
   @reason = @reason.while_searching()

@@ -5,7 +5,10 @@ import ./goal { Goal, Outcome }
 import ./leaders { Leaders }
 import ./plan { DistrictCount, Plan }
 
-pub type Shelf { kept: Map<(Flock, DistrictCount), Leaders> }
+pub type Shelf {
+  kept: Map<(Flock, DistrictCount), Leaders>,
+  last_flocks: Map<DistrictCount, Flock> = Map(),
+}
   claim every label, leaders in @kept {
     leaders.flock == label.0 and leaders.district_count() == label.1
   }
@@ -14,6 +17,11 @@ pub fn Shelf.new() -> Shelf { Shelf { kept: Map() } }
 
 pub spec fn Shelf.find(self, flock: Flock, district_count: DistrictCount) -> Leaders? {
   @kept.get((flock, district_count))
+}
+
+// The leaders that were put away last at this number of districts, whatever their flock was.
+pub fn Shelf.latest(self, district_count: DistrictCount) -> read Leaders? {
+  @kept.get((copy try @last_flocks.get(district_count), district_count))
 }
 
 pub fn Shelf.put(edit self, leaders: Leaders) {
@@ -28,15 +36,25 @@ pub fn Shelf.put(edit self, leaders: Leaders) {
   }
 
   @kept[(copy leaders.flock, leaders.district_count())] = leaders
+  @last_flocks[leaders.district_count()] = leaders.flock
 }
 
-// The best of this plan and of any that were kept for the same flock and number of districts.
+// The best of this plan, of any that were kept for the same flock and number of districts, and of
+// the latest leaders at that number.
 pub fn Shelf.resume(self, flock: Flock, plan: Plan) -> Leaders {
   claim result.flock == flock and result.district_count() == plan.district_count
   claim every goal: Goal { not goal.prefers(Outcome(flock, plan), result.best(goal)) }
   claim if @find(flock, plan.district_count) is some(kept) { result.are_no_worse_than(kept) }
 
-  var leaders = copy @kept.get((copy flock, plan.district_count)) else return Leaders(flock, plan)
-  leaders.consider(plan)
+  var leaders = Leaders(flock, plan)
+  if @kept.get((copy flock, plan.district_count)) is some(kept) {
+    leaders = kept
+    leaders.consider(plan)
+  }
+
+  if @latest(plan.district_count) is some(latest) and latest.flock != flock {
+    for goal in Goal.all { leaders.consider(latest.best(goal).plan) }
+  }
+
   leaders
 }
