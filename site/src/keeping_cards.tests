@@ -1,5 +1,7 @@
 import test_tabs { BrowserTab, css }
-import ./page_reading { numbers_in, open_settled, settle, text_of }
+import ./page_reading {
+  attribute_of, drawn_rails, numbers_in, open_at, open_settled, settle, text_of,
+}
 
 with test_tabs
 
@@ -20,4 +22,46 @@ test "the cards are no worse after a sheep is painted at another number of distr
   expect text_of(tab, ".votes b") == "61 | 74"
   expect figure(tab, "compact") <= 89.0 and figure(tab, "close_races") >= 8.0
   expect figure(tab, "favor_black") >= 7.0
+}
+
+fn open_halves() -> BrowserTab {
+  tab = open_at("/?districts=3&flock={"b".repeat(68)}{"w".repeat(67)}")
+  settle()
+  tab
+}
+
+// The fences that are sketched on each goal's card.
+fn sketches(tab: BrowserTab) -> List<Text> {
+  List.filled_by(4, card => attribute_of(tab, ".goal:nth-child({card + 1}) .outline", "d"))
+}
+
+fn expect_compact_to_elect_one_black(tab: BrowserTab) {
+  expect figure(tab, "compact") == 36.0 and tab.count(css(".goal:nth-child(3) i.black")) == 1
+}
+
+test "painting leaves a card its plan when another is only as good, so it comes back marked" {
+  set_time_limit(240s)
+  tab = open_halves()
+  expect_compact_to_elect_one_black(tab)
+  tab.click("Keep compact")
+  settle()
+  (rails, sketch) = (drawn_rails(tab), sketches(tab)[2])
+  for control in ["Favor black", "Hold fences"] { tab.click(control) }
+  tab.press_in(css(".easel"), "space")
+  settle()
+  expect text_of(tab, ".votes b") == "67 | 68" and sketches(tab)[2] == sketch
+
+  tab.click("Previous fences")
+  settle()
+  expect drawn_rails(tab) == rails and text_of(tab, ".members b") == "1 | 2"
+  expect text_of(tab, ".choice[aria-pressed=true] strong") == "Keep compact"
+}
+
+test "a reload leaves a card its plan when the standing fences are only as good" {
+  set_time_limit(120s)
+  tab = open_halves()
+  before = sketches(tab)
+  tab.reload()
+  expect sketches(tab) == before
+  expect_compact_to_elect_one_black(tab)
 }
