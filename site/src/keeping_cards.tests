@@ -1,4 +1,4 @@
-import test_tabs { BrowserTab, css }
+import test_tabs { BrowserTab, css, wait }
 import ./page_reading {
   attribute_of, drawn_rails, numbers_in, open_at, open_settled, settle, text_of,
 }
@@ -64,4 +64,18 @@ test "a reload leaves a card its plan when the standing fences are only as good"
   tab.reload()
   expect sketches(tab) == before
   expect_compact_to_elect_one_black(tab)
+}
+
+test "a reload leaves every card its plan, whichever goal is picked and however far the search is" {
+  set_time_limit(480s)
+  tab = open_at("/?districts={each(3, 9)}&flock={"b".repeat(68)}{"w".repeat(67)}")
+  for goal in ["Favor white", "Keep compact", "Close races", "Favor black"] {
+    tab.click(goal)
+    for pause in [300ms, 2s, 8s] {
+      wait(pause)
+      before = sketches(tab)
+      tab.reload()
+      expect sketches(tab) == before
+    }
+  }
 }

@@ -1,4 +1,5 @@
 import ../drawing/fence
+import ./field
 import ./fixtures { bands, black_where, tidy_letters }
 import ./patterns { Pattern }
 import ./redraw
@@ -105,10 +106,21 @@ type Move =
   | hold
   | pull
   | draw
+  | draw_rival(Goal)
   | pick_own
   | flip
 
 type Moves = List<Move> where it.size <= 12
+
+// A plan's mirror image has as many rails, so the two often draw for a card.
+fn mirrored(plan: Plan) -> Plan {
+  homes = field.all_sheep.map(sheep => {
+    row = field.all_sheep.filter(other => field.row_of(other) == field.row_of(sheep))
+    plan.homes[row[0] + row[row.size - 1] - sheep]
+  })
+
+  Plan.checked(plan.district_count, homes) else panic("a plan's mirror image isn't a plan")
+}
 
 fn make(edit lesson: Lesson, move: Move) {
   match move {
@@ -119,6 +131,7 @@ fn make(edit lesson: Lesson, move: Move) {
     :hold => lesson.hold()
     :pull => lesson.show_sampled(lesson.sample.plans.size - 1)
     :draw => _ = lesson.put_up(Draft(redraw.furrows(lesson.plan.district_count)))
+    :draw_rival(goal) => _ = lesson.put_up(Draft(mirrored(lesson.leaders.best(goal).plan)))
     :pick_own => lesson.show_own()
     :flip => lesson.show_previous()
   }
@@ -142,20 +155,23 @@ test "no card is ever worse than one that was shown for the same ballots and dis
   }
 }
 
-test "no card is worse, on today's votes, than the plan that it last had at this number" (
+test "a card keeps the plan that it last had at this number, until one does better on today's votes" (
   moves: Moves,
 ) {
   set_time_limit(240s)
   var lesson = Lesson(Pattern.two_huddles.flock(1), 3, :favor_black)
   var last_seen = Map<DistrictCount, Leaders>()
-  tour: List<Move> = [:work, :divide(4), :work, :paint(:scattered), :divide(3), :divide(4)]
+  tour: List<Move> = [
+    :work, :draw_rival(:compact), :paint(:two_sides), :divide(4), :work, :draw_rival(:compact),
+    :paint(:scattered), :divide(3), :divide(4),
+  ]
   for move in moves + tour {
     last_seen[lesson.plan.district_count] = lesson.leaders
     make(edit lesson, move)
     earlier = last_seen.get(lesson.plan.district_count) else continue
     for goal in Goal.all {
       (had, has) = (Outcome(lesson.flock(), earlier.best(goal).plan), lesson.leaders.best(goal))
-      expect not goal.prefers(had, has)
+      expect has == had or goal.prefers(has, had)
     }
   }
 }
