@@ -18,7 +18,7 @@ It's written in Stet, whose pages are experimental. It has only been tried in Ch
 - **Previous fences** puts up the fences that stood before the present ones, with their letters, and a second press flips back. A goal's plan comes back with its goal picked, a plan from the heap with its number, Your plan with its card marked, and any other as held. Whatever leaves the same rails standing leaves the previous fences alone. The button is off in a draft, and while there are none. The slider and a reload forget them, and Undo and Redo don't cover the button.
 - **Read the lineup** to see whose votes were needed, surplus or losing. Point at a line to find its district.
 - **Compare with the heap** of 200 plans that were drawn without looking at the votes. Click a pile to put up one of its plans.
-- **Share the address.** It holds the flock, the standing fences, the goal, the plans on the five cards and any open draft, which overrides the goal. The search goes on from the goals' cards, so fences that follow a goal may move to a better plan. Fences with no goal open as held, even if they came from the heap. It holds the fences and Your plan for the present number of districts alone, and doesn't hold Undo, the previous fences, or what was found for earlier flocks. A `draft` or `own` with the wrong length or letters is ignored, and so is an `own` that breaks the rules for districts.
+- **Share the address.** It holds the flock, the standing fences, the goal, the plans on the five cards and any open draft, which overrides the goal. The search goes on from the goals' cards, so fences that follow a goal may move to a better plan. Fences with no goal open as held, even if they came from the heap. It holds the fences and Your plan for the present number of districts alone, and doesn't hold Undo, the previous fences, or what was found for earlier flocks. What a running search finds gets there when it ends, and meanwhile the tab's own storage keeps it for a reload. A `draft` or `own` with the wrong length or letters is ignored, and so is an `own` that breaks the rules for districts.
 
 ## Choices that the brief left open
 
@@ -28,7 +28,7 @@ It's written in Stet, whose pages are experimental. It has only been tried in Ch
 - A winner needs an outright majority of a district's votes, and any more are surplus. So in a 7 to 5 win all seven are needed, whichever side has the bellwether. In a tie, all the winner's votes are needed.
 - Compact means the fewest fence rails, and a close race is one within two votes. Between plans that score the same, each goal prefers less fence.
 - "Best found" covers every plan tried on this flock and number of districts, even if the class has been to others in between, and any that came in the address. Tries are counted from when the page opened, and a plan that's tried twice counts twice.
-- On coming back to a number of districts, the plans that its cards had are judged again on the present votes, so no card is worse than the plan that it had.
+- Through painting, the slider and a reload, a card keeps its plan until another does better for its goal, counted on the present votes. That's so back on an earlier flock too, where a plan that's only as good doesn't return.
 - Your plan counts as standing whenever the same rails stand with no goal picked, even if they came from a goal's card or the heap, and have other letters there.
 - A goal's plan comes back with its goal only while it still leads for that goal. If painting, a search or a draft has given the card to another plan, it comes back as held, since it's no longer the best found.
 - A search that's already running never moves fences that Previous fences puts up. If a goal's plan comes back during one, its goal is picked, and when the search ends the plan is either the best found or held. While a goal is picked, painting, the slider, Search longer or picking a goal has the fences follow it again.

@@ -17,7 +17,9 @@ pub fn read_lesson() -> Lesson {
   flock = Flock.from_letters(parameter("flock")) else Pattern.two_huddles.flock(opening_seed)
   (count, goal) = (district_count() else opening_districts, Goal.from_name(parameter("goal")))
   var lesson = if Plan.from_letters(count, parameter("fences")) is some(plan) {
-    found = parameter("found").split('-').list().filter_map(it => Plan.from_letters(count, it))
+    found = (kept_cards() else parameter("found")).split('-')
+      .list()
+      .map(it => Plan.from_letters(count, it))
     Lesson.reopened(flock, plan, goal, found)
   } else {
     Lesson(flock, count, goal else :favor_black)
@@ -27,6 +29,20 @@ pub fn read_lesson() -> Lesson {
   if read_draft() is not none { lesson.hold() }
   lesson
 }
+
+// Has this tab remember the plans that the cards have come to since `link` was written. If it
+// can't, a reload gets those in the link.
+pub fn keep_cards(link: Href, plans: [Plan]) {
+  _ = Storage.set(:session, "cards", "{link} {plans.map(plan => plan.letters()).join("-")}")
+}
+
+fn kept_cards() -> Text? {
+  kept = try Storage.get(:session, "cards")
+  (link, found) = kept.cut(' ')
+  if is_at(link) { try found } else { none }
+}
+
+pub fn is_at(link: Str) -> Bool { router.url.cut('#').0.ends_with(link) }
 
 pub fn read_draft() -> Draft? {
   Draft.from_letters(district_count() else opening_districts, parameter("draft"))

@@ -27,6 +27,7 @@ pub live plan = @lesson.plan
 pub live election = @lesson.election()
 pub live own_plan = @lesson.own_plan()
 live sample = @lesson.sample
+live card_plans = Goal.all.map(goal => copy @lesson.leaders.best(goal).plan)
 
 pub live haystack = Haystack(@flock, @sample)
 pub live lines = line_up(@flock, @plan)
@@ -53,14 +54,19 @@ task search {
   }
 }
 
-// The address is the only place where the class's work is kept, so it's written at once, and again
-// if Back brings up an older one. The router keeps within a browser's limit on such changes. New
-// leaders wait for the end of their search, since it can find one in every frame.
+// The address is where the class's work is kept, so it's written at once, and again if Back brings
+// up an older one. The router keeps within a browser's limit on such changes. A search can find a
+// leader in every frame, which would use that up, so until it ends the tab keeps them instead.
 task keep_address {
   restart on @flock, @plan, @lesson.goal(), @lesson.is_searching(), drafting.draft, router.url
 
   link = address.link_to(@lesson, drafting.draft)
-  if not router.url.cut('#').0.ends_with("{link}") { router.replace(link) }
+  if not address.is_at("{link}") { router.replace(link) }
+  loop {
+    kept = copy @card_plans
+    address.keep_cards(link, kept)
+    await until @card_plans != kept
+  }
 }
 
 pub fn point_at_line(row: Int?) { @pointed_line = row }

@@ -48,13 +48,14 @@ test "painting leaves a card its plan when another is only as good, so it comes 
   (rails, sketch) = (drawn_rails(tab), sketches(tab)[2])
   for control in ["Favor black", "Hold fences"] { tab.click(control) }
   tab.press_in(css(".easel"), "space")
-  settle()
   expect text_of(tab, ".votes b") == "67 | 68" and sketches(tab)[2] == sketch
-
   tab.click("Previous fences")
-  settle()
-  expect drawn_rails(tab) == rails and text_of(tab, ".members b") == "1 | 2"
   expect text_of(tab, ".choice[aria-pressed=true] strong") == "Keep compact"
+
+  // On these votes the search goes on to find less fence, and only that takes the card.
+  always(() => sketches(tab)[2] == sketch or figure(tab, "compact") < 36.0, () => settle())
+  expect drawn_rails(tab) == rails and text_of(tab, ".members b") == "1 | 2"
+  expect figure(tab, "compact") == 35.0
 }
 
 test "a reload leaves a card its plan when the standing fences are only as good" {
@@ -78,4 +79,15 @@ test "a reload leaves every card its plan, whichever goal is picked and however 
       expect sketches(tab) == before
     }
   }
+}
+
+test "a card's plan in the address stays its own when another's is mangled, or the tab has others" {
+  set_time_limit(120s)
+  tab = open_halves()
+  (link, compact) = (tab.address(), sketches(tab)[2])
+  tab.press_in(css(".easel"), "space")
+  settle()
+  expect sketches(tab)[2] != compact
+  tab.visit(link.replace("found=", "found=" + each("", "Z")))
+  expect sketches(tab)[2] == compact
 }

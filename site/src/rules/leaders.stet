@@ -65,3 +65,11 @@ pub fn Leaders.consider(edit self, plan: Plan) -> ignorable Outcome {
   @plans_tried += 1
   outcome
 }
+
+// Considers the plan that had this goal's card. It gets the card back unless another does better.
+pub fn Leaders.reinstate(edit self, goal: Goal, plan: Plan) {
+  proved require plan.district_count == @district_count()
+
+  outcome = @consider(plan)
+  if not goal.prefers(@best(goal), outcome) { @outcomes[Int(goal)] = outcome }
+}

@@ -158,22 +158,36 @@ pub fn Lesson.new(flock: Flock, district_count: DistrictCount, goal: Goal?) -> L
   }
 }
 
-// Opens on `plan`, which is held if there's no goal. The search goes on from the plans found.
-pub fn Lesson.reopened(flock: Flock, plan: Plan, goal: Goal?, found: [Plan]) -> Lesson {
-  require every other in found { other.district_count == plan.district_count }
+// Opens on `plan`, which is held if there's no goal. The search goes on from the plans found,
+// which are those that the cards had, in the order of the goals.
+pub fn Lesson.reopened(flock: Flock, plan: Plan, goal: Goal?, found: [Plan?]) -> Lesson {
+  require every entry in found {
+    if entry is some(other) { other.district_count == plan.district_count }
+  }
+
   claim result.flock() == flock and result.plan == plan and result.goal() == goal
-  claim every other in found { is_no_better(other, result.leaders) }
+  claim every entry in found {
+    if entry is some(other) { is_no_better(other, result.leaders) }
+  }
+
   claim result.left_standing.is_empty() and result.own_plans.is_empty()
   claim not result.has_previous()
 
   sample = Sample(plan.district_count)
   var leaders = Leaders(flock, plan)
   leaders.consider(sample.plans[0])
-  for done, other in found {
+  for done, entry in found {
     invariant is_no_better(plan, leaders) and is_no_better(sample.plans[0], leaders)
-    invariant every judged in found[..done] { is_no_better(judged, leaders) }
+    invariant every earlier in found[..done] {
+      if earlier is some(judged) { is_no_better(judged, leaders) }
+    }
 
-    leaders.consider(other)
+    other = entry else continue
+    if Goal.all.get(done) is some(card) {
+      leaders.reinstate(card, other)
+    } else {
+      leaders.consider(other)
+    }
   }
 
   reason: Reason = if goal is some(wanted) { :awaiting(wanted) } else { :held }

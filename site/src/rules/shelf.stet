@@ -40,7 +40,7 @@ pub fn Shelf.put(edit self, leaders: Leaders) {
 }
 
 // The best of this plan, of any that were kept for the same flock and number of districts, and of
-// the latest leaders at that number.
+// the latest leaders at that number, which win any draw.
 pub fn Shelf.resume(self, flock: Flock, plan: Plan) -> Leaders {
   claim result.flock == flock and result.district_count() == plan.district_count
   claim every goal: Goal { not goal.prefers(Outcome(flock, plan), result.best(goal)) }
@@ -53,7 +53,7 @@ pub fn Shelf.resume(self, flock: Flock, plan: Plan) -> Leaders {
   }
 
   if @latest(plan.district_count) is some(latest) and latest.flock != flock {
-    for goal in Goal.all { leaders.consider(latest.best(goal).plan) }
+    for goal in Goal.all { leaders.reinstate(goal, latest.best(goal).plan) }
   }
 
   leaders
