@@ -38,6 +38,16 @@ pub spec fn Leaders.are_no_worse_than(self, others: Leaders) -> Bool {
   every goal: Goal { not goal.prefers(others.best(goal), @best(goal)) }
 }
 
+// This goal's leader is that plan, or else does better than it on this flock.
+pub spec fn Leaders.keep_or_beat(self, goal: Goal, plan: Plan) -> Bool {
+  @best(goal).plan == plan or goal.prefers(@best(goal), Outcome(@flock, plan))
+}
+
+// The earlier leaders may be those of another flock.
+pub spec fn Leaders.carry_on_from(self, earlier: Leaders) -> Bool {
+  every goal: Goal { @keep_or_beat(goal, earlier.best(goal).plan) }
+}
+
 pub fn Leaders.are_beaten_by(self, plan: Plan) -> Bool {
   outcome = Outcome(@flock, plan)
   Goal.all.any(goal => goal.prefers(outcome, @best(goal)))
@@ -49,7 +59,8 @@ pub fn Leaders.consider(edit self, plan: Plan) -> ignorable Outcome {
   claim @flock == old @flock and result == Outcome(@flock, plan)
   claim @plans_tried == old @plans_tried + 1
   claim every goal: Goal {
-    @best(goal) == result or @best(goal) == (old self).best(goal)
+    spec before = (old self).best(goal)
+    @best(goal) == if goal.prefers(result, before) { result } else { before }
   }
 
   // No leader is beaten by the new plan, or by the one that it replaced.
@@ -69,6 +80,12 @@ pub fn Leaders.consider(edit self, plan: Plan) -> ignorable Outcome {
 // Considers the plan that had this goal's card. It gets the card back unless another does better.
 pub fn Leaders.reinstate(edit self, goal: Goal, plan: Plan) {
   proved require plan.district_count == @district_count()
+  claim @district_count() == old @district_count() and @flock == old @flock
+  claim @keep_or_beat(goal, plan) and @are_no_worse_than(old self)
+  claim every other: Goal {
+    not other.prefers(Outcome(@flock, plan), @best(other))
+      and (other == goal or @keep_or_beat(other, (old self).best(other).plan))
+  }
 
   outcome = @consider(plan)
   if not goal.prefers(@best(goal), outcome) { @outcomes[Int(goal)] = outcome }

@@ -91,6 +91,12 @@ spec fn Lesson.leaders_for(self, flock: Flock, district_count: DistrictCount) ->
   @shelf.find(flock, district_count)
 }
 
+// The cards that were last shown at this number of districts, or none if it hasn't been shown.
+spec fn Lesson.cards_at(self, district_count: DistrictCount) -> Leaders? {
+  if district_count == @plan.district_count { return @leaders }
+  @shelf.latest(district_count)
+}
+
 // The fences that last stood at this number of districts, or none if it hasn't been shown.
 spec fn Lesson.fences_at(self, district_count: DistrictCount) -> Plan? {
   if district_count == @plan.district_count { return @plan }
@@ -98,7 +104,10 @@ spec fn Lesson.fences_at(self, district_count: DistrictCount) -> Plan? {
 }
 
 spec fn Lesson.remembers(self, before: Lesson) -> Bool {
-  @remembers_leaders(before) and @remembers_fences(before) and @own_plans == before.own_plans
+  @remembers_leaders(before)
+    and @keeps_cards(before)
+    and @remembers_fences(before)
+    and @own_plans == before.own_plans
 }
 
 // Whatever had been found, for any flock and number of districts, has been kept or bettered.
@@ -110,6 +119,15 @@ spec fn Lesson.remembers_leaders(self, before: Lesson) -> Bool {
       }
     }
   }
+}
+
+// A card on show has the plan that it last had at this number of districts, unless another does
+// better on today's votes. The cards at other numbers wait as they were left.
+spec fn Lesson.keeps_cards(self, before: Lesson) -> Bool {
+  (if before.cards_at(@plan.district_count) is some(earlier) { @leaders.carry_on_from(earlier) })
+    and every count: DistrictCount {
+      count == @plan.district_count or @cards_at(count) == before.cards_at(count)
+    }
 }
 
 // Fences only ever change at the number of districts that's on show.
@@ -170,6 +188,12 @@ pub fn Lesson.reopened(flock: Flock, plan: Plan, goal: Goal?, found: [Plan?]) ->
     if entry is some(other) { is_no_better(other, result.leaders) }
   }
 
+  claim every card: Goal {
+    if Int(card) < found.size and found[Int(card)] is some(had) {
+      result.leaders.keep_or_beat(card, had)
+    }
+  }
+
   claim result.left_standing.is_empty() and result.own_plans.is_empty()
   claim not result.has_previous()
 
@@ -180,6 +204,10 @@ pub fn Lesson.reopened(flock: Flock, plan: Plan, goal: Goal?, found: [Plan?]) ->
     invariant is_no_better(plan, leaders) and is_no_better(sample.plans[0], leaders)
     invariant every earlier in found[..done] {
       if earlier is some(judged) { is_no_better(judged, leaders) }
+    }
+
+    invariant every card: Goal {
+      if Int(card) < done and found[Int(card)] is some(had) { leaders.keep_or_beat(card, had) }
     }
 
     other = entry else continue
@@ -313,7 +341,7 @@ pub fn Lesson.put_up(edit self, draft: Draft) -> Bool {
   require draft.district_count == @plan.district_count
   claim result == draft.keeps_the_rules()
   claim @flock() == old @flock()
-  claim @remembers_leaders(old self) and @remembers_fences(old self)
+  claim @remembers_leaders(old self) and @keeps_cards(old self) and @remembers_fences(old self)
   claim @keeps_other_own_plans(old self)
   claim if @plan.has_same_fences(old @plan) {
     @previous == old @previous
@@ -338,7 +366,7 @@ pub fn Lesson.put_up(edit self, draft: Draft) -> Bool {
 pub fn Lesson.keep_as_own(edit self, plan: Plan) {
   require plan.district_count == @plan.district_count and @reason is not :best_found(_)
   claim @flock() == old @flock() and @plan == old @plan and @reason == old @reason
-  claim @remembers_leaders(old self) and @remembers_fences(old self)
+  claim @remembers_leaders(old self) and @keeps_cards(old self) and @remembers_fences(old self)
   claim @own_plan() == plan and @keeps_other_own_plans(old self)
   claim @keeps_track(old self)
 
@@ -358,7 +386,7 @@ pub fn Lesson.repaint(edit self, flock: Flock) {
   var leaders = @shelf.resume(flock, @plan)
   spec resumed = leaders
   for done, plan in @sample.plans {
-    invariant leaders.are_no_worse_than(resumed)
+    invariant leaders.carry_on_from(resumed)
     invariant every judged in @sample.plans[..done] { is_no_better(judged, leaders) }
 
     leaders.consider(plan)
@@ -371,9 +399,22 @@ pub fn Lesson.repaint(edit self, flock: Flock) {
     leaders.consider(previous.plan)
   }
 
+  prove leaders.carry_on_from(resumed)
+  proof leaders_carry_on_twice(@leaders, resumed, leaders)
+  prove if @shelf.find(flock, @plan.district_count) is some(kept) {
+    leaders.are_no_worse_than(kept)
+  }
+
   @leaders = leaders
   @search = Search(@leaders)
   @reason = @reason.while_searching()
+}
+
+proof fn leaders_carry_on_twice(first: Leaders, second: Leaders, third: Leaders) {
+  require second.carry_on_from(first)
+    and third.carry_on_from(second)
+    and third.flock == second.flock
+  claim third.carry_on_from(first) and third.are_no_worse_than(second)
 }
 
 // With no goal to follow, the fences that last stood at this number go back up, as held.
@@ -450,9 +491,7 @@ pub fn Lesson.work(edit self) {
 
   if not @sample.is_full() {
     for _ in 0..samples_per_slice {
-      invariant every goal: Goal {
-        not goal.prefers((old @leaders).best(goal), @leaders.best(goal))
-      }
+      invariant @leaders.carry_on_from(old @leaders)
 
       @sample_one()
     }
@@ -476,9 +515,7 @@ pub fn Lesson.work(edit self) {
 }
 
 fn Lesson.sample_one(edit self) {
-  claim every goal: Goal {
-    not goal.prefers((old @leaders).best(goal), @leaders.best(goal))
-  }
+  claim @leaders.carry_on_from(old @leaders)
 
   if not @sample.is_full() { @leaders.consider(@sample.grow()) }
 }
@@ -498,6 +535,24 @@ pub proof fn two_presses_flip_back(start: Lesson) {
   claim not once.plan.has_same_fences(start.plan) and once.reason is not :awaiting(_)
   claim twice.plan == start.plan and twice.after_press().plan == once.plan
   claim twice.flock() == start.flock() and twice.own_plan() == start.own_plan()
+}
+
+// Wherever the class has been and whatever it has painted, it can't come back to a card that says
+// less than its old plan would.
+pub proof fn coming_back_costs_no_card(start: Lesson, away: Lesson, back: Lesson, goal: Goal) {
+  require back.plan.district_count == start.plan.district_count
+  require away.cards_at(start.plan.district_count) == start.leaders and back.keeps_cards(away)
+
+  spec had = start.leaders.best(goal).plan
+  spec has = back.leaders.best(goal).plan
+  spec before = Election(back.flock(), had)
+  spec after = Election(back.flock(), has)
+  claim match goal {
+    :favor_black => after.seats(:black) >= before.seats(:black)
+    :favor_white => after.seats(:white) >= before.seats(:white)
+    :compact => has == had or has.rail_count() < had.rail_count()
+    :close_races => after.close_races() >= before.close_races()
+  }
 }
 
 // What "best found" promises, without using the goals' own ranking. The plans that the class can

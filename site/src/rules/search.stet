@@ -45,6 +45,8 @@ pub fn Search.advance(edit self, edit leaders: Leaders, steps: Int) {
     not goal.prefers((old leaders).best(goal), leaders.best(goal))
   }
 
+  claim leaders.carry_on_from(old leaders)
+
   for _ in 0..steps { @step(edit leaders) }
 }
 

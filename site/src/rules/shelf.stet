@@ -35,6 +35,14 @@ pub fn Shelf.put(edit self, leaders: Leaders) {
     }
   }
 
+  claim every count: DistrictCount {
+    if count == leaders.district_count() {
+      @latest(count) == leaders
+    } else {
+      @latest(count) == (old self).latest(count)
+    }
+  }
+
   @kept[(copy leaders.flock, leaders.district_count())] = leaders
   @last_flocks[leaders.district_count()] = leaders.flock
 }
@@ -45,6 +53,7 @@ pub fn Shelf.resume(self, flock: Flock, plan: Plan) -> Leaders {
   claim result.flock == flock and result.district_count() == plan.district_count
   claim every goal: Goal { not goal.prefers(Outcome(flock, plan), result.best(goal)) }
   claim if @find(flock, plan.district_count) is some(kept) { result.are_no_worse_than(kept) }
+  claim if @latest(plan.district_count) is some(latest) { result.carry_on_from(latest) }
 
   var leaders = Leaders(flock, plan)
   if @kept.get((copy flock, plan.district_count)) is some(kept) {
@@ -53,7 +62,15 @@ pub fn Shelf.resume(self, flock: Flock, plan: Plan) -> Leaders {
   }
 
   if @latest(plan.district_count) is some(latest) and latest.flock != flock {
-    for goal in Goal.all { leaders.reinstate(goal, latest.best(goal).plan) }
+    spec resumed = leaders
+    for done, goal in Goal.all {
+      invariant leaders.are_no_worse_than(resumed)
+      invariant every other: Goal {
+        Int(other) >= done or leaders.keep_or_beat(other, latest.best(other).plan)
+      }
+
+      leaders.reinstate(goal, latest.best(goal).plan)
+    }
   }
 
   leaders
