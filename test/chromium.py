@@ -77,6 +77,10 @@ class Tab:
         """The expression's value for each element that matches, which it calls `it`."""
         return self.run(f"[...document.querySelectorAll({selector!r})].map(it => {expression})")
 
+    def press(self, button):
+        name = "(it.ariaLabel ?? it.textContent)"
+        self.each("button", f"{name}.startsWith({button!r}) && it.click()")
+
     def boxes(self, selector):
         return self.each(selector, "it.getBoundingClientRect().toJSON()")
 

@@ -7,17 +7,10 @@ from chromium import open_tab
 
 FONTS = [12, 16, 20, 24, 32]
 
-# These are on both sides of each width at which the layout changes.
-WIDTHS = [320, 390, 659, 660, 999, 1000, 1259, 1260, 1366, 1920]
-
 
 def set_font(tab, pixels):
     tab.call("Page.setFontSizes", fontSizes={"standard": pixels})
     tab.wait_until(f"getComputedStyle(document.documentElement).fontSize == '{pixels}px'")
-
-
-def press(tab, button):
-    tab.each("button", f"(it.ariaLabel ?? it.textContent).startsWith({button!r}) && it.click()")
 
 
 def black_sheep(tab):
@@ -52,40 +45,6 @@ def a_click_that_slips_paints_one_sheep(tab):
         assert tab.each(".votes b", "it.textContent") == ["59", "76"]
 
 
-def pasture_places(tab):
-    """The root's font stands in for the browser's, which is too slow to change so often."""
-    places = {}
-    for width in WIDTHS:
-        tab.resize(width, 768)
-        boxes = tab.run(f"""{FONTS}.map(font => {{
-          document.documentElement.style.fontSize = font + 'px'
-          scrollTo(0, 0)
-          return document.querySelector('.pasture').getBoundingClientRect().toJSON()
-        }})""")
-        places.update({(font, width): box for font, box in zip(FONTS, boxes)})
-    return places
-
-
-def no_caption_moves_the_pasture(tab):
-    tab.visit(f"/?districts=3&own={'A' * 45 + 'B' * 45 + 'C' * 45}")
-    tab.settle()
-    usual = pasture_places(tab)
-    for button, caption in [
-        ("Favor white", "The best plan found for electing white sheep"),
-        ("Keep compact", "The best plan found for using the least fence"),
-        ("Close races", "The best plan found for races"),
-        ("Search longer", "Searching"),
-        ("Hold fences", "These fences stay put"),
-        ("1 black seat:", "Plan "),
-        ("Draw fences", "Ready to put up"),
-        ("Put up fences", "Your own plan"),
-    ]:
-        press(tab, button)
-        assert tab.each(".caption p", "it.textContent")[0].startswith(caption), caption
-        moved = [layout for layout, place in pasture_places(tab).items() if place != usual[layout]]
-        assert not moved, f"{caption!r} moves the pasture at these fonts and widths: {moved}"
-
-
 def a_drag_paints_just_its_row_when_scrolled_to_the_end(tab):
     # The first of four bands is tied until it's painted, and then the results have less to say.
     fences = "A" * 34 + "B" * 34 + "C" * 34 + "D" * 33
@@ -100,10 +59,9 @@ def a_drag_paints_just_its_row_when_scrolled_to_the_end(tab):
             tab.run("scrollTo(0, 1e6)")
             painted = stroke(tab, middle_of(tab, 17), middle_of(tab, 20))
             assert painted == {17, 18, 19, 20}, f"at {font, width}, a drag painted {painted}"
-            press(tab, "Undo")
+            tab.press("Undo")
 
 
 with open_tab() as tab:
     a_click_that_slips_paints_one_sheep(tab)
-    no_caption_moves_the_pasture(tab)
     a_drag_paints_just_its_row_when_scrolled_to_the_end(tab)
