@@ -6,7 +6,7 @@ It's written in Stet, whose pages are experimental. It has only been tried in Ch
 
     stet run --watch                  # serves the page, and needs Node 22.15 or later
     stet prove --thorough             # proves the claims
-    stet test --thorough --scripts    # runs the tests, some of them in Chromium
+    stet test --thorough --scripts    # runs the tests, some of them in Chromium, and needs Python 3
 
 ## Using it
 
@@ -64,6 +64,17 @@ These gaps apply to every rule below:
 - Checked by the compiler: only the brush, the pasture's keys, the buttons for whole flocks, Undo, Redo and reading the address can change a vote. Any other control that tries won't compile. That relies on leaders.stet writing the flock only in `Leaders.new`.
 - Only tested: that the painting controls paint just the sheep that they should.
 
+**A pinch changes no vote and no draft, and a click changes only the sheep that was pressed.**
+
+- Only tested, with Chromium's emulated touch: a second finger on the pasture, the caption, the results, a button or the margin, landing and lifting in each order. That a pinch still zooms was tried by hand.
+- Only tested, at fonts of 12 to 32 pixels: that no caption moves the pasture, and that a drag keeps to its row when the page is scrolled to its end. So is that a click which slips marks one sheep.
+
+**Black and white are never drawn in each other's color.**
+
+- Only tested, by reading pixels in Chromium's emulations of forced dark mode, dark and light high contrast and print: the sheep, the bench, the bar of ballots, the cards' seats, the lineup's key and the contrast of its counts. It's also tested that a PDF has all its colors with backgrounds turned off.
+- Checked only by eye: the pages of that PDF, the toolbar and the returns in high contrast, and the cards' sketches and the words in forced dark mode on a device that prefers light.
+- Not checked: paper, a real high contrast theme, or an extension that recolors pages.
+
 **With no goal picked, moving the slider away and back gives the same fences.**
 
 - Proved: with no goal, a move to a number puts up the fences that last stood there, as held, or Plan 1 from the heap if there are none. Neither painting nor a fence move changes the fences that are kept for other numbers.
@@ -75,9 +86,15 @@ These gaps apply to every rule below:
 - Proved: picking a goal puts up its card's plan, at once or when the running search ends. That the fences go on following the goal after painting, the slider or Search longer is only tested.
 - Proved: a card's figures are those of its own fences on the present flock. No plan in the heap or on another card beats it at what its goal counts, which is seats, close races or rails. Nor do the standing or previous fences.
 - Proved: every plan that the search finds is judged for all four goals, and searching never makes a card worse.
-- Proved: coming back to an earlier flock or number of districts gives cards that are at least as good as before. So does reopening a lesson from its cards' plans. They needn't be the same plans, since one that's just as good can take a card.
+- Proved: coming back to a flock at a number of districts where it has been before gives cards that are at least as good as they were there.
 - Only tested: that less fence settles a draw, what counts as a close race or a rail, and the number of tries. One test reads the whole page for words such as "best", "possible" and "optimal", and allows only "best found" and "a better one may exist". It would miss a boast in other words.
 - Nothing says that a better plan doesn't exist, and a longer search often finds one.
+
+**A goal's card keeps its plan until another does better for that goal.**
+
+- Proved: after painting or any fence move, each card has the plan that it last had at that number of districts, or one that does better on the present votes. That holds whatever was painted at other numbers in between.
+- Proved: a lesson that's reopened from its cards' plans gives each card its own, or one that does better.
+- Only tested: that a reload hands those plans back, even in the middle of a search. If the browser allows the page no storage, it hands back those from before that search.
 
 **A draft changes no result until it's put up. It can be put up exactly when it keeps the rules for districts, and then stands as drawn.**
 
@@ -128,5 +145,6 @@ These gaps apply to every rule below:
 - site/src/rules has the plans, the drafts, the count and the search, with their claims. Start at plan.stet and lesson.stet.
 - site/src/drawing works out where patches, rails, walking posts and the lineup's sheep go.
 - site/src/classroom.stet has the page's state, site/src/drafting.stet has an open draft's, and site/src/views draws them. site/src/app.stet lists the controls that may change a vote or Your plan.
+- test has scripts that drive the built page in Chromium, for the fonts and display settings that a page test can't set.
 
 It uses Stet's look, icons, extra/data_table, extra/undo and widgets/shortcuts. It leaves widgets/tabs, since no goal is selected while fences are held or come from the heap. It leaves widgets/list_keys, since a district is picked by one letter and the arrows move over the pasture. It leaves extra/zoomable, since dragging has to paint, and widgets/tooltips, since the explanations should be in view on a projector or a touch screen.
