@@ -47,7 +47,8 @@ b { display: block; color: var(--ink); white-space: nowrap; }
    So no change of caption moves the pasture. */
 .words { display: grid; flex: 1 8rem; align-items: center; line-height: 1.3; }
 .words > * { grid-area: 1 / 1; }
-.room::before { content: attr(data-words); visibility: hidden; }
+.room { visibility: hidden; }
+.room::before { content: attr(data-words); }
 
 @media (width >= 1260px) {
   .goals { grid-template-columns: minmax(0, 1fr); grid-auto-rows: 1fr; }
