@@ -1,15 +1,13 @@
 import test_tabs { BrowserTab, css, open_tab, wait }
-import ./page_reading {
-  black_sheep, drawn_pens, drawn_rails, numbers_in, open_settled, settle, text_of,
-}
+import ./page_driving { open_page, open_settled, settle }
+import ./page_reading { black_sheep, drawn_pens, drawn_rails, numbers_in, text_of }
 import ./rules/field { Sheep }
 
 with test_tabs
 
 test "a reload keeps a row of sheep that were painted without a pause" {
   set_time_limit(120s)
-  tab = open_tab("/")
-  tab.set_frame_rate(1)
+  tab = open_page(frame_rate: 1)
   tab.focus(css(".easel"))
   for _ in 0..14 {
     tab.press("space")
@@ -47,8 +45,7 @@ fn lesson_shown(tab: BrowserTab) -> (List<Sheep>, Text) {
 
 test "straight after any change, the address opens the lesson that's on the page" {
   set_time_limit(240s)
-  tab = open_tab("/?districts=3")
-  tab.set_frame_rate(4)
+  tab = open_page("/?districts=3", frame_rate: 4)
   tab.click("Two sides")
   wait(1s)
   make(tab, each(Change.all))
@@ -82,9 +79,7 @@ fn expect_address_to_match(tab: BrowserTab) {
 // Each way that fences come to stand, and then a change of votes inside them.
 test "the address opens on the same fences, and with the same goal or none" {
   set_time_limit(480s)
-  tab = open_tab("/?districts={each(3, 11)}")
-  tab.set_frame_rate(30)
-  settle()
+  tab = open_settled("/?districts={each(3, 11)}")
   first_pile = css(".pile b", text: tab.texts(css(".pile:enabled b"))[0])
   tab.click(each("Keep compact", "Hold fences", first_pile))
   wait(2s)
@@ -108,9 +103,7 @@ fn card_scores(tab: BrowserTab) -> List<F64> {
 
 test "a reload makes no card worse, and nor does a second in the middle of the search" {
   set_time_limit(240s)
-  tab = open_tab("/?districts=11&goal=favor_white")
-  tab.set_frame_rate(30)
-  settle()
+  tab = open_settled("/?districts=11&goal=favor_white")
   before = card_scores(tab)
   for _ in 0..each(1, 2) { tab.reload() }
   settle()

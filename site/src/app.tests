@@ -1,5 +1,6 @@
 import test_tabs { BrowserTab, css, open_tab, wait }
-import ./page_reading { black_sheep, drawn_pens, open_page, open_settled, settle, text_of }
+import ./page_driving { open_page, open_settled, settle }
+import ./page_reading { black_sheep, drawn_pens, text_of }
 
 with test_tabs
 
@@ -66,9 +67,7 @@ fn expect_all_in_view(tab: BrowserTab, width: Int, height: Int) {
 
 test "the pasture and its controls fit a laptop or a projector, and a draft doesn't move it" {
   set_time_limit(240s)
-  tab = open_tab("/?districts=11&goal=close_races")
-  tab.set_frame_rate(30)
-  settle()
+  tab = open_settled("/?districts=11&goal=close_races")
   var widths = List<F64>()
   for (width, height) in [(1366, 768), (1920, 1080)] {
     tab.resize(width, height)

@@ -1,5 +1,6 @@
-import test_tabs { BrowserTab, css, wait }
-import ./page_reading { attribute_of, black_sheep, open_page, settle }
+import test_tabs { BrowserTab, css }
+import ./page_driving { open_page, settle }
+import ./page_reading { attribute_of, black_sheep }
 import ./wording
 
 with test_tabs

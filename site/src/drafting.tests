@@ -1,16 +1,19 @@
 import test_tabs { BrowserTab, css, wait }
 import ./drawing/fence
+import ./page_driving {
+  bands_address, click_on, on_screen, open_page, open_settled, point_at, settle, sheep_in,
+  stripes_address, trade_two_sheep, walk_to,
+}
 import ./page_reading {
-  attribute_of, belled_sheep, black_sheep, click_on, drawn_letters, drawn_pens, drawn_rails,
-  numbers_in, on_screen, open_at, open_settled, settle, open_in_bands, point_at, sheep_in,
-  stripes_address, text_of, ticked_districts, trade_two_sheep, walk_to,
+  attribute_of, belled_sheep, black_sheep, drawn_letters, drawn_pens, drawn_rails, numbers_in,
+  text_of, ticked_districts,
 }
 import ./rules/fixtures { bands, tidy_letters }
 
 with test_tabs
 
 fn draft_the_stripes() -> BrowserTab {
-  tab = open_at(stripes_address())
+  tab = open_page(stripes_address())
   tab.click("Draw fences")
   tab
 }
@@ -25,7 +28,7 @@ fn expect_held_stripes(tab: BrowserTab) {
 
 test "a draft opens as a copy in chalk, in place of the fences and bells" {
   set_time_limit(120s)
-  tab = open_in_bands("b".repeat(17))
+  tab = open_page(bands_address("b".repeat(17)))
   fences = drawn_rails(tab)
   tab.click("Draw fences")
   expect attribute_of(tab, ".chalk", "d") == fences and drawn_letters(tab) == bands(4).letters()
@@ -69,7 +72,7 @@ test "the keyboard picks a district by its letter, and a reload keeps the draft"
 
 test "Undo covers the draft's strokes and Clear, and then the painting from before it" {
   set_time_limit(120s)
-  tab = open_at(stripes_address())
+  tab = open_page(stripes_address())
   click_on(tab, 0)
   expect text_of(tab, ".votes b") == "61 | 74"
   tab.click("Draw fences")
@@ -99,7 +102,7 @@ test "Undo covers the draft's strokes and Clear, and then the painting from befo
 
 test "a new draft has none of the last one's steps or its pick, and painting keeps its Redo" {
   set_time_limit(120s)
-  tab = open_at(stripes_address())
+  tab = open_page(stripes_address())
   tab.click("All white")
   tab.click("Undo")
   tab.click("Draw fences")
@@ -174,7 +177,7 @@ test "a draft holds the fences, switches off the other controls, and changes no 
 
 test "a draft goes up only when it's ready, and the posts then walk to it" {
   set_time_limit(240s)
-  tab = open_at(stripes_address())
+  tab = open_page(stripes_address())
   expect text_of(tab, ".own small") == "None yet" and tab.is_disabled("Your plan")
   tab.click("Draw fences")
   expect caption(tab) == "Ready to put up."
@@ -251,8 +254,7 @@ test "Your plan outlasts a goal, the slider and a reload, and stays put during p
 test "a draft in the address overrides the goal, and may go up with a tie" {
   set_time_limit(240s)
   letters = "A".repeat(34) + "B".repeat(34) + "C".repeat(35) + "D".repeat(31) + "_"
-  tab = open_at("/?districts=4&goal=favor_black&draft={letters}")
-  settle()
+  tab = open_settled("/?districts=4&goal=favor_black&draft={letters}")
   expect tab.count(css(".goal[aria-pressed=true]")) == 0
   expect caption(tab) == "1 sheep has no district."
   walk_to(tab, 10, 13)
@@ -274,8 +276,7 @@ fn compact_card(tab: BrowserTab) -> F64 { numbers_in(text_of(tab, "#found-compac
 
 test "a draft that beats the search takes the goal's card as it goes up, and keeps its letters" {
   set_time_limit(240s)
-  tab = open_at("/?districts=9&draft={tidy_letters}")
-  settle()
+  tab = open_settled("/?districts=9&draft={tidy_letters}")
   expect compact_card(tab) == 89.0
   tab.click("Put up fences")
   expect compact_card(tab) <= 86.0
@@ -288,7 +289,7 @@ test "a draft that beats the search takes the goal's card as it goes up, and kee
 
 test "an own plan in the address is judged for the cards, and leaves the goal alone" {
   set_time_limit(240s)
-  tab = open_at("/?districts=9&own={tidy_letters}")
+  tab = open_page("/?districts=9&own={tidy_letters}")
   expect compact_card(tab) <= 86.0
   settle()
   expect caption(tab).starts_with("The best plan found for electing black sheep")
@@ -298,7 +299,7 @@ test "an own plan in the address is judged for the cards, and leaves the goal al
 test "a draft or an own plan that can't be one is ignored" {
   set_time_limit(120s)
   expect_held_stripes(
-    open_at(
+    open_page(
       stripes_address() + each(
         "&draft={"A".repeat(134)}",
         "&draft={"F".repeat(135)}",
@@ -312,12 +313,12 @@ test "a draft or an own plan that can't be one is ignored" {
 
 test "a draft that's ignored doesn't override the goal" {
   set_time_limit(120s)
-  tab = open_at("/?goal=compact&draft=AB")
+  tab = open_page("/?goal=compact&draft=AB")
   expect text_of(tab, ".goal[aria-pressed=true] strong") == "Keep compact"
 }
 
 test "a draft that breaks the rules for districts still opens" {
   set_time_limit(120s)
-  tab = open_at("{stripes_address()}&draft={"A".repeat(135)}")
+  tab = open_page("{stripes_address()}&draft={"A".repeat(135)}")
   expect caption(tab) == "A has 135 sheep, and needs 27."
 }

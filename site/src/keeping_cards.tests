@@ -1,7 +1,6 @@
 import test_tabs { BrowserTab, css, wait }
-import ./page_reading {
-  attribute_of, drawn_rails, numbers_in, open_at, open_settled, settle, text_of,
-}
+import ./page_driving { open_page, open_settled, settle }
+import ./page_reading { attribute_of, drawn_rails, numbers_in, text_of }
 
 with test_tabs
 
@@ -24,10 +23,9 @@ test "the cards are no worse after a sheep is painted at another number of distr
   expect figure(tab, "favor_black") >= 7.0
 }
 
-fn open_halves() -> BrowserTab {
-  tab = open_at("/?districts=3&flock={"b".repeat(68)}{"w".repeat(67)}")
-  settle()
-  tab
+// The top half of the pasture is black, so that plans with as many rails elect different councils.
+fn halves_address(districts: Int) -> Text {
+  "/?districts={districts}&flock={"b".repeat(68)}{"w".repeat(67)}"
 }
 
 // The fences that are sketched on each goal's card.
@@ -41,7 +39,7 @@ fn expect_compact_to_elect_one_black(tab: BrowserTab) {
 
 test "painting leaves a card its plan when another is only as good, so it comes back marked" {
   set_time_limit(240s)
-  tab = open_halves()
+  tab = open_settled(halves_address(3))
   expect_compact_to_elect_one_black(tab)
   tab.click("Keep compact")
   settle()
@@ -60,7 +58,7 @@ test "painting leaves a card its plan when another is only as good, so it comes 
 
 test "a reload leaves a card its plan when the standing fences are only as good" {
   set_time_limit(120s)
-  tab = open_halves()
+  tab = open_settled(halves_address(3))
   before = sketches(tab)
   tab.reload()
   expect sketches(tab) == before
@@ -69,7 +67,7 @@ test "a reload leaves a card its plan when the standing fences are only as good"
 
 test "a reload leaves every card its plan, whichever goal is picked and however far the search is" {
   set_time_limit(480s)
-  tab = open_at("/?districts={each(3, 9)}&flock={"b".repeat(68)}{"w".repeat(67)}")
+  tab = open_page(halves_address(each(3, 9)))
   for goal in ["Favor white", "Keep compact", "Close races", "Favor black"] {
     tab.click(goal)
     for pause in [300ms, 2s, 8s] {
@@ -83,7 +81,7 @@ test "a reload leaves every card its plan, whichever goal is picked and however 
 
 test "a card's plan in the address stays its own when another's is mangled, or the tab has others" {
   set_time_limit(120s)
-  tab = open_halves()
+  tab = open_settled(halves_address(3))
   (link, compact) = (tab.address(), sketches(tab)[2])
   tab.press_in(css(".easel"), "space")
   settle()

@@ -1,17 +1,9 @@
-import test_tabs { BrowserTab, css, open_blank_tab }
+import test_tabs { BrowserTab, css }
 import ./drawing/geometry { Point }
-import ./page_reading { drawn_letters, on_screen, settle, sheep_in, stripes_address, text_of }
+import ./page_driving { on_screen, open_on_touch_screen, settle, sheep_in, stripes_address }
+import ./page_reading { drawn_letters, text_of }
 
 with test_tabs
-
-fn open_on_touch_screen(address: Str, width: Int, height: Int) -> BrowserTab {
-  tab = open_blank_tab()
-  tab.add_touch_screen()
-  tab.resize(width, height)
-  tab.visit(address)
-  tab.set_frame_rate(30)
-  tab
-}
 
 // A finger is on an element, at a place that's measured from the element's top left corner.
 type Finger { number: Int, selector: Text, place: Point }
@@ -95,8 +87,7 @@ type Opening = other_lands_first | finger_rests | finger_drags
 
 test "a finger paints only until another lands, wherever that is and whichever lifts first" {
   set_time_limit(480s)
-  tab = open_on_touch_screen(stripes_address(), 900, 1400)
-  tab.set_frame_rate(4)
+  tab = open_on_touch_screen(stripes_address(), 900, 1400, frame_rate: 4)
   tab.click("All white")
   if each(false, true) { tab.click("Draw fences") }
   (finger, blank) = (on_sheep(tab, 5, 3), marks(tab))

@@ -1,8 +1,7 @@
 import test_tabs { BrowserTab, css, wait }
 import ./drawing/fence
-import ./page_reading {
-  drawn_rails, open_at, open_settled, settle, stripes_address, text_of, trade_two_sheep, walk_to,
-}
+import ./page_driving { open_settled, settle, stripes_address, trade_two_sheep, walk_to }
+import ./page_reading { drawn_rails, text_of }
 import ./rules/fixtures { bands }
 
 with test_tabs
@@ -17,12 +16,6 @@ fn from_heap(number: Int) -> Text {
 }
 
 fn stripes() -> Text { fence.rails_path(fence.rails(bands(5))) }
-
-fn open_stripes() -> BrowserTab {
-  tab = open_at(stripes_address())
-  settle()
-  tab
-}
 
 fn use(tab: BrowserTab, control: Str) {
   tab.click(control)
@@ -43,7 +36,7 @@ fn expect_shown(tab: BrowserTab, seats: Str, card: Str, caption: Str) {
 
 test "the button flips between held fences and a goal's, and the posts walk" {
   set_time_limit(240s)
-  tab = open_stripes()
+  tab = open_settled(stripes_address())
   expect tab.is_disabled(button)
   use(tab, "Favor white")
   expect_shown(tab, "0 to 5", "Favor white", best_for_white)
@@ -94,7 +87,7 @@ test "plans from the heap come back with their numbers, even while the posts are
 
 test "Your plan comes back marked and with its letters, and the button is off in a draft" {
   set_time_limit(240s)
-  tab = open_stripes()
+  tab = open_settled(stripes_address())
   tab.click("Draw fences")
   trade_two_sheep(tab)
   use(tab, "Put up fences")
@@ -114,7 +107,7 @@ test "Your plan comes back marked and with its letters, and the button is off in
 
 test "the fences that come back count the present flock, and Undo doesn't cover the button" {
   set_time_limit(240s)
-  tab = open_stripes()
+  tab = open_settled(stripes_address())
   pull_from_pile(tab, 1)
   expect_shown(tab, "1 to 4", "", from_heap(1))
   first = drawn_rails(tab)
@@ -131,7 +124,7 @@ test "the fences that come back count the present flock, and Undo doesn't cover 
 
 test "the slider and a reload forget the previous fences" {
   set_time_limit(240s)
-  tab = open_stripes()
+  tab = open_settled(stripes_address())
   pull_from_pile(tab, 1)
   for count in ["9", "5"] {
     tab.type("Districts", count)

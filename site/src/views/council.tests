@@ -1,7 +1,6 @@
 import test_tabs { css }
-import ../page_reading {
-  attribute_of, belled_sheep, drawn_pens, numbers_in, open_in_bands, open_page, settle, text_of,
-}
+import ../page_driving { bands_address, open_page, settle }
+import ../page_reading { attribute_of, belled_sheep, drawn_pens, numbers_in, text_of }
 
 with test_tabs
 
@@ -13,7 +12,7 @@ test "the bar of ballots is as black as the flock" {
 
 test "the council counts its ties, and says nothing if there are none" {
   set_time_limit(120s)
-  tab = open_in_bands("b".repeat(17))
+  tab = open_page(bands_address("b".repeat(17)))
   expect text_of(tab, ".ties") == "1 seat was a tie, settled by the bell."
   tab.type("Districts", "5")
   expect not tab.has_text(css(".council"), "bell")
@@ -22,7 +21,7 @@ test "the council counts its ties, and says nothing if there are none" {
   tab.press_in(css(".easel"), "space")
   expect not tab.has_text(css(".council"), "bell")
 
-  two_ties = open_in_bands("b".repeat(17) + "w".repeat(34) + "b".repeat(17))
+  two_ties = open_page(bands_address("b".repeat(17) + "w".repeat(34) + "b".repeat(17)))
   expect text_of(two_ties, ".ties") == "2 seats were ties, settled by the bell."
 }
 
@@ -54,7 +53,7 @@ test "the pasture, the lineup, the council and the returns all show the ties tha
 // If the page got shorter while it was scrolled to its end, the pasture would slide down.
 test "a tie that comes or goes doesn't move the pasture, or resize the council or the lineup" {
   set_time_limit(240s)
-  tab = open_in_bands("b".repeat(17))
+  tab = open_page(bands_address("b".repeat(17)))
   tab.resize(each(360, 1366), 900)
   settle()
   tab.press_in(css(".easel"), "space")

@@ -1,7 +1,9 @@
-import test_tabs { BrowserTab, css, wait }
+import test_tabs { BrowserTab, css }
+import ../page_driving {
+  bands_address, on_screen, open_page, open_settled, point_at, settle, sheep_in, stripes_address,
+}
 import ../page_reading {
-  belled_sheep, black_sheep, drawn_letters, drawn_pens, drawn_rails, open_at, sheep_in,
-  stripes_address, on_screen, point_at, open_in_bands, open_page, open_settled, settle, text_of,
+  belled_sheep, black_sheep, drawn_letters, drawn_pens, drawn_rails, text_of,
 }
 
 with test_tabs
@@ -77,7 +79,7 @@ test "a stroke that's interrupted doesn't hold up the search" {
 
 test "a click that slips over any side of its patch marks just the sheep that was pressed" {
   set_time_limit(120s)
-  tab = open_at(stripes_address())
+  tab = open_page(stripes_address())
   tab.click("All white")
   is_draft = each(false, true)
   if is_draft {
@@ -146,8 +148,7 @@ test "pinching to zoom in on a phone changes no vote" {
 
 test "of all the ways to touch the pasture and let go, only a lone finger's tap paints" {
   set_time_limit(480s)
-  tab = open_page()
-  tab.set_frame_rate(4)
+  tab = open_page(frame_rate: 4)
   tab.click("All white")
   for fingers in 1..=3 {
     for is_interrupted in [true, false] {
@@ -190,7 +191,7 @@ test "a finger's drag paints from where it landed, and is undone in one step" {
 
 test "a click on a bell paints its sheep, and the bell is there just while the district ties" {
   set_time_limit(120s)
-  tab = open_in_bands("b".repeat(17))
+  tab = open_page(bands_address("b".repeat(17)))
   (easel, bell) = (tab.bounding_box(css(".easel")), tab.bounding_box(css(".pasture .bell")))
   (x, y) = (bell.x + bell.width / 2.0, bell.y + bell.height / 2.0)
   tab.point_at(css(".easel"), x - easel.x, y - easel.y)
@@ -232,7 +233,7 @@ test "a screen reader is told the district that each sheep is fenced in" {
 
 test "a screen reader is told of a bell, on just the sheep that wear one" {
   set_time_limit(120s)
-  tab = open_in_bands("b".repeat(17) + "w".repeat(34) + "b".repeat(17))
+  tab = open_page(bands_address("b".repeat(17) + "w".repeat(34) + "b".repeat(17)))
   tab.focus(css(".easel"))
   expect text_of(tab, ".easel p") == "Row 1, sheep 1: black, in district A, wearing the bell"
   for key in ["down", "down"] + List.filled(6, "right") { tab.press(key) }

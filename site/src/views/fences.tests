@@ -1,5 +1,6 @@
 import test_tabs { css, wait }
-import ../page_reading { attribute_of, drawn_rails, open_settled, settle }
+import ../page_driving { open_settled, settle }
+import ../page_reading { attribute_of, drawn_rails }
 
 with test_tabs
 

@@ -1,8 +1,6 @@
 import test_tabs { BrowserTab, css, open_tab }
-import ../page_reading {
-  attribute_of, black_sheep, drawn_pens, drawn_rails, numbers_in, open_page, open_settled, settle,
-  text_of,
-}
+import ../page_driving { open_page, open_settled, settle }
+import ../page_reading { attribute_of, black_sheep, drawn_pens, drawn_rails, numbers_in, text_of }
 
 with test_tabs
 

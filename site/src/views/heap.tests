@@ -1,7 +1,6 @@
 import test_tabs { css }
-import ../page_reading {
-  black_sheep, drawn_pens, drawn_rails, open_page, open_settled, settle, text_of,
-}
+import ../page_driving { open_page, open_settled, settle }
+import ../page_reading { black_sheep, drawn_pens, drawn_rails, text_of }
 import ../rules/sample { Sample }
 
 with test_tabs

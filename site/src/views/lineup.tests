@@ -1,7 +1,6 @@
 import test_tabs { BoundingBox, BrowserTab, css, open_tab }
-import ../page_reading {
-  Pen, attribute_of, black_sheep, drawn_pens, numbers_in, open_page, open_settled, settle, text_of,
-}
+import ../page_driving { open_page, open_settled, settle }
+import ../page_reading { attribute_of, black_sheep, drawn_pens, numbers_in, text_of }
 import ../rules/plan { letter }
 import ../rules/redraw
 

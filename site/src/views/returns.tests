@@ -1,5 +1,6 @@
 import test_tabs { css }
-import ../page_reading { drawn_pens, open_page, settle }
+import ../page_driving { open_page, settle }
+import ../page_reading { drawn_pens }
 
 with test_tabs
 

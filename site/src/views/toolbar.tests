@@ -1,5 +1,6 @@
 import test_tabs { BrowserTab, css, open_tab, wait }
-import ../page_reading { black_sheep, drawn_pens, drawn_rails, open_settled, settle, text_of }
+import ../page_driving { open_settled, settle }
+import ../page_reading { black_sheep, drawn_pens, drawn_rails, text_of }
 import ../rules/fixtures { bands }
 
 with test_tabs
