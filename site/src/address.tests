@@ -1,6 +1,8 @@
 import test_tabs { BrowserTab, css, open_tab, wait }
-import ./page_driving { open_page, open_settled, settle }
-import ./page_reading { black_sheep, drawn_pens, drawn_rails, numbers_in, text_of }
+import ./page_driving { first_pile, open_page, open_settled, settle, use }
+import ./page_reading {
+  black_sheep, caption, card_figure, drawn_pens, drawn_rails, expect_held, text_of,
+}
 import ./rules/field { Sheep }
 
 with test_tabs
@@ -57,16 +59,14 @@ test "a reload keeps fences that are held, and so their council" {
   set_time_limit(240s)
   tab = open_settled()
   tab.click("Favor white")
-  tab.click("Hold fences")
-  settle()
+  use(tab, "Hold fences")
   fences = drawn_rails(tab)
   expect text_of(tab, ".members b") == "0 | 9"
 
   tab.reload()
   settle()
   expect text_of(tab, ".members b") == "0 | 9"
-  expect drawn_rails(tab) == fences
-  expect text_of(tab, ".caption p").starts_with("These fences stay put")
+  expect_held(tab, fences)
 }
 
 fn expect_address_to_match(tab: BrowserTab) {
@@ -80,8 +80,7 @@ fn expect_address_to_match(tab: BrowserTab) {
 test "the address opens on the same fences, and with the same goal or none" {
   set_time_limit(480s)
   tab = open_settled("/?districts={each(3, 11)}")
-  first_pile = css(".pile b", text: tab.texts(css(".pile:enabled b"))[0])
-  tab.click(each("Keep compact", "Hold fences", first_pile))
+  tab.click(each("Keep compact", "Hold fences", first_pile(tab)))
   wait(2s)
   expect_address_to_match(tab)
   tab.click("Swap colors")
@@ -91,21 +90,17 @@ test "the address opens on the same fences, and with the same goal or none" {
 test "fences that are missing, or in pieces, are searched for afresh" {
   tab = open_tab("/?districts=3&goal=" + each("", "&fences={"ABC".repeat(45)}"))
   expect drawn_pens(tab).map(pen => pen.members.size) == [45, 45, 45]
-  expect text_of(tab, ".caption p") == "Searching for a plan for electing black sheep…"
-}
-
-// Each card's figure, so that more is better.
-fn card_scores(tab: BrowserTab) -> List<F64> {
-  tab.texts(css(".goal b")).map(card => {
-    numbers_in(card)[0] * if card.ends_with("rails") { -1.0 } else { 1.0 }
-  })
+  expect caption(tab) == "Searching for a plan for electing black sheep…"
 }
 
 test "a reload makes no card worse, and nor does a second in the middle of the search" {
   set_time_limit(240s)
   tab = open_settled("/?districts=11&goal=favor_white")
-  before = card_scores(tab)
+  before = Goal.all.map(goal => card_figure(tab, goal))
   for _ in 0..each(1, 2) { tab.reload() }
   settle()
-  for card, score in card_scores(tab) { expect score >= before[card] }
+  for goal in Goal.all {
+    (had, has) = (before[Int(goal)], card_figure(tab, goal))
+    expect if goal == :compact { has <= had } else { has >= had }
+  }
 }

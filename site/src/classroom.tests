@@ -1,5 +1,5 @@
 import test_tabs { BrowserTab, css }
-import ./page_driving { open_page, settle }
+import ./page_driving { first_pile, open_page, settle }
 import ./page_reading { attribute_of, black_sheep }
 import ./wording
 
@@ -23,7 +23,7 @@ fn perform(tab: BrowserTab, step: Fencing) {
     :search_longer => tab.click("Search longer")
     :hold => tab.click("Hold fences")
     :divide(count) => tab.type("Districts", "{count}")
-    :pull_from_heap => tab.click(css(".pile b", text: tab.texts(css(".pile:enabled b"))[0]))
+    :pull_from_heap => tab.click(first_pile(tab))
     :pause => settle()
     :draw => {
       for control in ["Draw fences", "Clear", "Undo", "Redo", "Undo", "Put up fences"] {

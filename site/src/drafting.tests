@@ -1,12 +1,11 @@
 import test_tabs { BrowserTab, css, wait }
-import ./drawing/fence
 import ./page_driving {
   bands_address, click_on, on_screen, open_page, open_settled, point_at, settle, sheep_in,
-  stripes_address, trade_two_sheep, walk_to,
+  stripes_address, stripes_rails, trade_two_sheep, use, walk_to,
 }
 import ./page_reading {
-  attribute_of, belled_sheep, black_sheep, drawn_letters, drawn_pens, drawn_rails, numbers_in,
-  text_of, ticked_districts,
+  attribute_of, belled_sheep, black_sheep, caption, card_figure, drawn_letters, drawn_pens,
+  drawn_rails, expect_held, numbers_in, text_of, ticked_districts,
 }
 import ./rules/fixtures { bands, tidy_letters }
 
@@ -18,11 +17,9 @@ fn draft_the_stripes() -> BrowserTab {
   tab
 }
 
-fn caption(tab: BrowserTab) -> Text { text_of(tab, ".caption p") }
-
-fn expect_held_stripes(tab: BrowserTab) {
-  expect drawn_rails(tab) == fence.rails_path(fence.rails(bands(5)))
-  expect caption(tab) == "These fences stay put while you paint. Pick a goal to move them."
+// The stripes stand, with no draft over them and no plan of the class's own.
+fn expect_bare_stripes(tab: BrowserTab) {
+  expect_held(tab, stripes_rails())
   expect text_of(tab, ".own small") == "None yet" and tab.count(css(".chalk")) == 0
 }
 
@@ -65,9 +62,9 @@ test "the keyboard picks a district by its letter, and a reload keeps the draft"
   tab.reload()
   expect drawn_letters(tab) == letters and caption(tab) == "A is in 2 pieces."
   tab.click("Discard")
-  expect_held_stripes(tab)
+  expect_bare_stripes(tab)
   tab.reload()
-  expect_held_stripes(tab)
+  expect_bare_stripes(tab)
 }
 
 test "Undo covers the draft's strokes and Clear, and then the painting from before it" {
@@ -165,12 +162,11 @@ test "a draft holds the fences, switches off the other controls, and changes no 
 
   for key in ["i", "space", "down", "space"] { tab.press(key) }
   expect text_of(tab, ".goal, .results, .returns") == results
-  tab.click("Clear")
-  settle()
+  use(tab, "Clear")
   expect text_of(tab, ".goal, .results, .returns") == results
 
   tab.click("Discard")
-  expect drawn_rails(tab) == fences and caption(tab).starts_with("These fences stay put")
+  expect_held(tab, fences)
   expect switched_off.filter(control => tab.is_disabled(control)) == []
   expect tab.count(css(".drafting")) == 0
 }
@@ -227,11 +223,9 @@ test "Your plan outlasts a goal, the slider and a reload, and stays put during p
   set_time_limit(240s)
   tab = draft_the_stripes()
   trade_two_sheep(tab)
-  tab.click("Put up fences")
-  settle()
+  use(tab, "Put up fences")
   fences = drawn_rails(tab)
-  tab.click("Favor white")
-  settle()
+  use(tab, "Favor white")
   expect text_of(tab, ".members b") == "0 | 5" and text_of(tab, ".own b") == "3 to 2"
   expect text_of(tab, ".choice[aria-pressed=true] strong") == "Favor white"
 
@@ -239,14 +233,12 @@ test "Your plan outlasts a goal, the slider and a reload, and stays put during p
   expect text_of(tab, ".own small") == "None yet" and not tab.address().contains("own")
   tab.type("Districts", "5")
   tab.reload()
-  tab.click("Your plan")
-  settle()
+  use(tab, "Your plan")
   expect drawn_rails(tab) == fences
   expect caption(tab) == "Your own plan, with 106 fence rails and 1 close race."
   expect text_of(tab, ".choice[aria-pressed=true] strong") == "Your plan"
 
-  tab.click("Swap colors")
-  settle()
+  use(tab, "Swap colors")
   expect drawn_rails(tab) == fences
   expect text_of(tab, ".members b") == "2 | 3" and text_of(tab, ".own b") == "2 to 3"
 }
@@ -265,21 +257,18 @@ test "a draft in the address overrides the goal, and may go up with a tie" {
   walk_to(tab, 8, 8)
   tab.press("space")
   expect tab.is_visible("C: 17 black, 17 white")
-  tab.click("Put up fences")
-  settle()
+  use(tab, "Put up fences")
   expect text_of(tab, ".members b") == "1 | 3" and belled_sheep(tab) == [sheep_in(6, 1)]
   expect not black_sheep(tab).has(sheep_in(6, 1))
   expect caption(tab) == "Your own plan, with 80 fence rails and 3 close races."
 }
 
-fn compact_card(tab: BrowserTab) -> F64 { numbers_in(text_of(tab, "#found-compact b"))[0] }
-
 test "a draft that beats the search takes the goal's card as it goes up, and keeps its letters" {
   set_time_limit(240s)
   tab = open_settled("/?districts=9&draft={tidy_letters}")
-  expect compact_card(tab) == 89.0
+  expect card_figure(tab, :compact) == 89
   tab.click("Put up fences")
-  expect compact_card(tab) <= 86.0
+  expect card_figure(tab, :compact) <= 86
   settle()
   walk_to(tab, 1, 7)
   expect text_of(tab, ".easel p").ends_with("in district E")
@@ -290,15 +279,15 @@ test "a draft that beats the search takes the goal's card as it goes up, and kee
 test "an own plan in the address is judged for the cards, and leaves the goal alone" {
   set_time_limit(240s)
   tab = open_page("/?districts=9&own={tidy_letters}")
-  expect compact_card(tab) <= 86.0
+  expect card_figure(tab, :compact) <= 86
   settle()
   expect caption(tab).starts_with("The best plan found for electing black sheep")
-  expect text_of(tab, ".own b") == "5 to 4" and compact_card(tab) <= 86.0
+  expect text_of(tab, ".own b") == "5 to 4" and card_figure(tab, :compact) <= 86
 }
 
 test "a draft or an own plan that can't be one is ignored" {
   set_time_limit(120s)
-  expect_held_stripes(
+  expect_bare_stripes(
     open_page(
       stripes_address() + each(
         "&draft={"A".repeat(134)}",

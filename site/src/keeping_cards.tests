@@ -1,26 +1,22 @@
 import test_tabs { BrowserTab, css, wait }
-import ./page_driving { open_page, open_settled, settle }
-import ./page_reading { attribute_of, drawn_rails, numbers_in, text_of }
+import ./page_driving { open_page, open_settled, settle, slide_to, use }
+import ./page_reading { attribute_of, card_figure, drawn_rails, text_of }
 
 with test_tabs
-
-fn figure(tab: BrowserTab, goal: Str) -> F64 { numbers_in(text_of(tab, "#found-{goal} b"))[0] }
 
 test "the cards are no worse after a sheep is painted at another number of districts" {
   set_time_limit(240s)
   tab = open_settled()
-  expect figure(tab, "compact") == 89.0 and figure(tab, "close_races") == 8.0
-  expect figure(tab, "favor_black") == 7.0
+  expect card_figure(tab, :compact) == 89 and card_figure(tab, :close_races) == 8
+  expect card_figure(tab, :favor_black) == 7
 
-  tab.type("Districts", "8")
-  settle()
+  slide_to(tab, 8)
   tab.press_in(css(".easel"), "space")
   settle()
-  tab.type("Districts", "9")
-  settle()
+  slide_to(tab, 9)
   expect text_of(tab, ".votes b") == "61 | 74"
-  expect figure(tab, "compact") <= 89.0 and figure(tab, "close_races") >= 8.0
-  expect figure(tab, "favor_black") >= 7.0
+  expect card_figure(tab, :compact) <= 89 and card_figure(tab, :close_races) >= 8
+  expect card_figure(tab, :favor_black) >= 7
 }
 
 // The top half of the pasture is black, so that plans with as many rails elect different councils.
@@ -34,15 +30,14 @@ fn sketches(tab: BrowserTab) -> List<Text> {
 }
 
 fn expect_compact_to_elect_one_black(tab: BrowserTab) {
-  expect figure(tab, "compact") == 36.0 and tab.count(css(".goal:nth-child(3) i.black")) == 1
+  expect card_figure(tab, :compact) == 36 and tab.count(css(".goal:nth-child(3) i.black")) == 1
 }
 
 test "painting leaves a card its plan when another is only as good, so it comes back marked" {
   set_time_limit(240s)
   tab = open_settled(halves_address(3))
   expect_compact_to_elect_one_black(tab)
-  tab.click("Keep compact")
-  settle()
+  use(tab, "Keep compact")
   (rails, sketch) = (drawn_rails(tab), sketches(tab)[2])
   for control in ["Favor black", "Hold fences"] { tab.click(control) }
   tab.press_in(css(".easel"), "space")
@@ -51,9 +46,9 @@ test "painting leaves a card its plan when another is only as good, so it comes 
   expect text_of(tab, ".choice[aria-pressed=true] strong") == "Keep compact"
 
   // On these votes the search goes on to find less fence, and only that takes the card.
-  always(() => sketches(tab)[2] == sketch or figure(tab, "compact") < 36.0, () => settle())
+  always(() => sketches(tab)[2] == sketch or card_figure(tab, :compact) < 36, () => settle())
   expect drawn_rails(tab) == rails and text_of(tab, ".members b") == "1 | 2"
-  expect figure(tab, "compact") == 35.0
+  expect card_figure(tab, :compact) == 35
 }
 
 test "a reload leaves a card its plan when the standing fences are only as good" {

@@ -1,5 +1,6 @@
 // Helpers that open the page, and work its controls.
 import test_tabs { BrowserTab, css, open_blank_tab, open_tab, wait }
+import ./drawing/fence
 import ./drawing/geometry { Point, center }
 import ./page_reading { numbers_in, text_of }
 import ./rules/field { Sheep, all_sheep }
@@ -44,6 +45,26 @@ pub fn bands_address(first_sheep: Str) -> Text {
 
 // Held fences round five bands of 27, on the opening flock. They elect 2 black sheep and 3 white.
 pub fn stripes_address() -> Text { "/?districts=5&goal=&fences={bands(5).letters()}" }
+
+pub fn stripes_rails() -> Text { fence.rails_path(fence.rails(bands(5))) }
+
+// These two work a control, and then let its search and the posts' walk end.
+pub fn use(tab: BrowserTab, control: Str) {
+  tab.click(control)
+  settle()
+}
+
+pub fn slide_to(tab: BrowserTab, districts: Int) {
+  tab.type("Districts", "{districts}")
+  settle()
+}
+
+// The control that pulls a plan with this many black seats from the heap.
+pub fn pile_for(seats: Int) -> Text { css(".pile b", text: "{seats}") }
+
+pub fn first_pile(tab: BrowserTab) -> Text {
+  css(".pile b", text: tab.texts(css(".pile:enabled b"))[0])
+}
 
 // Rows and places are counted from 1, as the page counts them.
 pub fn sheep_in(row: Int, place: Int) -> Sheep {

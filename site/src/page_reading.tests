@@ -2,15 +2,7 @@
 import test_tabs { BrowserTab, css }
 import ./drawing/geometry { Point, center }
 import ./rules/field { Sheep, all_sheep, neighbors }
-
-// The letter that's drawn on each sheep in a draft, or "_" if there's none.
-pub fn drawn_letters(tab: BrowserTab) -> Text {
-  tab.texts(css(".letters text")).map(it => if it.is_empty() { "_" } else { it }).join("")
-}
-
-pub fn ticked_districts(tab: BrowserTab) -> Text {
-  tab.texts(css(".district:has(.tick) b")).join("").replace(":", "")
-}
+import ./rules/goal { Goal }
 
 pub fn text_of(tab: BrowserTab, selector: Str) -> Text { tab.texts(css(selector)).join(" | ") }
 
@@ -28,7 +20,30 @@ pub fn numbers_in(text: Str) -> List<F64> {
   spaced.words().list().filter_map(word => word.to_float())
 }
 
+pub const held_caption = "These fences stay put while you paint. Pick a goal to move them."
+
+pub fn caption(tab: BrowserTab) -> Text { text_of(tab, ".caption p") }
+
+// The seats, rails or close races that a goal's card gives.
+pub fn card_figure(tab: BrowserTab, goal: Goal) -> Int {
+  figure = text_of(tab, "#found-{goal.name} b").cut(' ').0
+  figure.to_int() else panic("a card has no figure")
+}
+
+// The letter that's drawn on each sheep in a draft, or "_" if there's none.
+pub fn drawn_letters(tab: BrowserTab) -> Text {
+  tab.texts(css(".letters text")).map(it => if it.is_empty() { "_" } else { it }).join("")
+}
+
+pub fn ticked_districts(tab: BrowserTab) -> Text {
+  tab.texts(css(".district:has(.tick) b")).join("").replace(":", "")
+}
+
 pub fn drawn_rails(tab: BrowserTab) -> Text { attribute_of(tab, ".built .lower", "d") }
+
+pub fn expect_held(tab: BrowserTab, rails: Str) {
+  expect caption(tab) == held_caption and drawn_rails(tab) == rails
+}
 
 pub fn black_sheep(tab: BrowserTab) -> List<Sheep> {
   all_sheep.filter(sheep => tab.count(css(".flock > :nth-child({sheep + 1}) .black")) == 1)

@@ -1,7 +1,7 @@
 import test_tabs { BrowserTab, css }
 import ./drawing/geometry { Point }
 import ./page_driving { on_screen, open_on_touch_screen, settle, sheep_in, stripes_address }
-import ./page_reading { drawn_letters, text_of }
+import ./page_reading { caption, drawn_letters, text_of }
 
 with test_tabs
 
@@ -74,7 +74,7 @@ test "a pinch from a draft to the caption gives no sheep away" {
   tab.click("Draw fences")
   other = Finger { number: 2, selector: ".caption p", place: Point { x: 60.0, y: 10.0 } }
   pinch(tab, on_sheep(tab, 3, 3), other, Point { y: 60.0 })
-  expect text_of(tab, ".caption p") == "Ready to put up." and tab.is_disabled("Undo")
+  expect caption(tab) == "Ready to put up." and tab.is_disabled("Undo")
 }
 
 // Each kind of place for another finger. The toolbar begins with a button that's off, and the

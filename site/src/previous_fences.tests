@@ -1,13 +1,13 @@
 import test_tabs { BrowserTab, css, wait }
-import ./drawing/fence
-import ./page_driving { open_settled, settle, stripes_address, trade_two_sheep, walk_to }
-import ./page_reading { drawn_rails, text_of }
-import ./rules/fixtures { bands }
+import ./page_driving {
+  open_settled, pile_for, settle, slide_to, stripes_address, stripes_rails, trade_two_sheep, use,
+  walk_to,
+}
+import ./page_reading { caption, drawn_rails, expect_held, held_caption, text_of }
 
 with test_tabs
 
 const button = "Previous fences"
-const held = "These fences stay put while you paint. Pick a goal to move them."
 const best_for_black = "The best plan found for electing black sheep"
 const best_for_white = "The best plan found for electing white sheep"
 
@@ -15,23 +15,11 @@ fn from_heap(number: Int) -> Text {
   "Plan {number} from the heap, drawn without looking at any votes."
 }
 
-fn stripes() -> Text { fence.rails_path(fence.rails(bands(5))) }
-
-fn use(tab: BrowserTab, control: Str) {
-  tab.click(control)
-  settle()
-}
-
-fn pull_from_pile(tab: BrowserTab, seats: Int) {
-  tab.click(css(".pile b", text: "{seats}"))
-  settle()
-}
-
-// `card` is the one that's marked, if any, and `caption` is how the caption begins.
-fn expect_shown(tab: BrowserTab, seats: Str, card: Str, caption: Str) {
+// `card` is the one that's marked, if any, and `opening` is how the caption begins.
+fn expect_shown(tab: BrowserTab, seats: Str, card: Str, opening: Str) {
   expect text_of(tab, ".members b").replace("|", "to") == seats
   expect text_of(tab, ".choice[aria-pressed=true] strong") == card
-  expect text_of(tab, ".caption p").starts_with(caption)
+  expect caption(tab).starts_with(opening)
 }
 
 test "the button flips between held fences and a goal's, and the posts walk" {
@@ -40,17 +28,17 @@ test "the button flips between held fences and a goal's, and the posts walk" {
   expect tab.is_disabled(button)
   use(tab, "Favor white")
   expect_shown(tab, "0 to 5", "Favor white", best_for_white)
-  (rails, caption) = (drawn_rails(tab), text_of(tab, ".caption p"))
+  (rails, words) = (drawn_rails(tab), caption(tab))
 
   tab.click(button)
   wait(300ms)
   expect tab.count(css(".walker")) > 0
   settle()
-  expect drawn_rails(tab) == stripes()
-  expect_shown(tab, "2 to 3", "", held)
+  expect drawn_rails(tab) == stripes_rails()
+  expect_shown(tab, "2 to 3", "", held_caption)
   use(tab, button)
   expect drawn_rails(tab) == rails
-  expect_shown(tab, "0 to 5", "Favor white", caption)
+  expect_shown(tab, "0 to 5", "Favor white", words)
 }
 
 test "picking the marked goal again, or holding its fences, leaves the previous ones" {
@@ -63,15 +51,15 @@ test "picking the marked goal again, or holding its fences, leaves the previous 
   for control in ["Favor black", "Hold fences", button] { use(tab, control) }
   expect_shown(tab, "0 to 9", "Favor white", best_for_white)
   use(tab, button)
-  expect_shown(tab, "7 to 2", "", held)
+  expect_shown(tab, "7 to 2", "", held_caption)
 }
 
 test "plans from the heap come back with their numbers, even while the posts are walking" {
   set_time_limit(240s)
   tab = open_settled()
-  pull_from_pile(tab, 4)
+  use(tab, pile_for(4))
   second = drawn_rails(tab)
-  pull_from_pile(tab, 4)
+  use(tab, pile_for(4))
   fourth = drawn_rails(tab)
   for (rails, number) in [(second, 2), (fourth, 4)] {
     use(tab, button)
@@ -93,8 +81,8 @@ test "Your plan comes back marked and with its letters, and the button is off in
   use(tab, "Put up fences")
   expect text_of(tab, ".members b") == "3 | 2"
   use(tab, button)
-  expect drawn_rails(tab) == stripes() and text_of(tab, ".own b") == "3 to 2"
-  expect_shown(tab, "2 to 3", "", held)
+  expect drawn_rails(tab) == stripes_rails() and text_of(tab, ".own b") == "3 to 2"
+  expect_shown(tab, "2 to 3", "", held_caption)
 
   tab.click("Draw fences")
   expect tab.is_disabled(button)
@@ -108,15 +96,15 @@ test "Your plan comes back marked and with its letters, and the button is off in
 test "the fences that come back count the present flock, and Undo doesn't cover the button" {
   set_time_limit(240s)
   tab = open_settled(stripes_address())
-  pull_from_pile(tab, 1)
+  use(tab, pile_for(1))
   expect_shown(tab, "1 to 4", "", from_heap(1))
   first = drawn_rails(tab)
   use(tab, "Swap colors")
   expect text_of(tab, ".members b") == "4 | 1"
   use(tab, button)
-  expect drawn_rails(tab) == stripes() and text_of(tab, ".council b") == "75 | 60 | 3 | 2"
+  expect drawn_rails(tab) == stripes_rails() and text_of(tab, ".council b") == "75 | 60 | 3 | 2"
   use(tab, "Undo")
-  expect drawn_rails(tab) == stripes() and text_of(tab, ".council b") == "60 | 75 | 2 | 3"
+  expect drawn_rails(tab) == stripes_rails() and text_of(tab, ".council b") == "60 | 75 | 2 | 3"
   use(tab, button)
   expect drawn_rails(tab) == first and tab.is_disabled("Undo")
   expect_shown(tab, "1 to 4", "", from_heap(1))
@@ -125,14 +113,13 @@ test "the fences that come back count the present flock, and Undo doesn't cover 
 test "the slider and a reload forget the previous fences" {
   set_time_limit(240s)
   tab = open_settled(stripes_address())
-  pull_from_pile(tab, 1)
-  for count in ["9", "5"] {
-    tab.type("Districts", count)
-    settle()
+  use(tab, pile_for(1))
+  for count in [9, 5] {
+    slide_to(tab, count)
     expect tab.is_disabled(button)
   }
 
-  pull_from_pile(tab, 2)
+  use(tab, pile_for(2))
   expect tab.is_enabled(button)
   tab.reload()
   settle()
@@ -146,22 +133,21 @@ test "a plan that a search has replaced comes back as held, and the address foll
   use(tab, each("Search longer", "Swap colors"))
   expect drawn_rails(tab) != rails
   use(tab, button)
-  expect drawn_rails(tab) == rails and text_of(tab, ".caption p") == held
+  expect_held(tab, rails)
   expect tab.count(css(".choice[aria-pressed=true]")) == 0
   tab.reload()
-  expect drawn_rails(tab) == rails and text_of(tab, ".caption p") == held
+  expect_held(tab, rails)
 }
 
 test "a search that ends between two presses loses neither plan" {
   set_time_limit(240s)
   tab = open_settled()
   rails = drawn_rails(tab)
-  pull_from_pile(tab, 4)
+  use(tab, pile_for(4))
   tab.click("Search longer")
-  tab.click(button)
-  settle()
+  use(tab, button)
   expect drawn_rails(tab) == rails
-  expect_shown(tab, "7 to 2", "", held)
+  expect_shown(tab, "7 to 2", "", held_caption)
   use(tab, button)
   expect_shown(tab, "4 to 5", "", from_heap(2))
 }
@@ -173,8 +159,8 @@ test "a goal's plan that comes back during a search is the best found once that'
   rails = drawn_rails(tab)
   for control in [button, "Search longer", button] { tab.click(control) }
   expect text_of(tab, ".choice[aria-pressed=true] strong") == "Keep compact"
-  expect text_of(tab, ".caption p") == "Searching for a plan for using the least fence…"
+  expect caption(tab) == "Searching for a plan for using the least fence…"
   settle()
   expect drawn_rails(tab) == rails
-  expect text_of(tab, ".caption p").starts_with("The best plan found for using the least fence")
+  expect caption(tab).starts_with("The best plan found for using the least fence")
 }

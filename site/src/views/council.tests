@@ -1,5 +1,5 @@
 import test_tabs { css }
-import ../page_driving { bands_address, open_page, settle }
+import ../page_driving { bands_address, open_page, settle, slide_to }
 import ../page_reading { attribute_of, belled_sheep, drawn_pens, numbers_in, text_of }
 
 with test_tabs
@@ -29,8 +29,7 @@ test "the pasture, the lineup, the council and the returns all show the ties tha
   set_time_limit(240s)
   tab = open_page()
   tab.click("Favor white")
-  tab.type("Districts", "11")
-  settle()
+  slide_to(tab, 11)
   expect text_of(tab, ".ties") == "4 seats were ties, settled by the bell."
   tab.click("Hold fences")
   tab.click(css(".returns summary"))

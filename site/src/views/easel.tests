@@ -3,7 +3,7 @@ import ../page_driving {
   bands_address, on_screen, open_page, open_settled, point_at, settle, sheep_in, stripes_address,
 }
 import ../page_reading {
-  belled_sheep, black_sheep, drawn_letters, drawn_pens, drawn_rails, text_of,
+  belled_sheep, black_sheep, caption, drawn_letters, drawn_pens, drawn_rails, text_of,
 }
 
 with test_tabs
@@ -38,11 +38,10 @@ test "the fences wait for the brush to lift, but are no longer called the best f
   begin_stroke(tab)
   point_at(tab, 0)
   settle()
-  expect drawn_rails(tab) == fences and text_of(tab, ".caption p").starts_with("Searching")
+  expect drawn_rails(tab) == fences and caption(tab).starts_with("Searching")
   tab.pointer_up()
   settle()
-  expect drawn_rails(tab) != fences
-    and text_of(tab, ".caption p").starts_with("The best plan found")
+  expect drawn_rails(tab) != fences and caption(tab).starts_with("The best plan found")
 }
 
 test "Undo in the middle of a stroke ends it" {
@@ -74,7 +73,7 @@ test "a stroke that's interrupted doesn't hold up the search" {
   tab.cancel_touch()
   settle()
   expect text_of(tab, ".votes b") == "61 | 74"
-  expect text_of(tab, ".caption p").starts_with("The best plan found")
+  expect caption(tab).starts_with("The best plan found")
 }
 
 test "a click that slips over any side of its patch marks just the sheep that was pressed" {

@@ -1,5 +1,5 @@
 import test_tabs { css, wait }
-import ../page_driving { open_settled, settle }
+import ../page_driving { open_settled, settle, use }
 import ../page_reading { attribute_of, drawn_rails }
 
 with test_tabs
@@ -27,8 +27,7 @@ fn rails_in(path: Str) -> Set<Text> { Set.of(path.split('M').list().map(rail => 
 test "no rail of an earlier plan is left standing inside a district" {
   set_time_limit(120s)
   tab = open_settled()
-  tab.click("Keep compact")
-  settle()
+  use(tab, "Keep compact")
   expect tab.count(css(".pasture .rails")) == 3
   expect attribute_of(tab, ".layer > .rails:nth-child(1) .lower", "d")
     == fence.rails_path(fence.outer_rails)
@@ -42,8 +41,7 @@ test "a change of mind in the middle of a walk brings the first fences back" {
   first = drawn_rails(tab)
   tab.click("Favor white")
   wait(500ms)
-  tab.click("Favor black")
-  settle()
+  use(tab, "Favor black")
   expect drawn_rails(tab) == first
 }
 

@@ -1,6 +1,8 @@
 import test_tabs { BrowserTab, css, open_tab }
-import ../page_driving { open_page, open_settled, settle }
-import ../page_reading { attribute_of, black_sheep, drawn_pens, drawn_rails, numbers_in, text_of }
+import ../page_driving { open_page, open_settled, pile_for, settle, use }
+import ../page_reading {
+  attribute_of, black_sheep, caption, drawn_pens, drawn_rails, numbers_in, text_of,
+}
 
 with test_tabs
 
@@ -10,8 +12,7 @@ test "each goal moves the fences and no vote, and seats the council that the pic
   ballots = black_sheep(tab)
   var fences = Set<Text>()
   for goal in Goal.all {
-    tab.click(wording.goal_title(goal))
-    settle()
+    use(tab, wording.goal_title(goal))
     fences.add(drawn_rails(tab))
     expect black_sheep(tab) == ballots
     expect text_of(tab, ".votes b") == "60 | 75"
@@ -43,17 +44,14 @@ test "each card's figure is true of the fences that it puts up" {
   expect text_of(tab, "#found-favor_black b")
     == "{drawn_pens(tab).count(pen => pen.black > 7)} black seats"
 
-  tab.click("Favor white")
-  settle()
+  use(tab, "Favor white")
   expect text_of(tab, "#found-favor_white b")
     == "{drawn_pens(tab).count(pen => pen.white > 7)} white seats"
 
-  tab.click("Keep compact")
-  settle()
+  use(tab, "Keep compact")
   expect text_of(tab, "#found-compact b") == "{numbers_in(drawn_rails(tab)).size / 4} fence rails"
 
-  tab.click("Close races")
-  settle()
+  use(tab, "Close races")
   expect text_of(tab, "#found-close_races b")
     == "{drawn_pens(tab).count(pen => pen.black is 7 | 8)} close races"
 }
@@ -70,8 +68,7 @@ test "a card shows its own fences and council before it's picked" {
   tab = open_settled()
   for goal in reverse Goal.all {
     promised = read_card(tab, goal)
-    tab.click(wording.goal_title(goal))
-    settle()
+    use(tab, wording.goal_title(goal))
     expect read_card(tab, goal) == promised
 
     (_, outline, black, white) = promised
@@ -84,17 +81,16 @@ test "a plan is called the best found only once the search is over" {
   set_time_limit(120s)
   tab = open_tab("/")
   tab.click("Keep compact")
-  expect text_of(tab, ".caption p") == "Searching for a plan for using the least fence…"
+  expect caption(tab) == "Searching for a plan for using the least fence…"
   settle()
-  first = text_of(tab, ".caption p")
+  first = caption(tab)
   expect first.starts_with("The best plan found for using the least fence, in ")
   expect first.ends_with(" tries. A better one may exist.")
 
   tab.click("Search longer")
-  expect text_of(tab, ".caption p").starts_with("Searching") and tab.is_disabled("Search longer")
+  expect caption(tab).starts_with("Searching") and tab.is_disabled("Search longer")
   settle()
-  tries =
-    [first, text_of(tab, ".caption p")].map(caption => numbers_in(caption.replace(",", ""))[0])
+  tries = [first, caption(tab)].map(words => numbers_in(words.replace(",", ""))[0])
   expect tries[1] > tries[0]
 }
 
@@ -140,7 +136,7 @@ test "nothing on the page calls a plan more than the best found for its goal" {
     )
   }
 
-  for control in ["Hold fences", css(".pile b", text: "4"), "Draw fences", "Put up fences"] {
+  for control in ["Hold fences", pile_for(4), "Draw fences", "Put up fences"] {
     tab.click(control)
     expect_only_boasts(tab, cards)
   }

@@ -1,6 +1,6 @@
 import test_tabs { css }
-import ../page_driving { open_page, open_settled, settle }
-import ../page_reading { black_sheep, drawn_pens, drawn_rails, text_of }
+import ../page_driving { open_page, open_settled, use }
+import ../page_reading { black_sheep, caption, drawn_pens, drawn_rails, text_of }
 import ../rules/sample { Sample }
 
 with test_tabs
@@ -10,8 +10,7 @@ fn pile(seats: Int) -> Text { ".pile:nth-child({seats + 1})" }
 test "each pile has a bale for each sampled plan with that result" {
   set_time_limit(120s)
   tab = open_page()
-  tab.click("Keep compact")
-  settle()
+  use(tab, "Keep compact")
 
   black = black_sheep(tab)
   var sample = Sample(9), sizes = List.filled(10, 0)
@@ -37,12 +36,10 @@ test "each click on a pile puts up another of its plans, which isn't called the 
   tab = open_settled()
   var fences = Set<Text>()
   for _ in 0..2 {
-    tab.click(css(pile(4)))
-    settle()
+    use(tab, css(pile(4)))
     fences.add(drawn_rails(tab))
     expect drawn_pens(tab).count(pen => pen.is_black_win) == 4
-    expect text_of(tab, ".caption p")
-      .ends_with("from the heap, drawn without looking at any votes.")
+    expect caption(tab).ends_with("from the heap, drawn without looking at any votes.")
   }
 
   expect fences.size == 2 and tab.count(css(".goal[aria-pressed=true]")) == 0
@@ -61,10 +58,10 @@ test "Hold fences is off for a plan from the heap, and pressing it does nothing"
   set_time_limit(120s)
   tab = open_settled()
   tab.click(css(pile(4)))
-  caption = text_of(tab, ".caption p")
+  before = caption(tab)
   expect tab.is_disabled("Hold fences")
   tab.press_in("Hold fences", "enter")
-  expect text_of(tab, ".caption p") == caption
+  expect caption(tab) == before
 }
 
 test "fences that lie beyond the whole heap get a plainer sentence" {

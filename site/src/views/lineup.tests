@@ -1,5 +1,5 @@
 import test_tabs { BoundingBox, BrowserTab, css, open_tab }
-import ../page_driving { open_page, open_settled, settle }
+import ../page_driving { open_page, open_settled, slide_to, use }
 import ../page_reading { attribute_of, black_sheep, drawn_pens, numbers_in, text_of }
 import ../rules/plan { letter }
 import ../rules/redraw
@@ -24,8 +24,7 @@ test "each sheep stands in its district's lane, on what became of its vote" {
   set_time_limit(480s)
   tab = open_page()
   tab.type("Districts", each("4", "9"))
-  tab.click("Keep compact")
-  settle()
+  use(tab, "Keep compact")
   (pens, black, letters) = (drawn_pens(tab), black_sheep(tab), tab.texts(css(".lane .sign")))
   var seen = List<(Bool, Fate)>()
   for district, pen in pens {
@@ -65,8 +64,7 @@ test "a bell is worn, and explained, only where there's a tie" {
   set_time_limit(120s)
   tab = open_settled()
   expect tab.count(css(".bell")) == 0 and not tab.is_visible(css(".tie"))
-  tab.type("Districts", "11")
-  settle()
+  slide_to(tab, 11)
   ties = drawn_pens(tab).filter(pen => pen.black == pen.white)
   expect ties.size > 0
     and tab.count(css(".lineup .bell")) == ties.size

@@ -1,5 +1,5 @@
 import test_tabs
-import ../page_driving { bands_address, open_page, settle }
+import ../page_driving { bands_address, open_page, slide_to }
 import ../page_reading { attribute_of, belled_sheep, black_sheep, text_of }
 
 with test_tabs
@@ -10,11 +10,9 @@ test "a tied district's bellwether wears the lineup's bell, and again when its f
   expect belled_sheep(tab) == [0] and text_of(tab, ".members b") == "1 | 3"
   expect attribute_of(tab, ".pasture .bell", "d") == attribute_of(tab, ".lineup .bell", "d")
 
-  tab.type("Districts", "5")
-  settle()
+  slide_to(tab, 5)
   expect belled_sheep(tab) == []
-  tab.type("Districts", "4")
-  settle()
+  slide_to(tab, 4)
   expect belled_sheep(tab) == [0] and text_of(tab, ".members b") == "1 | 3"
 }
 

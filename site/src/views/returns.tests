@@ -1,5 +1,5 @@
 import test_tabs { css }
-import ../page_driving { open_page, settle }
+import ../page_driving { open_page, slide_to }
 import ../page_reading { drawn_pens }
 
 with test_tabs
@@ -7,8 +7,7 @@ with test_tabs
 test "the returns agree with a count of the pasture" {
   set_time_limit(120s)
   tab = open_page()
-  tab.type("Districts", "11")
-  settle()
+  slide_to(tab, 11)
   tab.click(css(".returns summary"))
   pens = drawn_pens(tab)
   expect pens.any(pen => pen.black == pen.white)
@@ -27,8 +26,7 @@ test "the open table follows the number of districts" {
   tab = open_page()
   tab.click(css(".returns summary"))
   for count in [11, 3] {
-    tab.type("Districts", "{count}")
-    settle()
+    slide_to(tab, count)
     expect tab.count(css(".returns td")) == count * 6
   }
 }

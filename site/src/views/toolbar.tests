@@ -1,6 +1,8 @@
-import test_tabs { BrowserTab, css, open_tab, wait }
-import ../page_driving { open_settled, settle }
-import ../page_reading { black_sheep, drawn_pens, drawn_rails, text_of }
+import test_tabs { css, open_tab, wait }
+import ../page_driving { open_settled, pile_for, settle, slide_to, use }
+import ../page_reading {
+  black_sheep, caption, drawn_pens, drawn_rails, expect_held, held_caption, text_of,
+}
 import ../rules/fixtures { bands }
 
 with test_tabs
@@ -11,8 +13,7 @@ test "the slider refences the same flock, even in the middle of a search" {
   ballots = black_sheep(tab)
   tab.type("Districts", "11")
   wait(300ms)
-  tab.type("Districts", "7")
-  settle()
+  slide_to(tab, 7)
   expect text_of(tab, ".district-sizes") == "7 districts of 19 or 20"
   expect drawn_pens(tab).map(pen => pen.members.size).sorted() == [19, 19, 19, 19, 19, 20, 20]
   expect tab.count(css(".councilor")) == 7 and black_sheep(tab) == ballots
@@ -23,15 +24,13 @@ test "held fences count a new flock's votes, until a goal is picked" {
   tab = open_settled()
   fences = drawn_rails(tab)
   tab.click("Hold fences")
-  tab.click("Swap colors")
-  settle()
+  use(tab, "Swap colors")
   expect drawn_rails(tab) == fences and tab.count(css(".goal[aria-pressed=true]")) == 0
   expect text_of(tab, ".council b") == "75 | 60 | 2 | 7"
   expect text_of(tab, ".council h2") == "White loses the vote, and wins the council."
-  expect text_of(tab, ".caption p").starts_with("These fences stay put")
+  expect caption(tab) == held_caption
 
-  tab.click("Favor black")
-  settle()
+  use(tab, "Favor black")
   expect drawn_rails(tab) != fences
 }
 
@@ -39,8 +38,7 @@ test "a flock of one color takes every seat, and washing it twice is one step to
   set_time_limit(120s)
   tab = open_tab("/")
   tab.click("All white")
-  tab.click("All white")
-  settle()
+  use(tab, "All white")
   expect text_of(tab, ".council b") == "0 | 135 | 0 | 9"
   tab.click("Undo")
   expect text_of(tab, ".votes b") == "60 | 75" and tab.is_disabled("Undo")
@@ -54,24 +52,13 @@ test "a ready-made flock replaces the painted one" {
   expect black.size == 60 and black.has(108) and not black.has(121)
 }
 
-fn slide_to(tab: BrowserTab, count: Int) {
-  tab.type("Districts", "{count}")
-  settle()
-}
-
-fn expect_held(tab: BrowserTab, fences: Str) {
-  expect text_of(tab, ".caption p")
-    == "These fences stay put while you paint. Pick a goal to move them."
-  expect drawn_rails(tab) == fences
-}
-
 test "held fences come back with the slider, even if no search has had time to end" {
   set_time_limit(240s)
   tab = open_settled()
   tab.click("Hold fences")
   fences = drawn_rails(tab)
   slide_to(tab, 8)
-  expect text_of(tab, ".caption p") == "Plan 1 from the heap, drawn without looking at any votes."
+  expect caption(tab) == "Plan 1 from the heap, drawn without looking at any votes."
   slide_to(tab, 9)
   expect text_of(tab, ".members b") == "7 | 2"
   expect_held(tab, fences)
@@ -85,21 +72,18 @@ test "held fences come back with the slider, even if no search has had time to e
 test "fences that come back count today's votes, and the cards know of them at once" {
   set_time_limit(240s)
   tab = open_settled()
-  tab.click("Favor white")
-  settle()
+  use(tab, "Favor white")
   tab.click("Hold fences")
   fences = drawn_rails(tab)
   slide_to(tab, 5)
-  tab.click("Swap colors")
-  settle()
+  use(tab, "Swap colors")
   tab.type("Districts", "9")
   expect text_of(tab, "#found-favor_black b") == "9 black seats"
   settle()
   expect text_of(tab, ".council b") == "75 | 60 | 9 | 0"
   expect_held(tab, fences)
 
-  tab.click("Undo")
-  settle()
+  use(tab, "Undo")
   expect text_of(tab, ".council b") == "60 | 75 | 0 | 9"
   expect_held(tab, fences)
 }
@@ -107,8 +91,7 @@ test "fences that come back count today's votes, and the cards know of them at o
 test "fences from the heap come back as held" {
   set_time_limit(240s)
   tab = open_settled()
-  tab.click(css(".pile b", text: "6"))
-  settle()
+  use(tab, pile_for(6))
   fences = drawn_rails(tab)
   slide_to(tab, 3)
   slide_to(tab, 9)
@@ -121,12 +104,11 @@ test "with a goal picked the fences follow it, and those come back once there's 
   tab = open_settled()
   tab.click("Hold fences")
   slide_to(tab, 5)
-  tab.click("Favor white")
-  settle()
+  use(tab, "Favor white")
   fences_at_five = drawn_rails(tab)
   slide_to(tab, 9)
   expect text_of(tab, ".members b") == "0 | 9"
-  expect text_of(tab, ".caption p").starts_with("The best plan found for electing white sheep")
+  expect caption(tab).starts_with("The best plan found for electing white sheep")
 
   tab.click("Hold fences")
   slide_to(tab, 5)
@@ -142,5 +124,5 @@ test "the address has the fences that came back, and none for another number of 
   tab.reload()
   expect_held(tab, fences)
   tab.type("Districts", "4")
-  expect text_of(tab, ".caption p") == "Plan 1 from the heap, drawn without looking at any votes."
+  expect caption(tab) == "Plan 1 from the heap, drawn without looking at any votes."
 }
