@@ -10,6 +10,9 @@ import tempfile
 import threading
 import time
 
+# The font sizes, in pixels, at which the scripts try the page. The usual one is 16.
+FONTS = [12, 16, 20, 24, 32]
+
 
 class Files(http.server.SimpleHTTPRequestHandler):
     def log_message(self, *_):

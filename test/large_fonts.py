@@ -3,9 +3,7 @@
 import sys
 
 sys.dont_write_bytecode = True
-from chromium import open_tab
-
-FONTS = [12, 16, 20, 24, 32]
+from chromium import FONTS, open_tab
 
 
 def set_font(tab, pixels):

@@ -3,9 +3,7 @@
 import sys
 
 sys.dont_write_bytecode = True
-from chromium import open_tab
-
-FONTS = [12, 16, 20, 24, 32]
+from chromium import FONTS, open_tab
 
 # These are on both sides of each width at which the layout changes.
 WIDTHS = [320, 390, 659, 660, 999, 1000, 1259, 1260, 1366, 1920]

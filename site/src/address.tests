@@ -1,8 +1,6 @@
 import test_tabs { BrowserTab, css, open_tab, wait }
 import ./page_driving { first_pile, open_page, open_settled, settle, use }
-import ./page_reading {
-  black_sheep, caption, card_figure, drawn_pens, drawn_rails, expect_held, text_of,
-}
+import ./page_reading { black_sheep, caption, drawn_pens, drawn_rails, expect_held, text_of }
 import ./rules/field { Sheep }
 
 with test_tabs
@@ -93,14 +91,24 @@ test "fences that are missing, or in pieces, are searched for afresh" {
   expect caption(tab) == "Searching for a plan for electing black sheep…"
 }
 
-test "a reload makes no card worse, and nor does a second in the middle of the search" {
-  set_time_limit(240s)
-  tab = open_settled("/?districts=11&goal=favor_white")
-  before = Goal.all.map(goal => card_figure(tab, goal))
-  for _ in 0..each(1, 2) { tab.reload() }
-  settle()
-  for goal in Goal.all {
-    (had, has) = (before[Int(goal)], card_figure(tab, goal))
-    expect if goal == :compact { has <= had } else { has >= had }
+test "a reload, or the address in another browser, brings back the flock, districts and goal" {
+  tab = open_tab("/")
+  tab.click("Scattered")
+  tab.type("Districts", "5")
+  tab.click("Close races")
+  wait(500ms)
+  ballots = black_sheep(tab)
+  other = open_tab(tab.address(), browser: "pupil")
+  tab.reload()
+  for opened in [tab, other] {
+    expect black_sheep(opened) == ballots
+    expect text_of(opened, ".district-sizes") == "5 districts of 27"
+    expect text_of(opened, ".goal[aria-pressed=true] strong") == "Close races"
   }
+}
+
+test "a mangled address opens the usual lesson" {
+  tab = open_tab("/?districts=99&goal=cheat&flock=bbw")
+  expect text_of(tab, ".votes b") == "60 | 75"
+  expect text_of(tab, ".district-sizes") == "9 districts of 15"
 }

@@ -1,6 +1,6 @@
-import test_tabs { BrowserTab, css, open_tab, wait }
+import test_tabs { BrowserTab, css }
 import ./page_driving { open_page, open_settled, settle }
-import ./page_reading { black_sheep, drawn_pens, text_of }
+import ./page_reading { drawn_pens }
 
 with test_tabs
 
@@ -11,28 +11,6 @@ test "the page opens on a fenced flock" {
   expect tab.count(css(".pasture .sheep.white")) == 75
   expect tab.texts(css(".pasture .sign")).join("") == "ABCDEFGHI"
   expect tab.count(css(".pasture .grass.black")) == 7
-}
-
-test "a reload, or the address in another browser, brings back the flock, districts and goal" {
-  tab = open_tab("/")
-  tab.click("Scattered")
-  tab.type("Districts", "5")
-  tab.click("Close races")
-  wait(500ms)
-  ballots = black_sheep(tab)
-  other = open_tab(tab.address(), browser: "pupil")
-  tab.reload()
-  for opened in [tab, other] {
-    expect black_sheep(opened) == ballots
-    expect text_of(opened, ".district-sizes") == "5 districts of 27"
-    expect text_of(opened, ".goal[aria-pressed=true] strong") == "Close races"
-  }
-}
-
-test "a mangled address opens the usual lesson" {
-  tab = open_tab("/?districts=99&goal=cheat&flock=bbw")
-  expect text_of(tab, ".votes b") == "60 | 75"
-  expect text_of(tab, ".district-sizes") == "9 districts of 15"
 }
 
 test "pressing things at random breaks nothing" {

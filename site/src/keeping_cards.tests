@@ -1,6 +1,8 @@
+// A card keeps its plan through painting, the slider and a reload, until another does better.
 import test_tabs { BrowserTab, css, wait }
 import ./page_driving { open_page, open_settled, settle, slide_to, use }
 import ./page_reading { attribute_of, card_figure, drawn_rails, text_of }
+import ./rules/goal { Goal }
 
 with test_tabs
 
@@ -83,4 +85,16 @@ test "a card's plan in the address stays its own when another's is mangled, or t
   expect sketches(tab)[2] != compact
   tab.visit(link.replace("found=", "found=" + each("", "Z")))
   expect sketches(tab)[2] == compact
+}
+
+test "a reload makes no card worse, and nor does a second in the middle of the search" {
+  set_time_limit(240s)
+  tab = open_settled("/?districts=11&goal=favor_white")
+  before = Goal.all.map(goal => card_figure(tab, goal))
+  for _ in 0..each(1, 2) { tab.reload() }
+  settle()
+  for goal in Goal.all {
+    (had, has) = (before[Int(goal)], card_figure(tab, goal))
+    expect if goal == :compact { has <= had } else { has >= had }
+  }
 }

@@ -1,7 +1,10 @@
+// A second finger, anywhere on the page, stops the first from painting.
 import test_tabs { BrowserTab, css }
 import ./drawing/geometry { Point }
-import ./page_driving { on_screen, open_on_touch_screen, settle, sheep_in, stripes_address }
-import ./page_reading { caption, drawn_letters, text_of }
+import ./page_driving {
+  on_screen, open_on_touch_screen, open_page, settle, sheep_in, stripes_address,
+}
+import ./page_reading { black_sheep, caption, drawn_letters, text_of }
 
 with test_tabs
 
@@ -110,6 +113,58 @@ test "a finger paints only until another lands, wherever that is and whichever l
         expect marks(tab) == painted
         if painted != blank { tab.click("Undo") }
       }
+    }
+  }
+}
+
+test "two fingers don't paint a line between them" {
+  set_time_limit(120s)
+  tab = open_page()
+  (left, right) = (on_screen(tab, 9), on_screen(tab, 13))
+  tab.finger_down(css(".easel"), left.x, left.y)
+  tab.finger_down(css(".easel"), right.x, right.y, finger: 2)
+  tab.finger_move(css(".easel"), left.x + 2.0, left.y)
+  expect text_of(tab, ".votes b") == "60 | 75"
+}
+
+test "pinching to zoom in on a phone changes no vote" {
+  set_time_limit(120s)
+  tab = open_page()
+  tab.resize(390, 800)
+  tab.finger_down(css(".easel"), 270.0, 40.0)
+  tab.finger_down(css(".easel"), 320.0, 40.0, finger: 2)
+  tab.finger_move(css(".easel"), 200.0, 100.0)
+  tab.finger_up()
+  tab.finger_up(finger: 2)
+  expect text_of(tab, ".votes b") == "60 | 75"
+}
+
+test "of all the ways to touch the pasture and let go, only a lone finger's tap paints" {
+  set_time_limit(480s)
+  tab = open_page(frame_rate: 4)
+  tab.click("All white")
+  for fingers in 1..=3 {
+    for is_interrupted in [true, false] {
+      tab.click("Swap colors")
+      tab.click("Undo")
+      for finger in 1..=fingers {
+        place = on_screen(tab, finger * 3)
+        tab.finger_down(css(".easel"), place.x, place.y, finger: finger)
+        tab.finger_move(css(".easel"), place.x + 2.0, place.y, finger: finger)
+      }
+
+      if is_interrupted {
+        tab.cancel_touch()
+      } else {
+        for finger in 1..=fingers { tab.finger_up(finger: finger) }
+      }
+
+      if fingers == 1 and not is_interrupted {
+        expect black_sheep(tab) == [3]
+        tab.click("Undo")
+      }
+
+      expect text_of(tab, ".votes b") == "0 | 135" and tab.is_enabled("Redo")
     }
   }
 }

@@ -1,3 +1,4 @@
+// The Previous fences button, and what each kind of fences comes back as.
 import test_tabs { BrowserTab, css, wait }
 import ./page_driving {
   open_settled, pile_for, settle, slide_to, stripes_address, stripes_rails, trade_two_sheep, use,

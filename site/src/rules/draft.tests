@@ -38,7 +38,8 @@ fn pieces_by_hand(members: [Sheep]) -> Int {
   }
 }
 
-// Every problem, in the order that the ticket gives.
+// Every problem, in the caption's order: sheep with no district, and then each district's size or
+// else its pieces.
 fn problems_by_hand(count: DistrictCount, homes: [District?]) -> List<Problem> {
   var problems = List<Problem>()
   if homes.has(none) { problems.push(:unplaced(homes.count(home => home is none))) }

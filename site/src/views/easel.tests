@@ -123,58 +123,6 @@ test "a press outside the fence paints nothing" {
   expect text_of(tab, ".votes b") == "60 | 75" and tab.is_disabled("Undo")
 }
 
-test "two fingers don't paint a line between them" {
-  set_time_limit(120s)
-  tab = open_page()
-  (left, right) = (on_screen(tab, 9), on_screen(tab, 13))
-  tab.finger_down(css(".easel"), left.x, left.y)
-  tab.finger_down(css(".easel"), right.x, right.y, finger: 2)
-  tab.finger_move(css(".easel"), left.x + 2.0, left.y)
-  expect text_of(tab, ".votes b") == "60 | 75"
-}
-
-test "pinching to zoom in on a phone changes no vote" {
-  set_time_limit(120s)
-  tab = open_page()
-  tab.resize(390, 800)
-  tab.finger_down(css(".easel"), 270.0, 40.0)
-  tab.finger_down(css(".easel"), 320.0, 40.0, finger: 2)
-  tab.finger_move(css(".easel"), 200.0, 100.0)
-  tab.finger_up()
-  tab.finger_up(finger: 2)
-  expect text_of(tab, ".votes b") == "60 | 75"
-}
-
-test "of all the ways to touch the pasture and let go, only a lone finger's tap paints" {
-  set_time_limit(480s)
-  tab = open_page(frame_rate: 4)
-  tab.click("All white")
-  for fingers in 1..=3 {
-    for is_interrupted in [true, false] {
-      tab.click("Swap colors")
-      tab.click("Undo")
-      for finger in 1..=fingers {
-        place = on_screen(tab, finger * 3)
-        tab.finger_down(css(".easel"), place.x, place.y, finger: finger)
-        tab.finger_move(css(".easel"), place.x + 2.0, place.y, finger: finger)
-      }
-
-      if is_interrupted {
-        tab.cancel_touch()
-      } else {
-        for finger in 1..=fingers { tab.finger_up(finger: finger) }
-      }
-
-      if fingers == 1 and not is_interrupted {
-        expect black_sheep(tab) == [3]
-        tab.click("Undo")
-      }
-
-      expect text_of(tab, ".votes b") == "0 | 135" and tab.is_enabled("Redo")
-    }
-  }
-}
-
 test "a finger's drag paints from where it landed, and is undone in one step" {
   set_time_limit(120s)
   tab = open_page()
