@@ -1,7 +1,10 @@
 import test_tabs { BrowserTab, css, open_tab, wait }
 import ./page_driving { first_pile, open_page, open_settled, settle, use }
-import ./page_reading { black_sheep, caption, drawn_pens, drawn_rails, expect_held, text_of }
+import ./page_reading {
+  black_sheep, caption, card_figure, drawn_pens, drawn_rails, expect_held, held_caption, text_of,
+}
 import ./rules/field { Sheep }
+import ./rules/fixtures { bands, tidy_letters }
 
 with test_tabs
 
@@ -111,4 +114,18 @@ test "a mangled address opens the usual lesson" {
   tab = open_tab("/?districts=99&goal=cheat&flock=bbw")
   expect text_of(tab, ".votes b") == "60 | 75"
   expect text_of(tab, ".district-sizes") == "9 districts of 15"
+}
+
+test "a found plan beyond the goals' four is judged too" {
+  set_time_limit(120s)
+  tab = open_page("/?districts=9&goal=&fences={bands(9).letters()}&found=----{tidy_letters}")
+  expect card_figure(tab, :compact) == 86
+  expect caption(tab) == held_caption and text_of(tab, ".members b") == "4 | 5"
+}
+
+test "found plans are ignored if there are no fences" {
+  set_time_limit(120s)
+  tab = open_settled("/?districts=9&goal=&found=----{tidy_letters}")
+  expect card_figure(tab, :compact) == 89
+  expect text_of(tab, ".goal[aria-pressed=true] strong") == "Favor black"
 }

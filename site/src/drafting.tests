@@ -132,6 +132,34 @@ test "a stroke is a step for Undo just if it changes something, wherever it begi
   expect drawn_letters(tab) == bands(5).letters() and tab.is_disabled("Undo")
 }
 
+test "a letter that's typed during a stroke takes over from the sheep under the brush" {
+  set_time_limit(120s)
+  tab = draft_the_stripes()
+  tab.click("Clear")
+  point_at(tab, sheep_in(1, 1))
+  tab.pointer_down()
+  point_at(tab, sheep_in(1, 3))
+  tab.press("b")
+  point_at(tab, sheep_in(1, 6))
+  tab.pointer_up()
+  expect drawn_letters(tab) == "AABBBB" + "_".repeat(129)
+  expect caption(tab) == "129 sheep have no district."
+  tab.click("Undo")
+  expect caption(tab) == "135 sheep have no district."
+}
+
+test "the search goes on under a stroke on a draft" {
+  set_time_limit(240s)
+  tab = open_settled(stripes_address())
+  for control in ["Search longer", "Draw fences"] { tab.click(control) }
+  point_at(tab, sheep_in(3, 3))
+  tab.pointer_down()
+  expect tab.count(css(".searching")) == 1 and card_figure(tab, :favor_black) == 3
+  settle()
+  expect tab.count(css(".searching")) == 0 and card_figure(tab, :favor_black) == 4
+  expect text_of(tab, ".members b") == "2 | 3" and caption(tab) == "A has 28 sheep, and needs 27."
+}
+
 test "a finger that's down when the draft closes paints nothing, whether resting or dragging" {
   set_time_limit(120s)
   tab = draft_the_stripes()

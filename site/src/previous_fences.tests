@@ -1,8 +1,8 @@
 // The Previous fences button, and what each kind of fences comes back as.
 import test_tabs { BrowserTab, css, wait }
 import ./page_driving {
-  open_settled, pile_for, settle, slide_to, stripes_address, stripes_rails, trade_two_sheep, use,
-  walk_to,
+  open_settled, pile_for, point_at, settle, sheep_in, slide_to, stripes_address, stripes_rails,
+  trade_two_sheep, use, walk_to,
 }
 import ./page_reading { caption, drawn_rails, expect_held, held_caption, text_of }
 
@@ -92,6 +92,26 @@ test "Your plan comes back marked and with its letters, and the button is off in
   expect_shown(tab, "3 to 2", "Your plan", "Your own plan, with 106 fence rails and 1 close race.")
   walk_to(tab, 6, 13)
   expect text_of(tab, ".easel p").ends_with("in district D")
+}
+
+test "a plan from the heap keeps its number when a draft replaces it" {
+  set_time_limit(240s)
+  tab = open_settled(stripes_address())
+  use(tab, pile_for(1))
+  expect_shown(tab, "1 to 4", "", from_heap(1))
+  tab.click("Draw fences")
+  for row in 1..=10 {
+    tab.press(["a", "b", "c", "d", "e"][(row - 1) / 2])
+    point_at(tab, sheep_in(row, 1))
+    tab.pointer_down()
+    point_at(tab, sheep_in(row, if row % 2 == 1 { 14 } else { 13 }))
+    tab.pointer_up()
+  }
+
+  use(tab, "Put up fences")
+  expect_shown(tab, "2 to 3", "Your plan", "Your own plan")
+  use(tab, button)
+  expect_shown(tab, "1 to 4", "", from_heap(1))
 }
 
 test "the fences that come back count the present flock, and Undo doesn't cover the button" {

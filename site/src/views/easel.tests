@@ -1,6 +1,7 @@
 import test_tabs { BrowserTab, css }
 import ../page_driving {
-  bands_address, on_screen, open_page, open_settled, point_at, settle, sheep_in, stripes_address,
+  bands_address, click_on, on_screen, open_on_touch_screen, open_page, open_settled, point_at,
+  settle, sheep_in, stripes_address,
 }
 import ../page_reading {
   belled_sheep, black_sheep, caption, drawn_letters, drawn_pens, drawn_rails, text_of,
@@ -76,6 +77,23 @@ test "a stroke that's interrupted doesn't hold up the search" {
   expect caption(tab).starts_with("The best plan found")
 }
 
+test "losing the focus ends a stroke, but a finger that's still down can tap" {
+  set_time_limit(120s)
+  tab = open_page()
+  begin_stroke(tab)
+  tab.focus("Swap colors")
+  point_at(tab, 9)
+  tab.pointer_up()
+  expect text_of(tab, ".votes b") == "61 | 74"
+
+  place = on_screen(tab, 9)
+  tab.focus(css(".easel"))
+  tab.finger_down(css(".easel"), place.x, place.y)
+  tab.focus("Swap colors")
+  tab.finger_up()
+  expect text_of(tab, ".votes b") == "62 | 73"
+}
+
 test "a click that slips over any side of its patch marks just the sheep that was pressed" {
   set_time_limit(120s)
   tab = open_page(stripes_address())
@@ -102,6 +120,22 @@ test "a click that slips over any side of its patch marks just the sheep that wa
     }
 
     expect marked == [pressed]
+    tab.click("Undo")
+  }
+}
+
+test "a tap that slips over its patch's side paints one sheep, and a longer slide paints both" {
+  set_time_limit(120s)
+  tab = open_on_touch_screen(stripes_address(), 1024, 768)
+  (before, pressed, next) = (black_sheep(tab), sheep_in(1, 9), sheep_in(1, 10))
+  edge = (on_screen(tab, pressed) + on_screen(tab, next)) / 2.0
+  for (slide, count, votes) in [(8.0, 1, "61 | 74"), (30.0, 2, "62 | 73")] {
+    tab.finger_down(css(".easel"), edge.x - 4.0, edge.y)
+    tab.finger_move(css(".easel"), edge.x - 4.0 + slide, edge.y)
+    tab.finger_up()
+    painted = black_sheep(tab).filter(sheep => not before.has(sheep))
+    expect painted == [pressed, next][..count]
+    expect text_of(tab, ".votes b") == votes
     tab.click("Undo")
   }
 }
@@ -164,6 +198,20 @@ test "the keyboard paints too" {
   tab.press("space")
   expect black_sheep(tab).has(26) and text_of(tab, ".votes b") == "61 | 74"
   expect text_of(tab, ".easel p").starts_with("Row 2, sheep 13: black")
+}
+
+test "the keys go on from the sheep that was clicked, and one that's held paints just once" {
+  set_time_limit(120s)
+  tab = open_page(stripes_address())
+  click_on(tab, sheep_in(1, 9))
+  expect text_of(tab, ".votes b") == "61 | 74"
+  tab.press("right")
+  tab.key_down("enter")
+  for _ in 0..3 { tab.key_repeat("enter") }
+  tab.key_up("enter")
+  expect black_sheep(tab).has(sheep_in(1, 10)) and text_of(tab, ".votes b") == "62 | 73"
+  tab.click("Undo")
+  expect text_of(tab, ".votes b") == "61 | 74"
 }
 
 test "a screen reader is told the district that each sheep is fenced in" {

@@ -1,5 +1,7 @@
 import test_tabs { BrowserTab, css, open_tab }
-import ../page_driving { open_page, open_settled, pile_for, settle, use }
+import ../page_driving {
+  click_on, open_page, open_settled, pile_for, settle, sheep_in, slide_to, use,
+}
 import ../page_reading {
   attribute_of, black_sheep, caption, drawn_pens, drawn_rails, numbers_in, text_of,
 }
@@ -77,21 +79,38 @@ test "a card shows its own fences and council before it's picked" {
   }
 }
 
+fn tries(tab: BrowserTab) -> F64 { numbers_in(caption(tab).replace(",", ""))[0] }
+
 test "a plan is called the best found only once the search is over" {
   set_time_limit(120s)
   tab = open_tab("/")
   tab.click("Keep compact")
   expect caption(tab) == "Searching for a plan for using the least fence…"
   settle()
-  first = caption(tab)
+  (first, first_tries) = (caption(tab), tries(tab))
   expect first.starts_with("The best plan found for using the least fence, in ")
   expect first.ends_with(" tries. A better one may exist.")
 
   tab.click("Search longer")
   expect caption(tab).starts_with("Searching") and tab.is_disabled("Search longer")
   settle()
-  tries = [first, caption(tab)].map(words => numbers_in(words.replace(",", ""))[0])
-  expect tries[1] > tries[0]
+  expect tries(tab) > first_tries
+}
+
+// The count of tries seeds each search, so judging one plan more or fewer changes what's found.
+test "the tries add up for each flock and number of districts, whatever came between" {
+  set_time_limit(240s)
+  tab = open_settled()
+  expect tries(tab) == 8_407.0
+  slide_to(tab, 8)
+  expect text_of(tab, ".members b") == "6 | 2" and tries(tab) == 8_989.0
+  slide_to(tab, 9)
+  expect text_of(tab, ".members b") == "7 | 2" and tries(tab) == 16_807.0
+  click_on(tab, sheep_in(1, 1))
+  settle()
+  expect tries(tab) == 8_658.0
+  use(tab, "Undo")
+  expect tries(tab) == 25_540.0
 }
 
 const boasts = [

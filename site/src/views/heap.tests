@@ -45,6 +45,16 @@ test "each click on a pile puts up another of its plans, which isn't called the 
   expect fences.size == 2 and tab.count(css(".goal[aria-pressed=true]")) == 0
 }
 
+test "a pile goes round its plans, and then starts again" {
+  set_time_limit(120s)
+  tab = open_settled()
+  for number in [26, 107, 26] {
+    use(tab, css(pile(6)))
+    expect caption(tab).starts_with("Plan {number} from the heap")
+    expect text_of(tab, ".members b") == "6 | 3"
+  }
+}
+
 test "the heap is counted again as soon as the flock changes" {
   set_time_limit(120s)
   tab = open_settled()
