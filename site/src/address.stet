@@ -53,8 +53,8 @@ fn parameter(name: Str) -> Text { router.query(name) else "" }
 fn district_count() -> DistrictCount? { DistrictCount.of(try parameter("districts").to_int()) }
 
 pub fn link_to(lesson: Lesson, draft: Draft?) -> Href {
-  (count, goal) = (lesson.plan.district_count, lesson.goal()?.name else "")
-  (flock, fences) = (lesson.flock().letters(), lesson.plan.letters())
+  (count, goal) = (lesson.district_count(), lesson.goal()?.name else "")
+  (flock, fences) = (lesson.flock().letters(), lesson.plan().letters())
   found = Goal.all.map(it => lesson.leaders.best(it).plan.letters()).join("-")
   var link: Href = "?districts={count}&goal={goal}&flock={flock}&fences={fences}&found={found}"
   if lesson.own_plan() is some(own) { link = "{link}&own={own.letters()}" }

@@ -23,7 +23,7 @@ var pointed_line: Int? = none
 
 // The lesson changes with every slice of the search, and these spare the views most of that.
 pub live flock = @lesson.flock()
-pub live plan = @lesson.plan
+pub live plan = @lesson.plan()
 pub live election = @lesson.election()
 pub live own_plan = @lesson.own_plan()
 live sample = @lesson.sample
@@ -89,7 +89,7 @@ pub fn put_up_draft() {
 }
 
 pub fn pull_from_pile(seats: Int) {
-  latest = if @lesson.reason is :sampled(position) { position } else { -1 }
+  latest = if @lesson.reason() is :sampled(position) { position } else { -1 }
   if @haystack.next_in_pile(seats, latest) is some(next) { @lesson.show_sampled(next) }
 }
 

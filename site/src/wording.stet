@@ -25,11 +25,11 @@ table purpose(goal: Goal) -> Str {
 // The search proves nothing about plans that it didn't try, so none is ever called the best.
 pub fn plan_caption(lesson: Lesson) -> Text {
   if lesson.is_showing_own() {
-    own = Outcome(lesson.flock(), lesson.plan)
+    own = Outcome(lesson.flock(), lesson.plan())
     return "Your own plan, with {achievement(:compact, own)} and {achievement(:close_races, own)}."
   }
 
-  match lesson.reason {
+  match lesson.reason() {
     :best_found(goal) => best_found_caption(goal, lesson.leaders.plans_tried)
     :awaiting(goal) | :defending(goal) => "Searching for a plan for {purpose(goal)}…"
     :sampled(position) => "Plan {position + 1} from the heap, drawn without looking at any votes."

@@ -14,10 +14,10 @@ test "the fences wait for the search, and then follow the last goal that was cho
   var lesson = started()
   lesson.work()
   lesson.follow(:favor_white)
-  expect lesson.reason == :awaiting(:favor_white) and lesson.plan == started().plan
+  expect lesson.reason() == :awaiting(:favor_white) and lesson.plan() == started().plan()
 
   finish(edit lesson)
-  expect lesson.reason == :best_found(:favor_white) and lesson.election().seats(:white) == 5
+  expect lesson.reason() == :best_found(:favor_white) and lesson.election().seats(:white) == 5
 }
 
 test "a plan stops being the best found when a vote changes, but not before" {
@@ -25,10 +25,10 @@ test "a plan stops being the best found when a vote changes, but not before" {
   finish(edit lesson)
   lesson.repaint(copy lesson.flock())
   lesson.divide_into(5)
-  expect lesson.reason == :best_found(:favor_black)
+  expect lesson.reason() == :best_found(:favor_black)
 
   lesson.repaint(lesson.flock().swapped())
-  expect lesson.reason == :awaiting(:favor_black)
+  expect lesson.reason() == :awaiting(:favor_black)
 }
 
 test "held fences stay up through a new flock and its search" {
@@ -36,7 +36,7 @@ test "held fences stay up through a new flock and its search" {
   lesson.hold()
   lesson.repaint(Pattern.scattered.flock(1))
   finish(edit lesson)
-  expect lesson.reason == :held and lesson.plan == started().plan
+  expect lesson.reason() == :held and lesson.plan() == started().plan()
 }
 
 test "a longer search never does worse" {
@@ -53,7 +53,7 @@ test "a change of districts in the middle of a search leaves no plan of the old 
   var lesson = started()
   lesson.work()
   lesson.divide_into(7)
-  expect lesson.plan.district_count == 7
+  expect lesson.district_count() == 7
   finish(edit lesson)
   expect Goal.all.all(goal => lesson.leaders.best(goal).plan.district_count == 7)
 }
@@ -63,10 +63,10 @@ test "a sampled plan stays up when the search ends, until the districts change" 
   lesson.work()
   lesson.show_sampled(3)
   finish(edit lesson)
-  expect lesson.reason == :sampled(3) and lesson.plan == lesson.sample.plans[3]
+  expect lesson.reason() == :sampled(3) and lesson.plan() == lesson.sample.plans[3]
 
   lesson.divide_into(4)
-  expect lesson.reason == :sampled(0) and lesson.plan.district_count == 4
+  expect lesson.reason() == :sampled(0) and lesson.district_count() == 4
 }
 
 test "the tries are counted afresh for a new flock or number of districts" {
@@ -91,7 +91,7 @@ test "the best found is still there when a flock is washed white and brought bac
   finish(edit lesson)
   lesson.repaint(flock)
   finish(edit lesson)
-  expect lesson.reason == :best_found(:favor_black)
+  expect lesson.reason() == :best_found(:favor_black)
   expect lesson.election().seats(:black) == 7
 }
 
@@ -130,7 +130,7 @@ fn make(edit lesson: Lesson, move: Move) {
     :pick(goal) => lesson.follow(goal)
     :hold => lesson.hold()
     :pull => lesson.show_sampled(lesson.sample.plans.size - 1)
-    :draw => _ = lesson.put_up(Draft(redraw.furrows(lesson.plan.district_count)))
+    :draw => _ = lesson.put_up(Draft(redraw.furrows(lesson.district_count())))
     :draw_rival(goal) => _ = lesson.put_up(Draft(mirrored(lesson.leaders.best(goal).plan)))
     :pick_own => lesson.show_own()
     :flip => lesson.show_previous()
@@ -148,7 +148,7 @@ test "no card is ever worse than one that was shown for the same ballots and dis
     for goal in Goal.all { shown.push((lesson.flock(), lesson.leaders.best(goal))) }
     make(edit lesson, move)
     for (flock, earlier) in shown {
-      if flock == lesson.flock() and earlier.plan.district_count == lesson.plan.district_count {
+      if flock == lesson.flock() and earlier.plan.district_count == lesson.district_count() {
         expect Goal.all.filter(goal => goal.prefers(earlier, lesson.leaders.best(goal))) == []
       }
     }
@@ -166,9 +166,9 @@ test "a card keeps the plan that it last had at this number, until one does bett
     :paint(:scattered), :divide(3), :divide(4),
   ]
   for move in moves + tour {
-    last_seen[lesson.plan.district_count] = lesson.leaders
+    last_seen[lesson.district_count()] = lesson.leaders
     make(edit lesson, move)
-    earlier = last_seen.get(lesson.plan.district_count) else continue
+    earlier = last_seen.get(lesson.district_count()) else continue
     for goal in Goal.all {
       (had, has) = (Outcome(lesson.flock(), earlier.best(goal).plan), lesson.leaders.best(goal))
       expect has == had or goal.prefers(has, had)
@@ -184,10 +184,10 @@ test "with no goal, each number of districts has the fences that were last seen 
   var last_seen = Map<DistrictCount, Plan>()
   tour: List<Move> = [:hold, :divide(3), :divide(4), :divide(3)]
   for move in moves + tour {
-    last_seen[lesson.plan.district_count] = lesson.plan
+    last_seen[lesson.district_count()] = lesson.plan()
     make(edit lesson, move)
     if move is :divide(count) and lesson.goal() is none {
-      expect lesson.plan.letters() == (last_seen.get(count) else Sample(count).plans[0]).letters()
+      expect lesson.plan().letters() == (last_seen.get(count) else Sample(count).plans[0]).letters()
     }
   }
 }
@@ -203,8 +203,8 @@ test "a draft with a problem isn't put up, and a good one takes any card that it
   expect lesson.leaders.best(:compact).rails > 86
 
   expect lesson.put_up(drafted(9, tidy_letters))
-  expect lesson.plan.letters() == tidy_letters and lesson.is_showing_own()
-  expect lesson.leaders.best(:compact).plan == lesson.plan
+  expect lesson.plan().letters() == tidy_letters and lesson.is_showing_own()
+  expect lesson.leaders.best(:compact).plan == lesson.plan()
 }
 
 test "the class's plan is judged on votes that were painted while other fences stood" {
@@ -225,20 +225,20 @@ test "the class's plan is judged on votes that were painted while other fences s
 
 test "the class's fences are on show whenever they stand with no goal, under any letters" {
   var lesson = Lesson(Pattern.two_huddles.flock(1), 3, none)
-  sampled = lesson.plan.letters()
+  sampled = lesson.plan().letters()
   relettered = sampled.replace("A", "x").replace("C", "A").replace("x", "C")
   expect not lesson.is_showing_own() and lesson.put_up(drafted(3, relettered))
   lesson.follow(:compact)
-  expect lesson.plan.letters() == relettered and not lesson.is_showing_own()
+  expect lesson.plan().letters() == relettered and not lesson.is_showing_own()
   lesson.hold()
   expect lesson.is_showing_own()
   lesson.work()
   lesson.show_sampled(1)
   expect not lesson.is_showing_own()
   lesson.show_sampled(0)
-  expect lesson.plan.letters() == sampled and lesson.is_showing_own()
+  expect lesson.plan().letters() == sampled and lesson.is_showing_own()
   lesson.show_own()
-  expect lesson.plan.letters() == relettered
+  expect lesson.plan().letters() == relettered
 }
 
 test "the previous fences are the last other rails that were seen since the districts changed" (
@@ -246,19 +246,19 @@ test "the previous fences are the last other rails that were seen since the dist
 ) {
   set_time_limit(240s)
   var lesson = Lesson(Pattern.two_huddles.flock(1), 3, :favor_black)
-  var seen: List<Plan> = [copy lesson.plan]
+  var seen: List<Plan> = [copy lesson.plan()]
   for move in moves + [:draw, :work, :pull, :flip] {
-    if move is :divide(count) and count != lesson.plan.district_count { seen.clear() }
+    if move is :divide(count) and count != lesson.district_count() { seen.clear() }
     make(edit lesson, move)
-    seen.push(lesson.plan)
+    seen.push(lesson.plan())
 
-    earlier = seen.last_where(plan => fence.rails(plan) != fence.rails(lesson.plan))
+    earlier = seen.last_where(plan => fence.rails(plan) != fence.rails(lesson.plan()))
     expect lesson.has_previous() == (earlier is not none)
     var flipped = copy lesson
     flipped.show_previous()
-    expect flipped.plan.letters() == (earlier else lesson.plan).letters()
+    expect flipped.plan().letters() == (earlier else lesson.plan()).letters()
     flipped.show_previous()
-    expect flipped.plan.letters() == lesson.plan.letters()
+    expect flipped.plan().letters() == lesson.plan().letters()
   }
 }
 
@@ -267,19 +267,19 @@ test "fences that were waiting for a search come back as what they were before i
   var lesson = started()
   finish(edit lesson)
   lesson.show_previous()
-  expect lesson.reason == :sampled(0) and lesson.plan == started().plan
+  expect lesson.reason() == :sampled(0) and lesson.plan() == started().plan()
 
   was = each(Reason.sampled(7), :held, :best_found(:favor_white))
   lesson.show_sampled(7)
   if was != :sampled(7) { lesson.follow(:favor_white) }
   if was == :held { lesson.hold() }
-  plan = copy lesson.plan
+  plan = copy lesson.plan()
   lesson.search_longer()
   lesson.follow(:favor_black)
   lesson.show_sampled(9)
   lesson.show_previous()
-  expect lesson.plan == plan
-  expect lesson.reason == if was is :best_found(goal) { :defending(goal) } else { was }
+  expect lesson.plan() == plan
+  expect lesson.reason() == if was is :best_found(goal) { :defending(goal) } else { was }
 }
 
 test "the fences that a link or the slider opens on come back as what they were" {
@@ -287,25 +287,25 @@ test "the fences that a link or the slider opens on come back as what they were"
   var lesson = Lesson.reopened(black_where(sheep => sheep % 27 < 14), bands(5), :favor_black, [])
   lesson.show_sampled(0)
   lesson.show_previous()
-  expect lesson.plan == bands(5) and lesson.goal() == :favor_black
+  expect lesson.plan() == bands(5) and lesson.goal() == :favor_black
 
   lesson.divide_into(4)
   finish(edit lesson)
   lesson.show_previous()
-  expect lesson.plan == Sample(4).plans[0] and lesson.reason == :sampled(0)
+  expect lesson.plan() == Sample(4).plans[0] and lesson.reason() == :sampled(0)
 }
 
 test "a goal's plan comes back as held while other votes give its card to another" {
   var lesson = started()
   finish(edit lesson)
-  (flock, plan) = (copy lesson.flock(), copy lesson.plan)
+  (flock, plan) = (copy lesson.flock(), copy lesson.plan())
   lesson.show_sampled(0)
   lesson.repaint(flock.swapped())
   is_undone = each(false, true)
   if is_undone { lesson.repaint(flock) }
   lesson.show_previous()
-  expect lesson.plan == plan
-  expect lesson.reason == if is_undone { :defending(:favor_black) } else { :held }
+  expect lesson.plan() == plan
+  expect lesson.reason() == if is_undone { :defending(:favor_black) } else { :held }
 }
 
 test "a goal's plan that comes back during a search stays, and keeps its goal unless it's beaten" {
@@ -313,16 +313,16 @@ test "a goal's plan that comes back during a search stays, and keeps its goal un
   (goal, is_beaten) = each((Goal.compact, false), (Goal.favor_black, true))
   var lesson = Lesson(Pattern.two_huddles.flock(11), 9, goal)
   finish(edit lesson)
-  plan = copy lesson.plan
+  plan = copy lesson.plan()
   lesson.show_sampled(3)
   lesson.search_longer()
   lesson.show_previous()
   expect lesson.goal() == goal
   finish(edit lesson)
-  expect lesson.plan == plan and (lesson.leaders.best(goal).plan != plan) == is_beaten
-  expect lesson.reason == if is_beaten { :held } else { :best_found(goal) }
+  expect lesson.plan() == plan and (lesson.leaders.best(goal).plan != plan) == is_beaten
+  expect lesson.reason() == if is_beaten { :held } else { :best_found(goal) }
   lesson.show_previous()
-  expect lesson.reason == :sampled(3)
+  expect lesson.reason() == :sampled(3)
 }
 
 test "the previous fences are judged on votes that were painted while they were down" {
