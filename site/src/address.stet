@@ -17,10 +17,8 @@ pub fn read_lesson() -> Lesson {
   flock = Flock.from_letters(parameter("flock")) else Pattern.two_huddles.flock(opening_seed)
   (count, goal) = (district_count() else opening_districts, Goal.from_name(parameter("goal")))
   var lesson = if Plan.from_letters(count, parameter("fences")) is some(plan) {
-    found = (kept_cards() else parameter("found")).split('-')
-      .list()
-      .map(it => Plan.from_letters(count, it))
-    Lesson.reopened(flock, plan, goal, found)
+    (cards, spares) = read_found(count, kept_cards() else parameter("found"))
+    Lesson.reopened(flock, plan, goal, cards: cards, spares: spares)
   } else {
     Lesson(flock, count, goal else :favor_black)
   }
@@ -28,6 +26,18 @@ pub fn read_lesson() -> Lesson {
   if Plan.from_letters(count, parameter("own")) is some(own) { lesson.keep_as_own(own) }
   if read_draft() is not none { lesson.hold() }
   lesson
+}
+
+// The plans come in the order of the goals, and one that can't be read still takes its place. An
+// address that was edited by hand may have more, which are spares.
+fn read_found(count: DistrictCount, found: Str) -> (Map<Goal, Plan>, List<Plan>) {
+  var cards = Map<Goal, Plan>(), spares = List<Plan>()
+  for place, letters in found.split('-').list() {
+    plan = Plan.from_letters(count, letters) else continue
+    if Goal.all.get(place) is some(goal) { cards[goal] = plan } else { spares.push(plan) }
+  }
+
+  (cards, spares)
 }
 
 // Has this tab remember the plans that the cards have come to since `link` was written. If it

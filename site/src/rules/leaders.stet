@@ -34,6 +34,12 @@ pub fn Leaders.best(self, goal: Goal) -> read Outcome {
 
 pub fn Leaders.district_count(self) -> DistrictCount { @outcomes[0].plan.district_count }
 
+pub spec fn is_no_better(plan: Plan, leaders: Leaders) -> Bool {
+  every goal: Goal {
+    not goal.prefers(Outcome(leaders.flock, plan), leaders.best(goal))
+  }
+}
+
 pub spec fn Leaders.are_no_worse_than(self, others: Leaders) -> Bool {
   every goal: Goal { not goal.prefers(others.best(goal), @best(goal)) }
 }
@@ -77,6 +83,20 @@ pub fn Leaders.consider(edit self, plan: Plan) -> ignorable Outcome {
   outcome
 }
 
+pub fn Leaders.consider_all(edit self, plans: [Plan]) {
+  proved require every plan in plans { plan.district_count == @district_count() }
+  claim @district_count() == old @district_count() and @flock == old @flock
+  claim @carry_on_from(old self)
+  claim every plan in plans { is_no_better(plan, self) }
+
+  for done, plan in plans {
+    invariant @carry_on_from(old self)
+    invariant every judged in plans[..done] { is_no_better(judged, self) }
+
+    @consider(plan)
+  }
+}
+
 // Considers the plan that had this goal's card. It gets the card back unless another does better.
 pub fn Leaders.reinstate(edit self, goal: Goal, plan: Plan) {
   proved require plan.district_count == @district_count()
@@ -89,4 +109,21 @@ pub fn Leaders.reinstate(edit self, goal: Goal, plan: Plan) {
 
   outcome = @consider(plan)
   if not goal.prefers(@best(goal), outcome) { @outcomes[Int(goal)] = outcome }
+}
+
+// Reinstates the plan that each of these goals' cards had.
+pub fn Leaders.reinstate_all(edit self, cards: Map<Goal, Plan>) {
+  proved require every _, plan in cards { plan.district_count == @district_count() }
+  claim @district_count() == old @district_count() and @flock == old @flock
+  claim @are_no_worse_than(old self)
+  claim every goal, plan in cards { is_no_better(plan, self) and @keep_or_beat(goal, plan) }
+
+  for done, goal in Goal.all {
+    invariant @are_no_worse_than(old self)
+    invariant every earlier, plan in cards {
+      Int(earlier) >= done or (is_no_better(plan, self) and @keep_or_beat(earlier, plan))
+    }
+
+    if cards.get(goal) is some(plan) { @reinstate(goal, plan) }
+  }
 }

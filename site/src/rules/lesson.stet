@@ -3,7 +3,7 @@ import ./draft { Draft }
 import ./election { Election }
 import ./flock { Flock }
 import ./goal { Goal, Outcome }
-import ./leaders { Leaders }
+import ./leaders { Leaders, is_no_better }
 import ./plan { DistrictCount, Plan }
 import ./sample { Sample }
 import ./search { Search }
@@ -51,12 +51,6 @@ pub type Lesson {
 
 spec fn is_numbered_truly(fences: Fences, sample: Sample) -> Bool {
   if fences.origin is :sampled(position) { sample.plans.get(position) == fences.plan }
-}
-
-spec fn is_no_better(plan: Plan, leaders: Leaders) -> Bool {
-  every goal: Goal {
-    not goal.prefers(Outcome(leaders.flock, plan), leaders.best(goal))
-  }
 }
 
 spec fn Lesson.leaders_for(self, flock: Flock, district_count: DistrictCount) -> Leaders? {
@@ -129,48 +123,31 @@ pub fn Lesson.new(flock: Flock, district_count: DistrictCount, goal: Goal?) -> L
   Lesson { search: Search(leaders), leaders, sample, standing, shelf: Shelf() }
 }
 
-// Opens on `plan`, which is held if there's no goal. The search goes on from the plans found,
-// which are those that the cards had, in the order of the goals.
-pub fn Lesson.reopened(flock: Flock, plan: Plan, goal: Goal?, found: [Plan?]) -> Lesson {
-  require every entry in found {
-    if entry is some(other) { other.district_count == plan.district_count }
-  }
-
+// Opens on `plan`, which is held if there's no goal. The search goes on from the plans that the
+// cards had. Any spare plans belong to no card, and have to beat one to take it.
+pub fn Lesson.reopened(
+  flock: Flock,
+  plan: Plan,
+  goal: Goal?,
+  cards: Map<Goal, Plan> = Map(),
+  spares: [Plan] = [],
+) -> Lesson {
+  require every _, had in cards { had.district_count == plan.district_count }
+  require every spare in spares { spare.district_count == plan.district_count }
   claim result.flock() == flock and result.plan() == plan and result.goal() == goal
-  claim every entry in found {
-    if entry is some(other) { is_no_better(other, result.leaders) }
+  claim every card, had in cards {
+    is_no_better(had, result.leaders) and result.leaders.keep_or_beat(card, had)
   }
 
-  claim every card: Goal {
-    if Int(card) < found.size and found[Int(card)] is some(had) {
-      result.leaders.keep_or_beat(card, had)
-    }
-  }
-
+  claim every spare in spares { is_no_better(spare, result.leaders) }
   claim result.left_standing.is_empty() and result.own_plans.is_empty()
   claim not result.has_previous()
 
   sample = Sample(plan.district_count)
   var leaders = Leaders(flock, plan)
   leaders.consider(sample.plans[0])
-  for done, entry in found {
-    invariant is_no_better(plan, leaders) and is_no_better(sample.plans[0], leaders)
-    invariant every earlier in found[..done] {
-      if earlier is some(judged) { is_no_better(judged, leaders) }
-    }
-
-    invariant every card: Goal {
-      if Int(card) < done and found[Int(card)] is some(had) { leaders.keep_or_beat(card, had) }
-    }
-
-    other = entry else continue
-    if Goal.all.get(done) is some(card) {
-      leaders.reinstate(card, other)
-    } else {
-      leaders.consider(other)
-    }
-  }
-
+  leaders.reinstate_all(cards)
+  leaders.consider_all(spares)
   standing = Standing(plan, if goal is some(wanted) { :leader(wanted) } else { :held }, goal)
   Lesson { search: Search(leaders), leaders, sample, standing, shelf: Shelf() }
 }
@@ -319,13 +296,7 @@ pub fn Lesson.repaint(edit self, flock: Flock) {
   @shelf.put(@leaders)
   var leaders = @shelf.resume(flock, @plan())
   spec resumed = leaders
-  for done, plan in @sample.plans {
-    invariant leaders.carry_on_from(resumed)
-    invariant every judged in @sample.plans[..done] { is_no_better(judged, leaders) }
-
-    leaders.consider(plan)
-  }
-
+  leaders.consider_all(@sample.plans)
   if @own_plan() is some(own) { leaders.consider(own) }
 
   // The count of tries seeds the search, so fences that take no card are left out of it.

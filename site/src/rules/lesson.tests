@@ -180,7 +180,7 @@ test "with no goal, each number of districts has the fences that were last seen 
   moves: Moves,
 ) {
   set_time_limit(240s)
-  var lesson = Lesson.reopened(Pattern.two_huddles.flock(1), bands(3), none, [])
+  var lesson = Lesson.reopened(Pattern.two_huddles.flock(1), bands(3), none)
   var last_seen = Map<DistrictCount, Plan>()
   tour: List<Move> = [:hold, :divide(3), :divide(4), :divide(3)]
   for move in moves + tour {
@@ -284,7 +284,7 @@ test "fences that were waiting for a search come back as what they were before i
 
 test "the fences that a link or the slider opens on come back as what they were" {
   set_time_limit(120s)
-  var lesson = Lesson.reopened(black_where(sheep => sheep % 27 < 14), bands(5), :favor_black, [])
+  var lesson = Lesson.reopened(black_where(sheep => sheep % 27 < 14), bands(5), :favor_black)
   lesson.show_sampled(0)
   lesson.show_previous()
   expect lesson.plan() == bands(5) and lesson.goal() == :favor_black
@@ -326,7 +326,7 @@ test "a goal's plan that comes back during a search stays, and keeps its goal un
 }
 
 test "the previous fences are judged on votes that were painted while they were down" {
-  var lesson = Lesson.reopened(black_where(_ => false), bands(5), none, [])
+  var lesson = Lesson.reopened(black_where(_ => false), bands(5), none)
   while not lesson.sample.is_full() { lesson.work() }
   lesson.show_sampled(0)
 
