@@ -34,23 +34,25 @@ pub fn Leaders.best(self, goal: Goal) -> read Outcome {
 
 pub fn Leaders.district_count(self) -> DistrictCount { @outcomes[0].plan.district_count }
 
-pub spec fn is_no_better(plan: Plan, leaders: Leaders) -> Bool {
-  every goal: Goal {
-    not goal.prefers(Outcome(leaders.flock, plan), leaders.best(goal))
-  }
+// "A card never gets worse" is three ideas, and each has one name here and in the lesson's claims.
+
+// Unbeaten: this plan would take no card. It's kept apart from `are_beaten_by`, which it checks.
+pub spec fn Leaders.are_unbeaten_by(self, plan: Plan) -> Bool {
+  every goal: Goal { not goal.prefers(Outcome(@flock, plan), @best(goal)) }
 }
 
-pub spec fn Leaders.are_no_worse_than(self, others: Leaders) -> Bool {
-  every goal: Goal { not goal.prefers(others.best(goal), @best(goal)) }
+// Score as well: no card does worse than it did on the same flock, though its plan may be another.
+pub spec fn Leaders.score_as_well_as(self, earlier: Leaders) -> Bool {
+  every goal: Goal { not goal.prefers(earlier.best(goal), @best(goal)) }
 }
 
-// This goal's leader is that plan, or else does better than it on this flock.
+// Keep or beat: this goal's card has that plan, or else one that does better on today's flock.
 pub spec fn Leaders.keep_or_beat(self, goal: Goal, plan: Plan) -> Bool {
   @best(goal).plan == plan or goal.prefers(@best(goal), Outcome(@flock, plan))
 }
 
-// The earlier leaders may be those of another flock.
-pub spec fn Leaders.carry_on_from(self, earlier: Leaders) -> Bool {
+// The earlier leaders may be another flock's. If they aren't, this covers `score_as_well_as`.
+pub spec fn Leaders.keep_or_beat_all(self, earlier: Leaders) -> Bool {
   every goal: Goal { @keep_or_beat(goal, earlier.best(goal).plan) }
 }
 
@@ -69,11 +71,6 @@ pub fn Leaders.consider(edit self, plan: Plan) -> ignorable Outcome {
     @best(goal) == if goal.prefers(result, before) { result } else { before }
   }
 
-  // No leader is beaten by the new plan, or by the one that it replaced.
-  claim every goal: Goal {
-    not goal.prefers(result, @best(goal)) and not goal.prefers((old self).best(goal), @best(goal))
-  }
-
   outcome = Outcome(@flock, plan)
   for goal in Goal.all {
     if goal.prefers(outcome, @outcomes[Int(goal)]) { @outcomes[Int(goal)] = outcome }
@@ -86,12 +83,12 @@ pub fn Leaders.consider(edit self, plan: Plan) -> ignorable Outcome {
 pub fn Leaders.consider_all(edit self, plans: [Plan]) {
   proved require every plan in plans { plan.district_count == @district_count() }
   claim @district_count() == old @district_count() and @flock == old @flock
-  claim @carry_on_from(old self)
-  claim every plan in plans { is_no_better(plan, self) }
+  claim @keep_or_beat_all(old self)
+  claim every plan in plans { @are_unbeaten_by(plan) }
 
   for done, plan in plans {
-    invariant @carry_on_from(old self)
-    invariant every judged in plans[..done] { is_no_better(judged, self) }
+    invariant @keep_or_beat_all(old self)
+    invariant every judged in plans[..done] { @are_unbeaten_by(judged) }
 
     @consider(plan)
   }
@@ -101,11 +98,8 @@ pub fn Leaders.consider_all(edit self, plans: [Plan]) {
 pub fn Leaders.reinstate(edit self, goal: Goal, plan: Plan) {
   proved require plan.district_count == @district_count()
   claim @district_count() == old @district_count() and @flock == old @flock
-  claim @keep_or_beat(goal, plan) and @are_no_worse_than(old self)
-  claim every other: Goal {
-    not other.prefers(Outcome(@flock, plan), @best(other))
-      and (other == goal or @keep_or_beat(other, (old self).best(other).plan))
-  }
+  claim @are_unbeaten_by(plan) and @keep_or_beat(goal, plan) and @score_as_well_as(old self)
+  claim every other: Goal { other == goal or @keep_or_beat(other, (old self).best(other).plan) }
 
   outcome = @consider(plan)
   if not goal.prefers(@best(goal), outcome) { @outcomes[Int(goal)] = outcome }
@@ -115,13 +109,13 @@ pub fn Leaders.reinstate(edit self, goal: Goal, plan: Plan) {
 pub fn Leaders.reinstate_all(edit self, cards: Map<Goal, Plan>) {
   proved require every _, plan in cards { plan.district_count == @district_count() }
   claim @district_count() == old @district_count() and @flock == old @flock
-  claim @are_no_worse_than(old self)
-  claim every goal, plan in cards { is_no_better(plan, self) and @keep_or_beat(goal, plan) }
+  claim @score_as_well_as(old self)
+  claim every goal, plan in cards { @are_unbeaten_by(plan) and @keep_or_beat(goal, plan) }
 
   for done, goal in Goal.all {
-    invariant @are_no_worse_than(old self)
+    invariant @score_as_well_as(old self)
     invariant every earlier, plan in cards {
-      Int(earlier) >= done or (is_no_better(plan, self) and @keep_or_beat(earlier, plan))
+      Int(earlier) >= done or (@are_unbeaten_by(plan) and @keep_or_beat(earlier, plan))
     }
 
     if cards.get(goal) is some(plan) { @reinstate(goal, plan) }

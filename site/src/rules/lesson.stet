@@ -2,8 +2,8 @@
 import ./draft { Draft }
 import ./election { Election }
 import ./flock { Flock }
-import ./goal { Goal, Outcome }
-import ./leaders { Leaders, is_no_better }
+import ./goal { Goal }
+import ./leaders { Leaders }
 import ./plan { DistrictCount, Plan }
 import ./sample { Sample }
 import ./search { Search }
@@ -38,16 +38,25 @@ pub type Lesson {
   }
   claim @search is not none or @sample.is_full()
   // Nobody can pull a plan from the heap that beats the best found.
-  claim every plan in @sample.plans { is_no_better(plan, @leaders) }
+  claim every plan in @sample.plans { @leaders.are_unbeaten_by(plan) }
   // Nor do the standing fences beat it, even if they were held while the flock changed.
-  claim is_no_better(@standing.fences.plan, @leaders)
+  claim @leaders.are_unbeaten_by(@standing.fences.plan)
   // Nor does the class's own plan, whether or not it's standing.
-  claim if @own_plans.get(@leaders.district_count()) is some(own) { is_no_better(own, @leaders) }
+  claim if @own_plans.get(@leaders.district_count()) is some(own) { @leaders.are_unbeaten_by(own) }
   // Nor do the previous fences.
-  claim if @standing.previous is some(previous) { is_no_better(previous.plan, @leaders) }
+  claim if @standing.previous is some(previous) { @leaders.are_unbeaten_by(previous.plan) }
   // A plan's number in the heap stays true while it waits for a search, and after it comes down.
   claim is_numbered_truly(@standing.fences, @sample)
   claim if @standing.previous is some(previous) { is_numbered_truly(previous, @sample) }
+  // Only painting changes a vote, and only a draft changes the class's own plans.
+  claim every pub method except [repaint] { @flock() == old @flock() }
+  claim every pub method except [put_up, keep_as_own] { @own_plans == old @own_plans }
+  // Nothing makes a card worse, or changes the fences at another number of districts.
+  claim every pub method { @cards_keep_or_beat(old self) }
+  claim every pub method { @cards_score_as_well_as(old self) }
+  claim every pub method { @keeps_other_fences(old self) }
+  // The two that are left out say for themselves what becomes of the previous fences.
+  claim every pub method except [divide_into, put_up] { @standing.keeps_track(old @standing) }
 
 spec fn is_numbered_truly(fences: Fences, sample: Sample) -> Bool {
   if fences.origin is :sampled(position) { sample.plans.get(position) == fences.plan }
@@ -70,19 +79,13 @@ spec fn Lesson.fences_at(self, district_count: DistrictCount) -> Plan? {
   @left_standing.get(district_count)
 }
 
-spec fn Lesson.remembers(self, before: Lesson) -> Bool {
-  @remembers_leaders(before)
-    and @keeps_cards(before)
-    and @remembers_fences(before)
-    and @own_plans == before.own_plans
-}
-
-// Whatever had been found, for any flock and number of districts, has been kept or bettered.
-spec fn Lesson.remembers_leaders(self, before: Lesson) -> Bool {
+// For every flock and number of districts that the class has seen, on show or on the shelf, the
+// cards are no worse than they were there.
+spec fn Lesson.cards_score_as_well_as(self, before: Lesson) -> Bool {
   every flock: Flock {
     every count: DistrictCount {
       if before.leaders_for(flock, count) is some(earlier) {
-        @leaders_for(flock, count) is some(later) and later.are_no_worse_than(earlier)
+        @leaders_for(flock, count) is some(later) and later.score_as_well_as(earlier)
       }
     }
   }
@@ -90,15 +93,15 @@ spec fn Lesson.remembers_leaders(self, before: Lesson) -> Bool {
 
 // A card on show has the plan that it last had at this number of districts, unless another does
 // better on today's votes. The cards at other numbers wait as they were left.
-spec fn Lesson.keeps_cards(self, before: Lesson) -> Bool {
-  (if before.cards_at(@district_count()) is some(earlier) { @leaders.carry_on_from(earlier) })
+spec fn Lesson.cards_keep_or_beat(self, before: Lesson) -> Bool {
+  (if before.cards_at(@district_count()) is some(earlier) { @leaders.keep_or_beat_all(earlier) })
     and every count: DistrictCount {
       count == @district_count() or @cards_at(count) == before.cards_at(count)
     }
 }
 
 // Fences only ever change at the number of districts that's on show.
-spec fn Lesson.remembers_fences(self, before: Lesson) -> Bool {
+spec fn Lesson.keeps_other_fences(self, before: Lesson) -> Bool {
   every count: DistrictCount {
     count == @district_count() or @fences_at(count) == before.fences_at(count)
   }
@@ -136,10 +139,10 @@ pub fn Lesson.reopened(
   require every spare in spares { spare.district_count == plan.district_count }
   claim result.flock() == flock and result.plan() == plan and result.goal() == goal
   claim every card, had in cards {
-    is_no_better(had, result.leaders) and result.leaders.keep_or_beat(card, had)
+    result.leaders.are_unbeaten_by(had) and result.leaders.keep_or_beat(card, had)
   }
 
-  claim every spare in spares { is_no_better(spare, result.leaders) }
+  claim every spare in spares { result.leaders.are_unbeaten_by(spare) }
   claim result.left_standing.is_empty() and result.own_plans.is_empty()
   claim not result.has_previous()
 
@@ -167,9 +170,7 @@ pub fn Lesson.has_previous(self) -> Bool { @standing.previous is not none }
 
 // Does nothing if there are no previous fences.
 pub fn Lesson.show_previous(edit self) {
-  claim @flock() == old @flock() and @leaders == old @leaders
-  claim @remembers(old self)
-  claim @standing.keeps_track(old @standing)
+  claim @leaders == old @leaders
   claim @reason() is not :awaiting(_) or not old @has_previous()
   claim match old @standing.previous {
     some(previous) => @plan() == previous.plan and match previous.origin {
@@ -190,10 +191,8 @@ pub fn Lesson.show_previous(edit self) {
 
 // Moves the fences to this goal's leader, or has them move when the search is over.
 pub fn Lesson.follow(edit self, goal: Goal) {
-  claim @flock() == old @flock() and @leaders == old @leaders
+  claim @leaders == old @leaders
   claim @goal() == goal
-  claim @remembers(old self)
-  claim @standing.keeps_track(old @standing)
   claim if old @is_searching() {
     @reason() == :awaiting(goal) and @plan() == old @plan()
   } else {
@@ -209,19 +208,15 @@ pub fn Lesson.follow(edit self, goal: Goal) {
 
 // Leaves the fences where they are, whatever is painted or found.
 pub fn Lesson.hold(edit self) {
-  claim @flock() == old @flock() and @leaders == old @leaders and @plan() == old @plan()
+  claim @leaders == old @leaders and @plan() == old @plan()
   claim if old @goal() is none { identical(self, old self) } else { @reason() == :held }
-  claim @remembers(old self)
-  claim @standing.keeps_track(old @standing)
 
   if @goal() is not none { @standing.stand(@plan(), :held) }
 }
 
 pub fn Lesson.show_sampled(edit self, position: Int) {
-  claim @flock() == old @flock() and @leaders == old @leaders
+  claim @leaders == old @leaders
   claim @reason() == :sampled(position)
-  claim @remembers(old self)
-  claim @standing.keeps_track(old @standing)
 
   @standing.stand(@sample.plans[position], :sampled(position))
 }
@@ -236,9 +231,7 @@ pub fn Lesson.is_showing_own(self) -> Bool {
 
 // Does nothing if the class has no plan of its own here.
 pub fn Lesson.show_own(edit self) {
-  claim @flock() == old @flock() and @leaders == old @leaders
-  claim @remembers(old self)
-  claim @standing.keeps_track(old @standing)
+  claim @leaders == old @leaders
   claim match @own_plan() {
     some(own) => @plan() == own and @reason() == :held and @is_showing_own()
     none => identical(self, old self)
@@ -251,8 +244,6 @@ pub fn Lesson.show_own(edit self) {
 pub fn Lesson.put_up(edit self, draft: Draft) -> Bool {
   require draft.district_count == @district_count()
   claim result == draft.keeps_the_rules()
-  claim @flock() == old @flock()
-  claim @remembers_leaders(old self) and @keeps_cards(old self) and @remembers_fences(old self)
   claim @keeps_other_own_plans(old self)
   claim if @plan().has_same_fences(old @plan()) {
     @standing.previous == old @standing.previous
@@ -276,10 +267,8 @@ pub fn Lesson.put_up(edit self, draft: Draft) -> Bool {
 // The plan may take a goal's card, so this can't be done while fences stand as the best found.
 pub fn Lesson.keep_as_own(edit self, plan: Plan) {
   require plan.district_count == @district_count() and @reason() is not :best_found(_)
-  claim @flock() == old @flock() and @plan() == old @plan() and @reason() == old @reason()
-  claim @remembers_leaders(old self) and @keeps_cards(old self) and @remembers_fences(old self)
+  claim @plan() == old @plan() and @reason() == old @reason()
   claim @own_plan() == plan and @keeps_other_own_plans(old self)
-  claim @standing.keeps_track(old @standing)
 
   @leaders.consider(plan)
   @own_plans[plan.district_count] = plan
@@ -289,8 +278,6 @@ pub fn Lesson.keep_as_own(edit self, plan: Plan) {
 // search goes on from the best of them, and of any that were found for these votes before.
 pub fn Lesson.repaint(edit self, flock: Flock) {
   claim @flock() == flock and @plan() == old @plan() and @goal() == old @goal()
-  claim @remembers(old self)
-  claim @standing.keeps_track(old @standing)
 
   if flock == @flock() { return }
   @shelf.put(@leaders)
@@ -304,28 +291,26 @@ pub fn Lesson.repaint(edit self, flock: Flock) {
     leaders.consider(previous.plan)
   }
 
-  prove leaders.carry_on_from(resumed)
-  proof leaders_carry_on_twice(@leaders, resumed, leaders)
-  prove if @shelf.find(flock, @district_count()) is some(kept) { leaders.are_no_worse_than(kept) }
+  prove leaders.keep_or_beat_all(resumed)
+  proof keep_or_beat_twice(@leaders, resumed, leaders)
+  prove if @shelf.find(flock, @district_count()) is some(kept) { leaders.score_as_well_as(kept) }
 
   @leaders = leaders
   @search = Search(@leaders)
   @standing.await_search(@goal())
 }
 
-proof fn leaders_carry_on_twice(first: Leaders, second: Leaders, third: Leaders) {
-  require second.carry_on_from(first)
-    and third.carry_on_from(second)
+proof fn keep_or_beat_twice(first: Leaders, second: Leaders, third: Leaders) {
+  require second.keep_or_beat_all(first)
+    and third.keep_or_beat_all(second)
     and third.flock == second.flock
-  claim third.carry_on_from(first) and third.are_no_worse_than(second)
+  claim third.keep_or_beat_all(first) and third.score_as_well_as(second)
 }
 
 // With no goal to follow, the fences that last stood at this number go back up, as held.
 pub fn Lesson.divide_into(edit self, district_count: DistrictCount) {
-  claim @flock() == old @flock()
   claim @district_count() == district_count and @goal() == old @goal()
   claim if district_count == old @district_count() { identical(self, old self) }
-  claim @remembers(old self)
   claim if district_count != old @district_count() { not @has_previous() }
   claim if district_count != old @district_count() and old @goal() is none {
     match (old self).fences_at(district_count) {
@@ -356,8 +341,6 @@ pub fn Lesson.search_longer(edit self) {
   claim @leaders == old @leaders and @plan() == old @plan() and @goal() == old @goal()
   claim @is_searching()
   claim if old @is_searching() { identical(self, old self) }
-  claim @remembers(old self)
-  claim @standing.keeps_track(old @standing)
 
   if @is_searching() { return }
   @search = Search(@leaders)
@@ -366,7 +349,6 @@ pub fn Lesson.search_longer(edit self) {
 
 // Does the next slice of work, which is to fill the sample and then to search.
 pub fn Lesson.work(edit self) {
-  claim @flock() == old @flock()
   claim @district_count() == old @district_count()
   claim if old @reason() is :defending(goal) and not @is_searching() {
     @reason() == if @plan() == @leaders.best(goal).plan { :best_found(goal) } else { :held }
@@ -380,17 +362,9 @@ pub fn Lesson.work(edit self) {
     @plan() == old @plan()
   }
 
-  claim @remembers(old self)
-  claim @standing.keeps_track(old @standing)
-
-  // Searching never makes a leader worse.
-  claim every goal: Goal {
-    not goal.prefers((old @leaders).best(goal), @leaders.best(goal))
-  }
-
   if not @sample.is_full() {
     for _ in 0..samples_per_slice {
-      invariant @leaders.carry_on_from(old @leaders)
+      invariant @leaders.keep_or_beat_all(old @leaders)
 
       @sample_one()
     }
@@ -404,7 +378,7 @@ pub fn Lesson.work(edit self) {
 }
 
 fn Lesson.sample_one(edit self) {
-  claim @leaders.carry_on_from(old @leaders)
+  claim @leaders.keep_or_beat_all(old @leaders)
 
   if not @sample.is_full() { @leaders.consider(@sample.grow()) }
 }
@@ -430,7 +404,7 @@ pub proof fn two_presses_flip_back(start: Lesson) {
 // less than its old plan would.
 pub proof fn coming_back_costs_no_card(start: Lesson, away: Lesson, back: Lesson, goal: Goal) {
   require back.district_count() == start.district_count()
-  require away.cards_at(start.district_count()) == start.leaders and back.keeps_cards(away)
+  require away.cards_at(start.district_count()) == start.leaders and back.cards_keep_or_beat(away)
 
   spec had = start.leaders.best(goal).plan
   spec has = back.leaders.best(goal).plan

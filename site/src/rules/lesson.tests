@@ -1,6 +1,7 @@
 import ../drawing/fence
 import ./field
 import ./fixtures { bands, black_where, tidy_letters }
+import ./goal { Outcome }
 import ./patterns { Pattern }
 import ./redraw
 

@@ -41,11 +41,7 @@ pub fn Search.advance(edit self, edit leaders: Leaders, steps: Int) {
   claim leaders.district_count() == old leaders.district_count()
     and @is_for(leaders.district_count())
   claim leaders.flock == old leaders.flock
-  claim every goal: Goal {
-    not goal.prefers((old leaders).best(goal), leaders.best(goal))
-  }
-
-  claim leaders.carry_on_from(old leaders)
+  claim leaders.keep_or_beat_all(old leaders)
 
   for _ in 0..steps { @step(edit leaders) }
 }

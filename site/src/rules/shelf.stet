@@ -1,7 +1,7 @@
 // The leaders for each flock and number of districts that the class has moved on from. If it comes
 // back to one, the best found there is still the best found.
 import ./flock { Flock }
-import ./goal { Goal, Outcome }
+import ./goal { Goal }
 import ./leaders { Leaders }
 import ./plan { DistrictCount, Plan }
 
@@ -51,9 +51,9 @@ pub fn Shelf.put(edit self, leaders: Leaders) {
 // the latest leaders at that number, which win any draw.
 pub fn Shelf.resume(self, flock: Flock, plan: Plan) -> Leaders {
   claim result.flock == flock and result.district_count() == plan.district_count
-  claim every goal: Goal { not goal.prefers(Outcome(flock, plan), result.best(goal)) }
-  claim if @find(flock, plan.district_count) is some(kept) { result.are_no_worse_than(kept) }
-  claim if @latest(plan.district_count) is some(latest) { result.carry_on_from(latest) }
+  claim result.are_unbeaten_by(plan)
+  claim if @find(flock, plan.district_count) is some(kept) { result.score_as_well_as(kept) }
+  claim if @latest(plan.district_count) is some(latest) { result.keep_or_beat_all(latest) }
 
   var leaders = Leaders(flock, plan)
   if @kept.get((copy flock, plan.district_count)) is some(kept) {
@@ -64,7 +64,7 @@ pub fn Shelf.resume(self, flock: Flock, plan: Plan) -> Leaders {
   if @latest(plan.district_count) is some(latest) and latest.flock != flock {
     spec resumed = leaders
     for done, goal in Goal.all {
-      invariant leaders.are_no_worse_than(resumed)
+      invariant leaders.score_as_well_as(resumed)
       invariant every other: Goal {
         Int(other) >= done or leaders.keep_or_beat(other, latest.best(other).plan)
       }
