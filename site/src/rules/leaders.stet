@@ -99,7 +99,9 @@ pub fn Leaders.reinstate(edit self, goal: Goal, plan: Plan) {
   proved require plan.district_count == @district_count()
   claim @district_count() == old @district_count() and @flock == old @flock
   claim @are_unbeaten_by(plan) and @keep_or_beat(goal, plan) and @score_as_well_as(old self)
-  claim every other: Goal { other == goal or @keep_or_beat(other, (old self).best(other).plan) }
+  claim every other: Goal {
+    other == goal or @keep_or_beat(other, (old self).best(other).plan)
+  }
 
   outcome = @consider(plan)
   if not goal.prefers(@best(goal), outcome) { @outcomes[Int(goal)] = outcome }

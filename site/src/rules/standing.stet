@@ -18,6 +18,13 @@ pub type Reason =
   | sampled(position: Int)
   | held
 
+pub fn Reason.goal(self) -> Goal? {
+  match self {
+    :best_found(goal) | :awaiting(goal) | :defending(goal) => goal
+    :sampled(_) | :held => none
+  }
+}
+
 pub type Standing {
   pub readonly fences: Fences,
   // The goal whose plan goes up when the search ends. Meanwhile the fences keep their origin.
@@ -43,11 +50,6 @@ pub fn Standing.reason(self, is_searching: Bool) -> Reason {
   }
 }
 
-// The goal that's picked, if any.
-pub fn Standing.goal(self) -> Goal? {
-  if @awaited is none and @fences.origin is :leader(goal) { goal } else { @awaited }
-}
-
 // The previous fences change just when a rail does, and are then the ones that came down. Fences
 // that wait for a search are still what they were before it.
 pub spec fn Standing.keeps_track(self, before: Standing) -> Bool {
@@ -56,7 +58,7 @@ pub spec fn Standing.keeps_track(self, before: Standing) -> Bool {
     and if @awaited is not none { @fences.origin == before.fences.origin }
 }
 
-// Nothing else changes the fences or their origin.
+// This is the only method that writes the fences, their origin or the previous ones.
 pub fn Standing.stand(edit self, take plan: Plan, origin: Origin) {
   proved require plan.district_count == @fences.plan.district_count
 
