@@ -3,7 +3,6 @@ import router
 import extra/undo { History }
 import ./address
 import ./drafting
-import ./drawing/geometry { Point }
 import ./rules/election { tiebreakers }
 import ./rules/field { Sheep }
 import ./rules/flock { Color, Flock }
@@ -12,13 +11,10 @@ import ./rules/haystack { Haystack }
 import ./rules/lining_up { line_up }
 import ./rules/patterns { Pattern }
 import ./rules/plan { District, DistrictCount }
-
-// A stroke gives every sheep that it crosses the color that it gave the first.
-type Stroke { pointer: Int, color: Color, tip: Point }
+import ./stroke
 
 pub var lesson = address.read_lesson()
 var history = History<Flock>.new()
-var stroke: Stroke? = none
 var pointed_line: Int? = none
 
 // The lesson changes with every slice of the search, and these spare the views most of that.
@@ -44,9 +40,10 @@ tested claim if drafting.draft is some(draft) {
   @lesson.goal() is none and draft.district_count == @plan.district_count
 }
 
-// The search waits for a stroke to end, so that fences never move under the brush.
+// The search waits for a stroke of paint to end, so that fences never move under the brush. Under a
+// stroke of chalk they're held, so it can go on.
 task search {
-  run while @lesson.is_searching() and @stroke is none
+  run while @lesson.is_searching() and not stroke.is_painting
 
   loop {
     _ = await Window.next_frame()
@@ -79,7 +76,7 @@ pub fn divide_into(count: DistrictCount) { @lesson.divide_into(count) }
 pub fn search_longer() { @lesson.search_longer() }
 
 pub fn open_draft() {
-  end_stroke()
+  stroke.end()
   @lesson.hold()
   drafting.open(@plan)
 }
@@ -99,7 +96,7 @@ fn repaint(next: Flock) {
 }
 
 fn change_flock(next: Flock) {
-  end_stroke()
+  stroke.end()
   if next == @flock { return }
   @history.record(@flock)
   repaint(next)
@@ -115,45 +112,35 @@ pub fn flip(sheep: Sheep) {
   change_flock(painted)
 }
 
-// Only a stroke's first sheep goes in the history, so Undo takes back the whole stroke.
-pub fn begin_stroke(pointer: Int, tip: Point) {
-  sheep = geometry.sheep_at(tip) else return
-  flip(sheep)
-  @stroke = Stroke { pointer, color: @flock.colors[sheep], tip }
-}
-
-pub fn extend_stroke(pointer: Int, tip: Point) {
-  current = @stroke else return
-  if current.pointer != pointer { return }
-
+pub fn paint_in_stroke(crossed: [Sheep], color: Color) {
   var painted = copy @flock
-  for sheep in geometry.sheep_along(current.tip, tip) { painted.paint(sheep, current.color) }
+  for sheep in crossed { painted.paint(sheep, color) }
+  if painted != @flock and stroke.note_change() { @history.record(@flock) }
   repaint(painted)
-  @stroke = Stroke { ..current, tip }
 }
-
-pub fn end_stroke() { @stroke = none }
 
 // Undo and Redo belong to the draft while there is one.
 pub live can_undo = if drafting.is_open { drafting.history.can_undo() } else { @history.can_undo() }
 pub live can_redo = if drafting.is_open { drafting.history.can_redo() } else { @history.can_redo() }
 
 pub fn undo() {
-  if drafting.is_open { drafting.undo() } else { undo_painting() }
+  if drafting.is_open {
+    drafting.undo()
+  } else {
+    restore_flock((edit it) => @history.undo(edit it))
+  }
 }
 
 pub fn redo() {
-  if drafting.is_open { drafting.redo() } else { redo_painting() }
+  if drafting.is_open {
+    drafting.redo()
+  } else {
+    restore_flock((edit it) => @history.redo(edit it))
+  }
 }
 
-fn undo_painting() {
-  end_stroke()
+fn restore_flock(step: fn(edit Flock) -> Bool) {
+  stroke.end()
   var restored = copy @flock
-  if @history.undo(edit restored) { repaint(restored) }
-}
-
-fn redo_painting() {
-  end_stroke()
-  var restored = copy @flock
-  if @history.redo(edit restored) { repaint(restored) }
+  if step(edit restored) { repaint(restored) }
 }

@@ -6,27 +6,31 @@ import ../drafting
 import ../drawing/geometry { Point }
 import ../rules/field { Sheep, step_from }
 import ../rules/plan { District, district_lettered, letter }
+import ../stroke { Ink }
 import ./pasture { Pasture }
 
 // How many pixels a finger or a mouse may slip before it counts as dragging.
 const tap_slack = 10.0
 const click_slack = 4.0
 
+// A finger may be starting a pinch, so it marks nothing until it lifts or drags. A mouse or a pen
+// marks its first sheep as it goes down.
+type Press = waiting_finger(down: PointerEvent) | marked_click(down: PointerEvent)
+
 var cursor: Sheep = 0
 
-// The press of a pointer that hasn't been dragged yet. A finger may be starting a pinch, so it
-// paints only once it lifts or drags.
-var resting: PointerEvent? = none
+// The latest press, until it has been dragged.
+var undragged: Press? = none
 
 // The page mustn't get shorter under the brush. If it's scrolled to its end, the pasture would
 // slide.
 pub var least_page_height: F64? = none
 
 // A finger that landed on a draft mustn't paint when it lifts, if the draft has closed meanwhile.
-task forget_resting_pointer {
+task forget_undragged_press {
   restart on drafting.is_open
 
-  @resting = none
+  @undragged = none
 }
 
 // Two fingers are a pinch, wherever on the page they are. A touch is heard just after its pointer
@@ -39,51 +43,70 @@ fn point_of(event: PointerEvent) -> Point {
   Point { x: event.x, y: event.y } * (geometry.width / event.width)
 }
 
-fn paint_from(down: PointerEvent) {
-  place = point_of(down)
-  if drafting.is_open {
-    drafting.begin_stroke(down.id, place)
-  } else {
-    classroom.begin_stroke(down.id, place)
-  }
+fn pixels_between(from: PointerEvent, to: PointerEvent) -> F64 {
+  (to.client_x - from.client_x).hypot(to.client_y - from.client_y)
+}
 
-  @cursor = geometry.sheep_at(place) else @cursor
+// A stroke of paint has the color that its first sheep didn't.
+fn begin_stroke(down: PointerEvent) {
+  sheep = geometry.sheep_at(point_of(down)) else return
+  ink: Ink = if drafting.is_open { :chalk } else { :paint(classroom.flock.colors[sheep].other()) }
+  stroke.begin(down.id, ink, point_of(down))
+  extend_stroke(down)
+  @cursor = sheep
+}
+
+fn extend_stroke(event: PointerEvent) {
+  dab = stroke.extend(event.id, point_of(event)) else return
+  match dab.ink {
+    :paint(color) => classroom.paint_in_stroke(dab.crossed, color)
+    :chalk => drafting.give_in_stroke(dab.crossed)
+  }
 }
 
 fn put_brush_down(event: PointerEvent) {
   if event.button != 0 { return }
-  @resting = event
   @least_page_height = page.rect("main")?.height
-  if not event.touch { paint_from(event) }
+  if event.touch {
+    @undragged = :waiting_finger(event)
+  } else {
+    @undragged = :marked_click(event)
+    begin_stroke(event)
+  }
 }
 
 fn move_brush(event: PointerEvent) {
-  if @resting is some(down) and down.id == event.id {
-    pixels = (event.client_x - down.client_x).hypot(event.client_y - down.client_y)
-    if pixels <= if down.touch { tap_slack } else { click_slack } { return }
-    if down.touch { paint_from(down) }
-    @resting = none
+  match @undragged {
+    some(:waiting_finger(down)) if down.id == event.id => {
+      if pixels_between(down, event) <= tap_slack { return }
+      begin_stroke(down)
+      @undragged = none
+    }
+    some(:marked_click(down)) if down.id == event.id => {
+      if pixels_between(down, event) <= click_slack { return }
+      @undragged = none
+    }
+    else => {}
   }
 
-  classroom.extend_stroke(event.id, point_of(event))
-  drafting.extend_stroke(event.id, point_of(event))
+  extend_stroke(event)
 }
 
 fn lift_brush(event: PointerEvent) {
-  if @resting is some(down) and down.id == event.id and down.touch { paint_from(down) }
+  if @undragged is some(:waiting_finger(down)) and down.id == event.id { begin_stroke(down) }
   let_go()
 }
 
+// The pointer has lifted, or the browser or a pinch has taken it over.
 fn let_go() {
-  @resting = none
+  @undragged = none
   @least_page_height = none
-  end_stroke()
+  stroke.end()
 }
 
-fn end_stroke() {
-  classroom.end_stroke()
-  drafting.end_stroke()
-}
+// A stroke mustn't hold up the search once the class has turned to something else. But the pointer
+// may still be down, so this doesn't let go: the page keeps its height, and a finger may yet tap.
+fn lose_focus() { stroke.end() }
 
 fn press(event: KeyEvent) {
   if event.ctrl or event.alt or event.meta { return }
@@ -140,7 +163,7 @@ pub view Easel() {
     on.pointermove={move_brush(event)}
     on.pointerup={lift_brush(event)}
     on.pointercancel={let_go()}
-    on.blur={end_stroke()}
+    on.blur={lose_focus()}
   >
     <Pasture><path class="cursor" d={geometry.patches_path([@cursor])}/></Pasture>
     <p class="sr-only" aria-live="polite">{describe(@cursor)}</p>

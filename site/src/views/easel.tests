@@ -10,7 +10,7 @@ import ../page_reading {
 with test_tabs
 
 // Sheep 9 to 13, at the top right, start out white.
-fn begin_stroke(tab: BrowserTab) {
+fn press_top_right(tab: BrowserTab) {
   point_at(tab, 13)
   tab.pointer_down()
 }
@@ -19,7 +19,7 @@ test "a quick drag paints every sheep that it crosses one color, and is undone i
   set_time_limit(120s)
   tab = open_page()
   before = black_sheep(tab)
-  begin_stroke(tab)
+  press_top_right(tab)
   point_at(tab, 0)
   tab.pointer_up()
   point_at(tab, 26)
@@ -36,7 +36,7 @@ test "the fences wait for the brush to lift, but are no longer called the best f
   set_time_limit(120s)
   tab = open_settled()
   fences = drawn_rails(tab)
-  begin_stroke(tab)
+  press_top_right(tab)
   point_at(tab, 0)
   settle()
   expect drawn_rails(tab) == fences and caption(tab).starts_with("Searching")
@@ -48,7 +48,7 @@ test "the fences wait for the brush to lift, but are no longer called the best f
 test "Undo in the middle of a stroke ends it" {
   set_time_limit(120s)
   tab = open_page()
-  begin_stroke(tab)
+  press_top_right(tab)
   expect text_of(tab, ".votes b") == "61 | 74"
   tab.press("ctrl+z")
   point_at(tab, 9)
@@ -58,7 +58,7 @@ test "Undo in the middle of a stroke ends it" {
 test "a stroke that's let go outside the pasture paints no more when the pointer comes back" {
   set_time_limit(120s)
   tab = open_page()
-  begin_stroke(tab)
+  press_top_right(tab)
   tab.point_at(css(".easel"), on_screen(tab, 13).x, -60.0)
   tab.pointer_up()
   point_at(tab, 9)
@@ -80,7 +80,7 @@ test "a stroke that's interrupted doesn't hold up the search" {
 test "losing the focus ends a stroke, but a finger that's still down can tap" {
   set_time_limit(120s)
   tab = open_page()
-  begin_stroke(tab)
+  press_top_right(tab)
   tab.focus("Swap colors")
   point_at(tab, 9)
   tab.pointer_up()
