@@ -13,11 +13,12 @@ import ./rules/plan { DistrictCount, Plan }
 const opening_seed = 11
 const opening_districts = 9
 
-pub fn read_lesson() -> Lesson {
+// `newer_found` takes the place of the address's own `found`, if a search has gone on since.
+pub fn read_lesson(newer_found: Text?) -> Lesson {
   flock = Flock.from_letters(parameter("flock")) else Pattern.two_huddles.flock(opening_seed)
-  (count, goal) = (district_count() else opening_districts, Goal.from_name(parameter("goal")))
+  (count, goal) = (district_count(), Goal.from_name(parameter("goal")))
   var lesson = if Plan.from_letters(count, parameter("fences")) is some(plan) {
-    (cards, spares) = read_found(count, kept_cards() else parameter("found"))
+    (cards, spares) = parse_found(count, newer_found else parameter("found"))
     Lesson.reopened(flock, plan, goal, cards: cards, spares: spares)
   } else {
     Lesson(flock, count, goal else :favor_black)
@@ -28,9 +29,18 @@ pub fn read_lesson() -> Lesson {
   lesson
 }
 
+pub fn read_draft() -> Draft? { Draft.from_letters(district_count(), parameter("draft")) }
+
+fn parameter(name: Str) -> Text { router.query(name) else "" }
+
+fn district_count() -> DistrictCount {
+  asked = parameter("districts").to_int() else return opening_districts
+  DistrictCount.of(asked) else opening_districts
+}
+
 // The plans come in the order of the goals, and one that can't be read still takes its place. An
 // address that was edited by hand may have more, which are spares.
-fn read_found(count: DistrictCount, found: Str) -> (Map<Goal, Plan>, List<Plan>) {
+fn parse_found(count: DistrictCount, found: Str) -> (Map<Goal, Plan>, List<Plan>) {
   var cards = Map<Goal, Plan>(), spares = List<Plan>()
   for place, letters in found.split('-').list() {
     plan = Plan.from_letters(count, letters) else continue
@@ -40,34 +50,16 @@ fn read_found(count: DistrictCount, found: Str) -> (Map<Goal, Plan>, List<Plan>)
   (cards, spares)
 }
 
-// Has this tab remember the plans that the cards have come to since `link` was written. If it
-// can't, a reload gets those in the link.
-pub fn keep_cards(link: Href, plans: [Plan]) {
-  _ = Storage.set(:session, "cards", "{link} {plans.map(plan => plan.letters()).join("-")}")
-}
-
-fn kept_cards() -> Text? {
-  kept = try Storage.get(:session, "cards")
-  (link, found) = kept.cut(' ')
-  if is_at(link) { try found } else { none }
-}
-
-pub fn is_at(link: Str) -> Bool { router.url.cut('#').0.ends_with(link) }
-
-pub fn read_draft() -> Draft? {
-  Draft.from_letters(district_count() else opening_districts, parameter("draft"))
-}
-
-fn parameter(name: Str) -> Text { router.query(name) else "" }
-
-fn district_count() -> DistrictCount? { DistrictCount.of(try parameter("districts").to_int()) }
+pub fn found_text(plans: [Plan]) -> Text { plans.map(plan => plan.letters()).join("-") }
 
 pub fn link_to(lesson: Lesson, draft: Draft?) -> Href {
   (count, goal) = (lesson.district_count(), lesson.goal()?.name else "")
   (flock, fences) = (lesson.flock().letters(), lesson.plan().letters())
-  found = Goal.all.map(it => lesson.leaders.best(it).plan.letters()).join("-")
+  found = found_text(lesson.leaders.plans())
   var link: Href = "?districts={count}&goal={goal}&flock={flock}&fences={fences}&found={found}"
   if lesson.own_plan() is some(own) { link = "{link}&own={own.letters()}" }
   if draft is some(open) { link = "{link}&draft={open.letters()}" }
   link
 }
+
+pub fn is_at(link: Str) -> Bool { router.url.cut('#').0.ends_with(link) }

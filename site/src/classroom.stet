@@ -12,10 +12,12 @@ import ./rules/lining_up { line_up }
 import ./rules/patterns { Pattern }
 import ./rules/plan { District, DistrictCount }
 import ./stroke
+import ./tab_storage
 
-pub var lesson = address.read_lesson()
+pub var lesson = address.read_lesson(tab_storage.read_found())
 var history = History<Flock>.new()
 var pointed_line: Int? = none
+var written_link: Text? = none
 
 // The lesson changes with every slice of the search, and these spare the views most of that.
 pub live flock = @lesson.flock()
@@ -23,7 +25,7 @@ pub live plan = @lesson.plan()
 pub live election = @lesson.election()
 pub live own_plan = @lesson.own_plan()
 live sample = @lesson.sample
-live card_plans = Goal.all.map(goal => copy @lesson.leaders.best(goal).plan)
+live card_plans = @lesson.leaders.plans()
 
 pub live haystack = Haystack(@flock, @sample)
 pub live lines = line_up(@flock, @plan)
@@ -52,18 +54,21 @@ task search {
 }
 
 // The address is where the class's work is kept, so it's written at once, and again if Back brings
-// up an older one. The router keeps within a browser's limit on such changes. A search can find a
-// leader in every frame, which would use that up, so until it ends the tab keeps them instead.
+// up an older one.
 task keep_address {
   restart on @flock, @plan, @lesson.goal(), @lesson.is_searching(), drafting.draft, router.url
 
   link = address.link_to(@lesson, drafting.draft)
   if not address.is_at("{link}") { router.replace(link) }
-  loop {
-    kept = copy @card_plans
-    address.keep_cards(link, kept)
-    await until @card_plans != kept
-  }
+  @written_link = "{link}"
+}
+
+// A browser limits how often the address may change, and a search can find a leader in every frame.
+// So what it finds reaches the address only when it ends, and meanwhile goes in the tab's storage.
+task keep_tab_storage {
+  restart on @written_link, @card_plans
+
+  if @written_link is some(link) { tab_storage.save_found(link, @card_plans) }
 }
 
 pub fn point_at_line(row: Int?) { @pointed_line = row }

@@ -32,6 +32,9 @@ pub fn Leaders.best(self, goal: Goal) -> read Outcome {
   @outcomes[Int(goal)]
 }
 
+// The cards' plans, in the order of the goals.
+pub fn Leaders.plans(self) -> List<Plan> { @outcomes.map(outcome => copy outcome.plan) }
+
 pub fn Leaders.district_count(self) -> DistrictCount { @outcomes[0].plan.district_count }
 
 // "A card never gets worse" is three ideas, and each has one name here and in the lesson's claims.
