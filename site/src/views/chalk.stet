@@ -6,7 +6,7 @@ import ../drawing/geometry
 import ../rules/draft { Draft }
 import ../rules/field
 import ../rules/plan { letter }
-import ./pasture { facing }
+import ./pasture { facing, hue_step }
 
 pub view ChalkGround(draft: Draft) {
   <path class="bare" d={geometry.patches_path(field.all_sheep)}/>
@@ -14,7 +14,7 @@ pub view ChalkGround(draft: Draft) {
     <path
       class="plot"
       class.picked={district == drafting.picked}
-      style.--hue-shift={district * 4 % 11 * 12 - 50}
+      style.--hue-shift={hue_step(district) * 12 - 50}
       d={geometry.patches_path(draft.members(district))}
     />
   }

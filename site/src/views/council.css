@@ -5,6 +5,7 @@ h2 { font-size: min(1.3rem, 4.8cqw); text-align: center; color: var(--barn); }
 .tally p { font-size: 0.75rem; line-height: 1.1; text-align: center; color: var(--faint-ink); }
 .tally b { display: block; font: 700 1.5rem/1 var(--font-heading); color: var(--ink); }
 
+/* Forced dark mode recolors a background, so a border image draws the wool over it. */
 .ballots {
   position: relative;
   height: 14px;
@@ -21,7 +22,11 @@ h2 { font-size: min(1.3rem, 4.8cqw); text-align: center; color: var(--barn); }
 
 .bench { display: flex; height: 48px; overflow: hidden; border-bottom: 6px solid #96602c; }
 .bench > svg { flex: 1; align-self: end; min-width: 0; }
+
+/* Forced dark mode would darken the sheet behind the black councilors. It leaves this alone, as
+   part of a large picture. */
 .wall { fill: var(--sheet); }
+
 .councilor { transform-box: fill-box; animation: take-seat 0.5s ease-out; }
 .coat { fill: var(--wool); stroke: var(--wool-edge); stroke-width: 0.9; }
 .sash { stroke: #cf4b2c; stroke-width: 3.5; }

@@ -49,7 +49,8 @@ test "the pasture, the lineup, the council and the returns all show the ties tha
   }
 }
 
-// If the page got shorter while it was scrolled to its end, the pasture would slide down.
+// The results keep room for a tie, so that nothing jumps. This paints by key, since under the brush
+// `least_page_height` holds the page still as well.
 test "a tie that comes or goes doesn't move the pasture, or resize the council or the lineup" {
   set_time_limit(240s)
   tab = open_page(bands_address("b".repeat(17)))

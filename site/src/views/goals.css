@@ -28,6 +28,9 @@ b { display: block; color: var(--ink); white-space: nowrap; }
 .searching .goal svg { opacity: 0.6; }
 
 .seats { display: flex; gap: 1px; height: 12px; }
+
+/* Forced dark mode recolors backgrounds but not border images, so those draw the ground behind the
+   seats and the wool of each. */
 .seats:has(i) { border-image: linear-gradient(var(--sheet) 0 0) fill 0 / 0 / 2px; }
 .seats i {
   flex: 0 1 9px;

@@ -2,7 +2,7 @@
 .hint { font-size: 0.8rem; color: var(--faint-ink); }
 .axis { text-align: center; }
 
-/* It has room to wrap, or else a page that's scrolled to its end would slide under the brush. */
+/* It has room to wrap, so that what's below doesn't jump as the sentence changes. */
 .place { min-height: 2lh; }
 
 /* There's room for the tallest pile, with its number and flag. */

@@ -24,11 +24,14 @@
 .waiting .lane { opacity: 0; transition: none; }
 
 .fates { display: grid; grid-template-columns: repeat(auto-fit, minmax(8.8rem, 1fr)); gap: 6px; margin: 0; line-height: 1.3; }
+
+/* The key's swatches are border images, since forced dark mode would recolor a plain border. */
 .fates div { padding-inline-start: 6px; border-inline-start: 8px solid; border-image: linear-gradient(var(--fate) 0 0) 1; }
+
 dt, dd { margin: 0; font-size: 0.8rem; font-weight: 400; }
 dt, .tie { color: var(--faint-ink); }
 b { color: var(--ink); }
 .tie { font-size: 0.8rem; }
 
-/* It keeps its room, or else a page that's scrolled to its end would slide under the brush. */
+/* It keeps its room, so that the heap below doesn't jump as a tie comes or goes. */
 .unneeded { visibility: hidden; }

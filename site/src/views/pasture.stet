@@ -35,11 +35,15 @@ pub view Pasture(children: view()) {
   </div>
 }
 
+// There are 11 hues, which is one for each district at most. Stepping round them by 4 repeats none,
+// and sets letters that follow each other, whose districts often touch, well apart.
+pub fn hue_step(district: District) -> Int { district * 4 % 11 }
+
 view Grass() {
   for district, race in classroom.election.races key district {
     <path
       class="grass {race.winner().name}"
-      style.--hue-shift={district * 4 % 11 * 6 - 30}
+      style.--hue-shift={hue_step(district) * 6 - 30}
       d={geometry.patches_path(classroom.plan.members(district))}
     />
   }
