@@ -18,7 +18,8 @@ pub fn read_lesson(newer_found: Text?) -> Lesson {
   flock = Flock.from_letters(parameter("flock")) else Pattern.two_huddles.flock(opening_seed)
   (count, goal) = (district_count(), Goal.from_name(parameter("goal")))
   var lesson = if Plan.from_letters(count, parameter("fences")) is some(plan) {
-    (cards, spares) = parse_found(count, newer_found else parameter("found"))
+    found = (newer_found else parameter("found")).split('-').list()
+    (cards, spares) = deal_out(found.map(letters => Plan.from_letters(count, letters)))
     Lesson.reopened(flock, plan, goal, cards: cards, spares: spares)
   } else {
     Lesson(flock, count, goal else :favor_black)
@@ -40,10 +41,18 @@ fn district_count() -> DistrictCount {
 
 // The plans come in the order of the goals, and one that can't be read still takes its place. An
 // address that was edited by hand may have more, which are spares.
-fn parse_found(count: DistrictCount, found: Str) -> (Map<Goal, Plan>, List<Plan>) {
+fn deal_out(found: [Plan?]) -> (Map<Goal, Plan>, List<Plan>) {
+  claim every goal: Goal {
+    result.0.get(goal) == if Int(goal) < found.size { found[Int(goal)] } else { none }
+  }
+
+  claim every place, entry in found {
+    if place >= Goal.all.size and entry is some(plan) { result.1.has(plan) }
+  }
+
   var cards = Map<Goal, Plan>(), spares = List<Plan>()
-  for place, letters in found.split('-').list() {
-    plan = Plan.from_letters(count, letters) else continue
+  for place, entry in found {
+    plan = entry else continue
     if Goal.all.get(place) is some(goal) { cards[goal] = plan } else { spares.push(plan) }
   }
 
