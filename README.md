@@ -1,150 +1,116 @@
 # Fences Decide the Election
 
-A page for a civics class. There are 135 sheep, each voting for its own color, and every fenced district elects one councilor. On the opening flock, the same 60 black ballots win seven seats out of nine, or none, depending on where the fences go.
+This is a page for a civics class. It shows how the same ballots can elect very different councils. A pasture has 135 sheep, each voting for its own color, and every fenced district elects one councilor. The class paints the flock, and the page searches for fences that suit a goal.
 
-It's written in Stet, whose pages are experimental. It has only been tried in Chromium.
+It's written in Stet, whose pages are experimental, and has only been tried in Chromium.
 
     stet run --watch                  # serves the page, and needs Node 22.15 or later
     stet prove --thorough             # proves the claims
-    stet test --thorough --scripts    # runs the tests, some of them in Chromium, and needs Python 3
+    stet test --thorough --scripts    # runs the tests, and needs Chromium and Python 3
 
-## Using it
+## A short lesson
 
-- **Pick a goal:** favor black, favor white, keep districts compact or make races close. The posts walk to the best plan found for it. *Search longer* tries more plans.
-- **Paint the flock** by clicking or dragging, or with the arrow keys and Space. The search then starts again. On a touch screen, one finger paints and two zoom. *Hold fences* keeps them still, to see how one plan treats other votes.
-- **Change the number of districts** with the slider. With a goal picked, the fences follow it. With none, the fences that last stood at that number come back as held, wherever they came from, and count the votes as they are now. A number that hasn't been shown since the page opened gets Plan 1 from the heap. Undo and Redo don't cover the slider.
-- **Draw fences** holds the standing fences, and opens a copy in chalk. This *draft* may be uneven, in pieces or unfinished. Pick a district by its button, or by typing its letter in the pasture, and give it sheep as you would paint them. The caption gives the first problem, and *Put up fences* works once there's none. *Clear* takes every letter away, and *Discard* closes the draft. Meanwhile the dimmed results count the standing fences, Undo and Redo cover only the draft, and the other controls are off.
-- **Your plan** keeps the last draft that was put up at each number of districts, and a click puts it up again. It's judged for all four goals, so a pupil who beats the search takes that goal's card.
-- **Previous fences** puts up the fences that stood before the present ones, with their letters, and a second press flips back. A goal's plan comes back with its goal picked, a plan from the heap with its number, Your plan with its card marked, and any other as held. Whatever leaves the same rails standing leaves the previous fences alone. The button is off in a draft, and while there are none. The slider and a reload forget them, and Undo and Redo don't cover the button.
-- **Read the lineup** to see whose votes were needed, surplus or losing. Point at a line to find its district.
-- **Compare with the heap** of 200 plans that were drawn without looking at the votes. Click a pile to put up one of its plans.
-- **Share the address.** It holds the flock, the standing fences, the goal, the plans on the five cards and any open draft, which overrides the goal. The search goes on from the goals' cards, so fences that follow a goal may move to a better plan. Fences with no goal open as held, even if they came from the heap. It holds the fences and Your plan for the present number of districts alone, and doesn't hold Undo, the previous fences, or what was found for earlier flocks. What a running search finds gets there when it ends, and meanwhile the tab's own storage keeps it for a reload. A `draft` or `own` with the wrong length or letters is ignored, and so is an `own` that breaks the rules for districts.
+Let each search end before the next step. Votes and seats are given black to white.
 
-## Choices that the brief left open
+1. Open the page. The votes are 60 to 75, but Favor black is picked, and the seats are **7 to 2**.
+2. Pick Favor white. No vote changes, and the seats are **0 to 9**.
+3. Pick Keep compact, which uses less fence, for **4 to 5**.
+4. Click the heap's pile for 6 seats, for **6 to 3**. Only 2 of the heap's 200 plans give black so many, and none gives it 7.
+5. Press Previous fences, and the compact plan is back, at **4 to 5**.
 
-- There are 3 to 11 districts. Sheep are neighbors if their six-sided patches share a side.
-- Every district has to elect someone, so a tie goes the way of its *bellwether*, the first sheep in its top row. That favors neither color, though the search makes use of it.
-- The class has to see the ties. The bellwether of each tied district wears a bell, in the pasture and the lineup, and the keyboard's description says so. A sentence under the council's seats counts the ties. Like the seats, it waits for the posts to stop walking, and it never moves the pasture.
-- A winner needs an outright majority of a district's votes, and any more are surplus. So in a 7 to 5 win all seven are needed, whichever side has the bellwether. In a tie, all the winner's votes are needed.
-- Compact means the fewest fence rails, and a close race is one within two votes. Between plans that score the same, each goal prefers less fence.
-- "Best found" covers every plan tried on this flock and number of districts, even if the class has been to others in between, and any that came in the address. Tries are counted from when the page opened, and a plan that's tried twice counts twice.
-- Through painting, the slider and a reload, a card keeps its plan until another does better for its goal, counted on the present votes. That's so back on an earlier flock too, where a plan that's only as good doesn't return.
-- Your plan counts as standing whenever the same rails stand with no goal picked, even if they came from a goal's card or the heap, and have other letters there.
-- A goal's plan comes back with its goal only while it still leads for that goal. If painting, a search or a draft has given the card to another plan, it comes back as held, since it's no longer the best found.
-- A search that's already running never moves fences that Previous fences puts up. If a goal's plan comes back during one, its goal is picked, and when the search ends the plan is either the best found or held. While a goal is picked, painting, the slider, Search longer or picking a goal has the fences follow it again.
-- Fences that are waiting for a search come back as what they were before it. So once the first search on a fresh page, or after the slider, has moved the fences to a goal's plan, the previous ones are Plan 1 from the heap.
-- The previous fences are judged again whenever the votes change, so they never beat a card. That counts as a try only if they take one.
-- A finger paints nothing once another is down anywhere on the page, whichever landed first, and has to lift before it paints again. A stroke that had begun keeps what it had painted. That goes for a draft too.
-- A press is a click until the mouse has moved more than 4 pixels, or a finger 10, and marks only the sheep that was pressed. At any font size, the caption keeps room for its longest words, and the pasture stays still under the brush.
-- A stroke or a Clear that changes nothing in the draft is no step for Undo. Every draft opens with A picked, even after a reload.
-- The search goes on behind a draft, so the goals' cards may still improve. It never sees the draft.
-- Each sheep in the lineup stands wholly within its stretch. So in a long line, a surplus or losing stretch that's too narrow for its sheep borrows room from the other. The needed stretch is always to scale.
-- The page keeps its usual colors in dark mode, high contrast and print. Chromium's forced dark mode darkens it anyway on a device that prefers light, but the sheep, the seats, the bar of ballots and the lineup keep theirs.
-- The heap comes from merging two districts and splitting them again at random, many times. That leans toward compact shapes, so it isn't an even sample of all possible plans.
+## The rules
 
-## The rules that it keeps
+### Districts and the count
 
-The proofs are about the *lesson*, which is the value that holds the flock, the fences, the cards and the heap. A *fence move* is searching, holding the fences, changing the number of districts, putting up a draft, or picking a goal, a pile, Your plan or Previous fences.
+- There are 3 to 11 districts. Every sheep belongs to exactly one, each is in one piece, and their sizes differ by at most one. Sheep are neighbors if their six-sided patches share a side.
+- Changing fences never changes a vote.
+- A district goes to the color with more votes. A tie goes the way of its *bellwether*, the first sheep in its top row. That favors neither color, though the search makes use of it.
+- A tied district's bellwether wears a bell in the pasture and the lineup, and the keyboard's description says so. A sentence under the seats counts the ties. Like the seats, it waits for the posts to stop walking.
+- The *lineup* shows whose votes were needed, surplus or losing, and pointing at a line picks out its district. A winner needs an outright majority, and any more are surplus, so all seven are needed in a 7 to 5 win. In a tie, all the winner's votes are needed.
+- Each sheep in the lineup stands wholly within its stretch. The needed stretch is to scale, and the other two lend each other room.
 
-These gaps apply to every rule below:
+### Painting
 
-- The drawing, the words on the page, the walking posts, Undo and the address are only tested. The page tests hold the election again from the drawn sheep and rails, and compare the page's figures with that.
-- It's only tested that each control asks the lesson for the right thing, and that none starts a new lesson or brings back an earlier one.
-- The proofs say nothing of a call that panics or never ends. That the search ends, and how well it does, are only tested. So is that the page fits 1366x768 and 1920x1080 windows.
+- Click or drag to paint, or use the arrow keys and Space. The search then starts again. Undo and Redo cover painting, but not the slider or Previous fences.
+- A press marks only the sheep that was pressed, until the mouse has moved more than 4 pixels, or a finger 10.
+- One finger paints, and two zoom. A finger paints nothing once another is down anywhere on the page, and has to lift before it paints again. What it had painted stays.
 
-**Every sheep belongs to exactly one connected district, and sizes differ by at most one.**
+### Goals and their cards
 
-- Checked each time that a plan is made. It's proved that a plan passes just when it keeps the rule, and that there's no way to make one that doesn't.
-- Proved: the standing and previous fences, the cards' plans and the heap's all have the number of districts that was asked for.
-- Only tested: that sheep count as neighbors just when their patches share a side (for every pair).
+- The four goals are to favor black, to favor white, to use the fewest rails and to have the most races within two votes. Between plans that score the same, each prefers less fence.
+- A goal's *card* has the best plan found for it, and the page never calls a plan more than that. "Best found" covers every plan tried on this flock and number of districts, on any visit to them, and any that came in the address.
+- Through painting, the slider and a reload, a card keeps its plan until another does better on the present votes. Even back on an earlier flock, a plan that's only as good doesn't return.
+- Picking a goal puts up its card's plan. The fences then follow the goal after painting, the slider or *Search longer*, until *Hold fences* keeps them still.
+- Tries are counted from when the page opened, and a plan that's tried twice counts twice.
 
-**Changing fences never changes a vote.**
+### The heap and the slider
 
-- Proved: no fence move changes a sheep's color. Each district's tally counts just its own sheep, and the tallies add up to the flock's votes under any plan.
-- Checked by the compiler: only the brush, the pasture's keys, the buttons for whole flocks, Undo, Redo and reading the address can change a vote. Any other control that tries won't compile. That relies on leaders.stet writing the flock only in `Leaders.new`.
-- Only tested: that the painting controls paint just the sheep that they should.
+- The *heap* has 200 plans that were drawn without looking at the votes, and a click on a pile puts up the next of its plans. They come from merging two districts and splitting them again at random, which leans toward compact shapes.
+- With no goal picked, the slider puts up the fences that last stood at that number of districts, as held, and they count the present votes. A number that hasn't been shown gets Plan 1 from the heap.
 
-**A pinch changes no vote and no draft, and a click changes only the sheep that was pressed.**
+### Drafts and Your plan
 
-- Only tested, with Chromium's emulated touch: a second finger on the pasture, the caption, the results, a button or the margin, landing and lifting in each order. That a pinch still zooms was tried by hand.
-- Only tested, at fonts of 12 to 32 pixels: that no caption moves the pasture, and that a drag keeps to its row when the page is scrolled to its end. So is that a click which slips marks one sheep.
+- *Draw fences* holds the standing fences, and opens a copy in chalk with district A picked. This *draft* may be uneven, in pieces or unfinished. Pick a district by its button or its letter, and give it sheep as you would paint them.
+- The caption gives the draft's first problem, and *Put up fences* works once there's none. *Clear* takes every letter away, and *Discard* closes the draft.
+- While a draft is open, the dimmed results count the standing fences, and the other controls are off. The search goes on, but never sees the draft. Undo and Redo cover only the draft, and skip whatever changed nothing.
+- *Your plan* keeps the last draft that was put up at each number of districts, and a click puts it up again. It's judged for all four goals, so a pupil who beats the search takes a card. It's marked whenever the same rails stand with no goal picked, under any letters.
 
-**Black and white are never drawn in each other's color.**
+### Previous fences
 
-- Only tested, by reading pixels in Chromium's emulations of forced dark mode, dark and light high contrast and print: the sheep, the bench, the bar of ballots, the cards' seats, the lineup's key and the contrast of its counts. It's also tested that a PDF has all its colors with backgrounds turned off.
-- Checked only by eye: the pages of that PDF, the toolbar and the returns in high contrast, and the cards' sketches and the words in forced dark mode on a device that prefers light.
-- Not checked: paper, a real high contrast theme, or an extension that recolors pages.
+- The button puts up the fences that stood before the present ones, with their letters, and a second press flips back. A move that changes no rail leaves them alone. The slider and a reload forget them, and the button is off while there are none.
+- A plan from the heap comes back with its number. A goal's plan comes back with its goal only if it still has the card, and wasn't held when it came down, as it is under a draft. Any other comes back as held.
+- Fences that were waiting for a search come back as what they were before it. So after the first search on a fresh page, or after the slider with a goal picked, the previous ones are Plan 1 from the heap.
+- A search that's already running never moves fences that the button puts up. When it ends, a goal's plan is either the best found or held.
+- The previous fences are judged again when the votes change, which counts as a try only if they take a card.
 
-**With no goal picked, moving the slider away and back gives the same fences.**
+### The address
 
-- Proved: with no goal, a move to a number puts up the fences that last stood there, as held, or Plan 1 from the heap if there are none. Neither painting nor a fence move changes the fences that are kept for other numbers.
-- Only tested: that the slider stays on while fences are held.
+- The address holds the flock, the standing fences, the goal, the plans on the five cards and any open draft, which overrides the goal. Fences with no goal open as held. It doesn't hold Undo, or anything for other flocks or numbers of districts.
+- What a search finds reaches the address when the search ends. Meanwhile the tab's own storage keeps it for a reload, if the browser allows that.
+- A `draft` or `own` with the wrong length or letters is ignored, and so is an `own` that breaks the rules for districts. Without `fences`, `found` is ignored.
 
-**A plan is described only as the best found for its goal.**
+### Display
 
-- Proved: the standing fences count as the best found only while they're the plan on that goal's card, for the present flock.
-- Proved: picking a goal puts up its card's plan, at once or when the running search ends. That the fences go on following the goal after painting, the slider or Search longer is only tested.
-- Proved: a card's figures are those of its own fences on the present flock. No plan in the heap or on another card beats it at what its goal counts, which is seats, close races or rails. Nor do the standing or previous fences.
-- Proved: every plan that the search finds is judged for all four goals, and searching never makes a card worse.
-- Proved: coming back to a flock at a number of districts where it has been before gives cards that are at least as good as they were there.
-- Only tested: that less fence settles a draw, what counts as a close race or a rail, and the number of tries. One test reads the whole page for words such as "best", "possible" and "optimal", and allows only "best found" and "a better one may exist". It would miss a boast in other words.
-- Nothing says that a better plan doesn't exist, and a longer search often finds one.
+- At any font size, no caption or tie moves the pasture, and it stays still under the brush.
+- The page keeps its colors in dark mode, high contrast and print. Chromium's forced dark mode darkens it anyway on a device that prefers light, but the sheep, the seats, the bar of ballots and the lineup keep theirs.
 
-**A goal's card keeps its plan until another does better for that goal.**
+## Known limits
 
-- Proved: after painting or any fence move, each card has the plan that it last had at that number of districts, or one that does better on the present votes. That holds whatever was painted at other numbers in between.
-- Proved: a lesson that's reopened from its cards' plans gives each card its own, or one that does better.
-- Only tested: that a reload hands those plans back, even in the middle of a search. If the browser allows the page no storage, it hands back those from before that search.
+- A double click on Draw fences on a scrolled page, or a second Enter on it, can give a sheep to A. Undo takes it back.
+- With a font of 24 pixels at 1366x768, the cards' figures spill over their edge.
+- Discard can't be undone.
+- A reload loses Your plan at other numbers of districts.
+- One finger's swipe paints, even if it was meant to scroll.
+- A shared address may elect another council unless its fences are held, since the search goes on from it.
 
-**A draft changes no result until it's put up. It can be put up exactly when it keeps the rules for districts, and then stands as drawn.**
+## What's proved, and what's only tested
 
-- Proved: a draft goes up just when every sheep has a district, each district is in one piece and sizes differ by at most one. Then every sheep stands in the district that it was given, under the same letter. A draft that's refused changes nothing.
-- Proved: a new draft is a copy of the standing fences, and giving a sheep away changes no other.
-- Only tested: that the results ignore an open draft, and that the fences stay held and the other controls off meanwhile. So are the buttons' counts and which sheep a stroke crosses. The caption's first problem and the ticks are compared with a slow count, on generated drafts.
+The proofs are about the *lesson*, the value that holds the flock, the fences, the cards and the heap. They say nothing of a call that panics or never ends.
 
-**Nothing done to a draft, Undo included, changes a vote.**
+| Subject | Proved | Only tested |
+|-|-|-|
+| Districts | Each plan is checked as it's made, and passes just when it keeps the rules. All the plans on show have the number of districts that was asked for. | Neighbors are the sheep whose patches share a side. |
+| Votes | Only painting changes a vote. Each tally counts its own sheep, and the tallies add up to the flock's votes. | The brush and the keys paint just the sheep that they should. |
+| The count | Each district elects one councilor, by its votes or its bellwether. A race's needed, surplus and losing votes follow the rule. Just the bellwethers of tied districts get a bell. | Each color's totals and the verdict are right, and every part of the page shows the same ties. |
+| Best found | Fences count as the best found only while they're on that goal's card, and a card's figures are those of its own plan. No plan on another card or in the heap beats it, and nor does Your plan or the standing or previous fences. Every plan that the search finds is judged for all four goals. | The search ends, and does well. Less fence settles a draw, and rails, close races and tries are counted rightly. The page has none of a list of boasting words. |
+| Cards | A card keeps its plan until another does better, and a reopened lesson gives each card its own or a better one. Coming back to a flock and number of districts gives cards that are no worse. | A reload hands the plans back, even during a search. |
+| Goals and the slider | Picking a goal puts up its card's plan, at once or when the search ends. With no goal, the slider brings back the fences that last stood there. | The fences go on following a goal after painting, the slider or Search longer. |
+| Drafts | A draft starts as a copy, and giving a sheep away changes no other. It goes up just when it keeps the rules, and then stands as drawn and becomes Your plan. Nothing else changes Your plan. | The results ignore an open draft, the other controls are off, and the caption and the ticks agree with a slow count. Your plan's card has the right figures and mark. |
+| Previous fences | They're the fences that came down when a rail last changed, and two presses flip back. They come back with their goal, their number or as held, by the rule. | The same rails are recognized under other letters, and a running search doesn't move what came back. The fences that a draft replaced, or that the page or the slider opens on, come back as they should. |
+| The lineup and the heap | Each sheep is in its district's line once, and each sampled plan is once in the pile for its result. | The lines are in order, each sheep stands within its stretch, and a pile goes round its plans. |
 
-- Checked by the compiler: Draw fences, the districts' buttons, Clear, Discard and Put up fences can't change a vote.
-- Checked on every call: the brush, the pasture's keys, Undo and Redo, which serve for painting too. They panic if they try to paint while a draft is open.
-- Only tested: that those go to the draft, that a stroke which outlasts its draft paints nothing, and that painting's Undo and Redo are as they were afterward.
+The compiler checks that only the brush, the pasture's keys, the buttons for whole flocks, Undo, Redo and reading the address can change a vote. That relies on leaders.stet writing the flock only in `Leaders.new`. It also checks that only Put up fences and reading the address can set Your plan. The brush, the keys, Undo and Redo serve a draft too, so it's checked on every call that they paint nothing while one is open.
 
-**Only putting up a draft changes Your plan's fences, and they never beat a card's best found, whatever is painted.**
+All the rest is only tested: the drawing, the words, the walking posts, Undo, the address, and that each control asks the lesson for the right thing and never starts a new one. The page tests hold the election again from the drawn sheep and rails, and compare the page's figures with that. They also run the lesson above, and see that the page fits 1366x768 and 1920x1080.
 
-- Proved: a draft that's put up becomes Your plan at its number of districts, and at no other. Painting and the other fence moves never change Your plan.
-- Checked by the compiler: only Put up fences and reading the address can set it.
-- Proved: on the present flock, Your plan beats no card at what its goal counts, whether or not it's standing. Picking it puts it up with no goal.
-- Only tested: its card's figures, and when the card is marked.
-
-**Previous fences puts up exactly the rails that stood before, and two presses give back the rails that it started with. It changes neither the flock nor Your plan.**
-
-- Proved: there are no previous fences at first, or just after the number of districts changes. When any other fence move changes a rail, the fences that came down become the previous ones. Painting, and a move that changes no rail, leave them alone.
-- Proved: a press puts up that plan, with its letters, and a second press straight after it gives back the first. A press leaves the votes, the cards and Your plan as they were.
-- Only tested: that a search which is running between the two presses doesn't move the fences.
-- Proved: a goal's plan comes back with that goal just if it still has the goal's card, and otherwise as held. A plan from the heap comes back with its number, and held fences as held.
-- That last proof leaves out fences that a draft replaced. A goal's plan then comes back as held, since Draw fences held it. That a plan from the heap keeps its number then was only tried by hand.
-- Only tested: telling whether two plans have the same rails, which is compared with the drawn rails on generated sessions. So are when the button is off, and what the fences that the page or the slider opens on come back as.
-
-**Every district elects one councilor.**
-
-- Proved: the seats add up to the number of districts. A race goes to the color with more votes, and a tie to the bellwether, who is the first sheep in the district's top row.
-- Proved: each race's needed, surplus and losing votes add up to its ballots, and the losing ones are just the loser's. The surplus is as many votes as could change sides and leave the winner ahead without the bell.
-- Only tested: each color's totals of seats and wasted votes, and the verdict on the council.
-
-**The pasture, the lineup, the council and the returns agree on the ties.**
-
-- Proved: the sheep that get a bell are the bellwethers of the districts with as many black votes as white, and no others. There are as many of them as the council has ties, and each has its district's winning color.
-- Only tested: that all four, and the keyboard's description, show those ties, and that a tie doesn't move the pasture. That the bell is easy to see was checked by eye.
-
-**The lineup has each sheep once, and the heap has each sampled plan once.**
-
-- Proved: each district has one line, with its own race and its own sheep, black before white. Each sampled plan is in the pile for the seats that black wins under it, and in no other.
-- Only tested: the order of the lines, that each sheep stands wholly within its own stretch (for every race that a plan can have), and going round a pile's plans.
+Touch, fonts of 12 to 32 pixels, the display settings and print are tested in Chromium's emulations. That a pinch still zooms was tried by hand. The bell's visibility, a PDF's pages, the toolbar and the returns in high contrast, and the sketches and words in forced dark mode were checked only by eye. Nothing was tried on paper, with a real high contrast theme or with an extension that recolors pages.
 
 ## The code
 
 - site/src/rules has the plans, the drafts, the count and the search, with their claims. Start at plan.stet and lesson.stet.
 - site/src/drawing works out where patches, rails, walking posts and the lineup's sheep go.
-- site/src/classroom.stet has the page's state, site/src/drafting.stet has an open draft's, and site/src/views draws them. site/src/app.stet lists the controls that may change a vote or Your plan.
+- In site/src, classroom.stet has the page's state, drafting.stet a draft's and stroke.stet the brush's. address.stet and tab_storage.stet keep the class's work, and app.stet lists the controls that may change a vote or Your plan.
+- site/src/views draws the page. Its tests share the helpers in page_driving.tests and page_reading.tests.
 - test has scripts that drive the built page in Chromium, for the fonts and display settings that a page test can't set.
 
 It uses Stet's look, icons, extra/data_table, extra/undo and widgets/shortcuts. It leaves widgets/tabs, since no goal is selected while fences are held or come from the heap. It leaves widgets/list_keys, since a district is picked by one letter and the arrows move over the pasture. It leaves extra/zoomable, since dragging has to paint, and widgets/tooltips, since the explanations should be in view on a projector or a touch screen.

@@ -1,6 +1,6 @@
 import test_tabs { BrowserTab, css }
-import ./page_driving { open_page, open_settled, settle }
-import ./page_reading { drawn_pens }
+import ./page_driving { open_page, open_settled, settle, use }
+import ./page_reading { drawn_pens, text_of }
 
 with test_tabs
 
@@ -11,6 +11,24 @@ test "the page opens on a fenced flock" {
   expect tab.count(css(".pasture .sheep.white")) == 75
   expect tab.texts(css(".pasture .sign")).join("") == "ABCDEFGHI"
   expect tab.count(css(".pasture .grass.black")) == 7
+}
+
+test "the lesson in README.md runs as shown" {
+  set_time_limit(240s)
+  tab = open_settled()
+  expect text_of(tab, ".goal[aria-pressed=true] strong") == "Favor black"
+  expect text_of(tab, ".council b") == "60 | 75 | 7 | 2"
+  for (control, seats) in [
+    ("Favor white", "0 | 9"),
+    ("Keep compact", "4 | 5"),
+    ("6 black seats: 2 plans", "6 | 3"),
+    ("Previous fences", "4 | 5"),
+  ] {
+    use(tab, control)
+    expect text_of(tab, ".council b") == "60 | 75 | {seats}"
+  }
+
+  expect tab.is_disabled("7 black seats: 0 plans")
 }
 
 test "pressing things at random breaks nothing" {
