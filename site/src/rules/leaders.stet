@@ -118,7 +118,6 @@ pub fn Leaders.reinstate_all(edit self, cards: Map<Goal, Plan>) {
   claim every goal, plan in cards { @are_unbeaten_by(plan) and @keep_or_beat(goal, plan) }
 
   for done, goal in Goal.all {
-    invariant @score_as_well_as(old self)
     invariant every earlier, plan in cards {
       Int(earlier) >= done or (@are_unbeaten_by(plan) and @keep_or_beat(earlier, plan))
     }

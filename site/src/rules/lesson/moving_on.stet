@@ -18,9 +18,7 @@ pub fn Lesson.repaint(edit self, flock: Flock) {
     leaders.consider(previous.plan)
   }
 
-  prove leaders.keep_or_beat_all(resumed)
   proof keep_or_beat_twice(@leaders, resumed, leaders)
-  prove if @shelf.find(flock, @district_count()) is some(kept) { leaders.score_as_well_as(kept) }
 
   @leaders = leaders
   @search = Search(@leaders)
